@@ -1,0 +1,38 @@
+// A slow version of the package, written from the spec. It shares no code with the real one.
+
+import ../corestretch { Sample, Stretch }
+
+// Returns the grade of each unit of depth, which is none where core is missing.
+pub fn unit_grades(samples: [Sample]) -> List<Int?> {
+  var grades = List<Int?>()
+  for sample in samples {
+    grades.grow_to(sample.to, none)
+    for depth in sample.from..sample.to { grades[depth] = sample.grade }
+  }
+
+  grades
+}
+
+// Tries every pair of depths in the range.
+pub fn best(grades: [Int?], cutoff: Int, from: Int, to: Int) -> Stretch? {
+  var winner: Stretch? = none
+  for top in from..min(to, grades.size) {
+    var metal = 0
+    for bottom in top + 1..=min(to, grades.size) {
+      metal += grades[bottom - 1] else break
+      length = bottom - top
+      score = metal - cutoff * length
+      if score > 0 and beats(score, length, top, winner) {
+        average_grade = (2 * metal + length) / (2 * length)
+        winner = Stretch { from: top, to: bottom, length, average_grade, score }
+      }
+    }
+  }
+
+  winner
+}
+
+fn beats(score: Int, length: Int, top: Int, winner: Stretch?) -> Bool {
+  other = winner else return true
+  (-score, length, top) < (-other.score, other.length, other.from)
+}

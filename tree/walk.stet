@@ -1,0 +1,102 @@
+// Finds the best stretch among points, by walking down them.
+//
+// Each point has the running total of the scores above it, so a stretch's score is the rise in the
+// total from its first point to its last. The best stretch that ends at a point therefore starts at
+// the lowest total so far.
+
+import ./blocks { Blocks, Position }
+
+pub data Point { position: Position, total: Int }
+
+// One end of a range. A range may end between two stored points. Its End then has the position of
+// the one outside the range, but the depth and the total of the place where it was cut.
+pub data End { position: Position, depth: Int, total: Int }
+
+pub data Range { first: End, last: End }
+
+// A stretch and its score. One that starts where it ends scores 0, and stands for no stretch.
+pub data Rise { start: Position, end: Position, score: Int }
+
+pub type Walk {
+  blocks: read Blocks,
+  range: Range,
+  // The deepest of the lowest points so far, since a stretch from there is the shortest.
+  trough: Point,
+  best: Rise,
+}
+
+pub inline fn Walk.new(blocks: Blocks, range: Range) -> Walk {
+  End { position, total, .. } = range.first
+  best = Rise { start: position, end: position, score: 0 }
+  Walk { blocks, range, trough: Point { position, total }, best }
+}
+
+// Walks over the stored points from start up to, but not including, end.
+pub inline fn Walk.scan(edit self, start: Int, end: Int) {
+  for position in start..end { @step(Point { position, total: @blocks.total(position) }) }
+}
+
+// Walks on to the range's last point, and returns the best stretch unless none scores above 0.
+pub inline fn Walk.finish(edit self) -> Range? {
+  @step(Point { position: @range.last.position, total: @range.last.total })
+  if @best.score == 0 { return none }
+  Range { first: @end_at(@best.start), last: @end_at(@best.end) }
+}
+
+inline fn Walk.step(edit self, point: Point) {
+  @offer(Rise { start: @trough.position, end: point.position, score: point.total - @trough.total })
+  if point.total <= @trough.total { @trough = point }
+}
+
+// Of two stretches with the same score and length, the shallower is offered first, and so it stays.
+inline fn Walk.offer(edit self, rise: Rise) {
+  if rise.score > @best.score {
+    @best = rise
+  } else if rise.score == @best.score and rise.score > 0 and @length(rise) < @length(@best) {
+    @best = rise
+  }
+}
+
+inline fn Walk.length(self, rise: Rise) -> Int {
+  @end_at(rise.end).depth - @end_at(rise.start).depth
+}
+
+inline fn Walk.end_at(self, position: Position) -> End {
+  if position == @range.first.position { return @range.first }
+  if position == @range.last.position { return @range.last }
+  stored_end(@blocks, position)
+}
+
+pub inline fn stored_end(blocks: Blocks, position: Position) -> End {
+  End { position, depth: blocks.depth(position), total: blocks.total(position) }
+}
+
+// Returns the part of the hole between two depths, or none if the hole has no such part.
+pub fn range_between(blocks: Blocks, from: Int, to: Int) -> Range? {
+  if blocks.size == 0 { return none }
+  top = max(from, blocks.depth(0))
+  bottom = min(to, blocks.depth(blocks.size - 1))
+  if top >= bottom { return none }
+
+  above_top = blocks.locate(top)
+  above_bottom = blocks.locate(bottom - 1)
+  Range {
+    first: End { position: above_top, depth: top, total: total_at(blocks, above_top, top) },
+    last: End {
+      position: above_bottom + 1,
+      depth: bottom,
+      total: total_at(blocks, above_bottom, bottom),
+    },
+  }
+}
+
+// Returns the total at a depth between the point at this position and the next one.
+inline fn total_at(blocks: Blocks, position: Position, depth: Int) -> Int {
+  above = stored_end(blocks, position)
+  below = stored_end(blocks, position + 1)
+
+  // In a sample this is exactly its grade less the cutoff. In missing core it's rounded toward 0,
+  // so the total never rises there.
+  slope = (below.total - above.total) / (below.depth - above.depth)
+  above.total + slope * (depth - above.depth)
+}
