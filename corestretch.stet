@@ -7,7 +7,8 @@
 pub module
 
 import ./tree/blocks { Blocks, Packer }
-import ./tree/walk { Range, Walk }
+import ./tree/tree { Tree }
+import ./tree/walk { Range }
 
 // These limits are what lets any length times any grade fit in an Int.
 pub const max_depth = (1 << 32) - 1
@@ -44,7 +45,7 @@ BadSample is Shown {
 fn depths_of(sample: Sample) -> Text { "from {sample.from} to {sample.to}" }
 
 // One hole's samples, scored against one cutoff. It doesn't change once it's built.
-pub type Hole { pub readonly cutoff: Grade, blocks: Blocks }
+pub type Hole { pub readonly cutoff: Grade, tree: Tree }
 
 // The samples may be in any order, but are only copied if they aren't in order of depth.
 pub fn Hole.new(samples: [Sample], cutoff: Grade) -> Hole fails BadSample {
@@ -57,17 +58,18 @@ pub fn Hole.new(samples: [Sample], cutoff: Grade) -> Hole fails BadSample {
     pack(sorted, cutoff)
   }
 
-  Hole { cutoff, blocks }
+  Hole { cutoff, tree: Tree.new(blocks) }
 }
+
+// Returns how many bytes of heap the hole holds.
+pub fn Hole.byte_size(self) -> Int { @tree.byte_size() }
 
 // Returns the stretch with the highest score between two depths, which may be in either order. A
 // tie goes to the shorter stretch, and then to the shallower. A sample that's partly in the range
 // counts for that part. Returns none if no rock in the range is above the cutoff.
 pub fn Hole.best(self, from: Depth, to: Depth) -> Stretch? {
-  range = try walk.range_between(@blocks, min(from, to), max(from, to))
-  var walker = Walk.new(@blocks, range)
-  walker.scan(range.first.position + 1, range.last.position)
-  to_stretch(try walker.finish(), @cutoff)
+  range = try @tree.range_between(min(from, to), max(from, to))
+  to_stretch(try @tree.best(range), @cutoff)
 }
 
 // Whether each sample has some length, and ends before the next one begins.

@@ -1,4 +1,5 @@
-import ../corestretch { Hole, Sample }
+import random
+import ../corestretch { Hole, Sample, max_grade }
 import ./plain
 
 // With so few lengths and grades, ties are common.
@@ -27,7 +28,9 @@ test "every range of a short hole agrees with the plain version" (pieces: Pieces
   grades = plain.unit_grades(samples)
   for from in 0..=grades.size {
     for to in from..=grades.size + 1 {
-      expect hole.best(from, to) == plain.best(grades, cutoff, from, to)
+      expected = plain.best(grades, cutoff, from, to)
+      expect hole.best(from, to) == expected
+      expect plain.best_in_one_pass(grades, cutoff, from, to) == expected
     }
   }
 }
@@ -45,5 +48,58 @@ test "samples are refused exactly when one has no length or two overlap" (
     expect Hole.new(samples, 0).best(0, 4) == plain.best(plain.unit_grades(samples), 0, 0, 4)
   } else {
     expect Hole.new(samples, 0) fails _
+  }
+}
+
+// Generated lists are too short to fill a tree, so long holes are drawn from a seed. Each kind of
+// ground stresses something else: ties far apart, long flat runs, gaps, or the widest totals.
+table Ground | cutoff: Int | grades: List<Int>              | missing_percent: Int {
+  balanced   | 1           | [0, 1, 2]                      | 0
+  poor       | 3           | [0, 0, 1, 4, 5]                | 1
+  flat       | 1           | [0, 1, 1, 1, 1, 1, 1, 1, 1, 2] | 0
+  rich       | 1           | [0, 2, 3]                      | 2
+  broken     | 0           | [0, 1, 2]                      | 40
+  extreme    | 1 << 30     | [0, 1 << 30, max_grade]        | 1
+}
+
+fn long_hole(ground: Ground, count: Int, edit rng: random.Rng) -> List<Sample> {
+  var samples = List<Sample>(), depth = rng.below(3)
+  for _ in 0..count {
+    if rng.below(100) < ground.missing_percent { depth += 1 + rng.below(3) }
+    to = depth + 1 + rng.below(3)
+    samples.push(Sample { from: depth, to, grade: ground.grades[rng.below(ground.grades.size)] })
+    depth = to
+  }
+
+  samples
+}
+
+test "long holes agree with the plain version" (seed: u32, ground: Ground) {
+  var rng = random.new(seed)
+  samples = long_hole(ground, rng.below(1200), edit rng)
+  hole = Hole.new(samples, ground.cutoff)
+  grades = plain.unit_grades(samples)
+  for _ in 0..40 {
+    to = rng.below(grades.size + 3)
+    from = rng.below(to + 1)
+    expect hole.best(from, to) == plain.best_in_one_pass(grades, ground.cutoff, from, to)
+  }
+}
+
+test "ranges that end at the edges of blocks agree, for each shape of tree" {
+  var rng = random.new(1)
+  for block_count in 1..=9 {
+    for spare in [-2, -1, 0] {
+      count = 32 * block_count + spare
+      samples = List.filled_by(count, i => Sample { from: i, to: i + 1, grade: rng.below(3) })
+      hole = Hole.new(samples, 1)
+      grades = plain.unit_grades(samples)
+      edges = List.filled_by(count + 1, i => i).filter(depth => (depth + 1) % 32 <= 2)
+      for i, to in edges {
+        for from in edges[..i] {
+          expect hole.best(from, to) == plain.best_in_one_pass(grades, 1, from, to)
+        }
+      }
+    }
   }
 }

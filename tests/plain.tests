@@ -32,6 +32,24 @@ pub fn best(grades: [Int?], cutoff: Int, from: Int, to: Int) -> Stretch? {
   winner
 }
 
+// Gives the same answer as `best` in one pass, for holes that are too long to try every pair. It
+// keeps the best stretch that ends at each depth, and starts afresh when that's worth nothing.
+pub fn best_in_one_pass(grades: [Int?], cutoff: Int, from: Int, to: Int) -> Stretch? {
+  var winner: Stretch? = none, top = from, score = 0
+  for bottom in from + 1..=min(to, grades.size) {
+    score = if grades[bottom - 1] is some(grade) { score + grade - cutoff } else { 0 }
+    length = bottom - top
+    if score <= 0 {
+      (top, score) = (bottom, 0)
+    } else if beats(score, length, top, winner) {
+      average_grade = (2 * (score + cutoff * length) + length) / (2 * length)
+      winner = Stretch { from: top, to: bottom, length, average_grade, score }
+    }
+  }
+
+  winner
+}
+
 fn beats(score: Int, length: Int, top: Int, winner: Stretch?) -> Bool {
   other = winner else return true
   (-score, length, top) < (-other.score, other.length, other.from)

@@ -33,8 +33,6 @@ pub type Blocks {
   pub readonly size: Size,
 }
 
-pub fn Blocks.block_count(self) -> Size { @headers.size }
-
 // A first depth takes 4 bytes, and a Header takes 16.
 pub fn Blocks.byte_size(self) -> Int { 4 * @first_depths.size + 16 * @headers.size + @bytes.size }
 

@@ -4,9 +4,9 @@
 // total from its first point to its last. The best stretch that ends at a point therefore starts at
 // the lowest total so far.
 
-import ./blocks { Blocks, Position }
+import ./blocks { Blocks, Position, block_size }
 
-pub data Point { position: Position, total: Int }
+data Point { position: Position, total: Int }
 
 // One end of a range. A range may end between two stored points. Its End then has the position of
 // the one outside the range, but the depth and the total of the place where it was cut.
@@ -15,7 +15,19 @@ pub data End { position: Position, depth: Int, total: Int }
 pub data Range { first: End, last: End }
 
 // A stretch and its score. One that starts where it ends scores 0, and stands for no stretch.
-pub data Rise { start: Position, end: Position, score: Int }
+data Rise { start: Position, end: Position, score: Int }
+
+// All that a walk needs to know about a run of points. It has only positions, since their totals
+// and depths can be read from the blocks.
+pub data Node {
+  // The best beginning ends here, at the shallowest of the highest points.
+  peak: u32,
+  // The best ending starts here, at the deepest of the lowest points.
+  trough: u32,
+  // The best middle, which is the best stretch inside the run.
+  start: u32,
+  end: u32,
+}
 
 pub type Walk {
   blocks: read Blocks,
@@ -33,7 +45,14 @@ pub inline fn Walk.new(blocks: Blocks, range: Range) -> Walk {
 
 // Walks over the stored points from start up to, but not including, end.
 pub inline fn Walk.scan(edit self, start: Int, end: Int) {
-  for position in start..end { @step(Point { position, total: @blocks.total(position) }) }
+  for position in start..end { @step(stored_point(@blocks, position)) }
+}
+
+// Has the same effect as walking over each of the node's points.
+pub inline fn Walk.skip(edit self, node: Node) {
+  @offer(rise(@trough, stored_point(@blocks, node.peak)))
+  @offer(rise(stored_point(@blocks, node.start), stored_point(@blocks, node.end)))
+  @lower_trough(stored_point(@blocks, node.trough))
 }
 
 // Walks on to the range's last point, and returns the best stretch unless none scores above 0.
@@ -44,21 +63,25 @@ pub inline fn Walk.finish(edit self) -> Range? {
 }
 
 inline fn Walk.step(edit self, point: Point) {
-  @offer(Rise { start: @trough.position, end: point.position, score: point.total - @trough.total })
+  @offer(rise(@trough, point))
+  @lower_trough(point)
+}
+
+inline fn Walk.lower_trough(edit self, point: Point) {
   if point.total <= @trough.total { @trough = point }
 }
 
 // Of two stretches with the same score and length, the shallower is offered first, and so it stays.
-inline fn Walk.offer(edit self, rise: Rise) {
-  if rise.score > @best.score {
-    @best = rise
-  } else if rise.score == @best.score and rise.score > 0 and @length(rise) < @length(@best) {
-    @best = rise
+inline fn Walk.offer(edit self, other: Rise) {
+  if other.score > @best.score {
+    @best = other
+  } else if other.score == @best.score and other.score > 0 and @length(other) < @length(@best) {
+    @best = other
   }
 }
 
-inline fn Walk.length(self, rise: Rise) -> Int {
-  @end_at(rise.end).depth - @end_at(rise.start).depth
+inline fn Walk.length(self, stretch: Rise) -> Int {
+  @end_at(stretch.end).depth - @end_at(stretch.start).depth
 }
 
 inline fn Walk.end_at(self, position: Position) -> End {
@@ -67,7 +90,52 @@ inline fn Walk.end_at(self, position: Position) -> End {
   stored_end(@blocks, position)
 }
 
-pub inline fn stored_end(blocks: Blocks, position: Position) -> End {
+// Returns the node for the block that begins at this position.
+pub fn leaf(blocks: Blocks, first: Position) -> Node {
+  var peak = stored_point(blocks, first)
+  for position in first + 1..first + block_size {
+    point = stored_point(blocks, position)
+    if point.total > peak.total { peak = point }
+  }
+
+  var walker = Walk.at(blocks, first)
+  walker.scan(first + 1, first + block_size)
+  walker.to_node(peak.position)
+}
+
+// Returns the node for two runs of points, of which the upper ends just before the lower begins.
+pub fn join(blocks: Blocks, upper: Node, lower: Node) -> Node {
+  var walker = Walk.at(blocks, upper.trough)
+  walker.best = rise(stored_point(blocks, upper.start), stored_point(blocks, upper.end))
+  walker.skip(lower)
+  is_lower_higher = blocks.total(lower.peak) > blocks.total(upper.peak)
+  walker.to_node(if is_lower_higher { lower.peak } else { upper.peak })
+}
+
+// Starts a walk at a stored point, with no sample cut.
+inline fn Walk.at(blocks: Blocks, position: Position) -> Walk {
+  first = stored_end(blocks, position)
+  Walk.new(blocks, Range { first, last: first })
+}
+
+inline fn Walk.to_node(self, peak: Position) -> Node {
+  Node {
+    peak: u32(peak),
+    trough: u32(@trough.position),
+    start: u32(@best.start),
+    end: u32(@best.end),
+  }
+}
+
+inline fn rise(start: Point, end: Point) -> Rise {
+  Rise { start: start.position, end: end.position, score: end.total - start.total }
+}
+
+inline fn stored_point(blocks: Blocks, position: Position) -> Point {
+  Point { position, total: blocks.total(position) }
+}
+
+inline fn stored_end(blocks: Blocks, position: Position) -> End {
   End { position, depth: blocks.depth(position), total: blocks.total(position) }
 }
 
