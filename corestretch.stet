@@ -72,6 +72,45 @@ pub fn Hole.best(self, from: Depth, to: Depth) -> Stretch? {
   to_stretch(try @tree.best(range), @cutoff)
 }
 
+// Returns up to `count` separate stretches between two depths, best first. The first is the one
+// that `best` returns, and each of the others is the best in what the earlier ones left. There are
+// fewer only if no rock above the cutoff is left.
+pub fn Hole.best_few(self, from: Depth, to: Depth, count: Size) -> List<Stretch> {
+  claim result.size <= count
+  tested claim result.all(stretch => min(from, to) <= stretch.from < stretch.to <= max(from, to))
+  tested claim every i, one in result {
+    every other in result[..i] { one.to < other.from or other.to < one.from }
+  }
+
+  var stretches = List<Stretch>(), remainders = Heap<Remainder>()
+  range = @tree.range_between(min(from, to), max(from, to)) else return []
+  @add_remainder(range, edit remainders)
+  while stretches.size < count {
+    Remainder { whole, best } = remainders.pop(has_better) else break
+    stretches.push(to_stretch(best, @cutoff))
+    if stretches.size < count {
+      @add_remainder(Range { first: whole.first, last: best.first }, edit remainders)
+      @add_remainder(Range { first: best.last, last: whole.last }, edit remainders)
+    }
+  }
+
+  stretches
+}
+
+// A part of the range in which nothing has been reported yet, and the best stretch in it.
+type Remainder { whole: Range, best: Range }
+
+fn Hole.add_remainder(self, whole: Range, edit remainders: Heap<Remainder>) {
+  if whole.length() > 0 and @tree.best(whole) is some(best) {
+    remainders.push(Remainder { whole, best }, has_better)
+  }
+}
+
+fn has_better(a: Remainder, b: Remainder) -> Bool {
+  if a.best.score() != b.best.score() { return a.best.score() > b.best.score() }
+  (a.best.length(), a.best.first.depth) < (b.best.length(), b.best.first.depth)
+}
+
 // Whether each sample has some length, and ends before the next one begins.
 fn is_in_order(samples: [Sample]) -> Bool {
   var depth = 0
@@ -117,8 +156,8 @@ fn pack(samples: [Sample], cutoff: Grade) -> Blocks {
 }
 
 fn to_stretch(range: Range, cutoff: Grade) -> Stretch {
-  length = range.last.depth - range.first.depth
-  score = range.last.total - range.first.total
+  length = range.length()
+  score = range.score()
   average_grade = average(score, length, cutoff)
   Stretch { from: range.first.depth, to: range.last.depth, length, average_grade, score }
 }

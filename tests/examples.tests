@@ -59,6 +59,18 @@ test "there's no stretch where there's no rock above the cutoff" {
   expect hole_of([]).best(0, 99) is none
 }
 
+test "the best few come best first, with the same rule for ties" {
+  hole = hole_of([(0, 4, 11), (5, 7, 12), (7, 20, 0), (20, 21, 90), (22, 24, 12)])
+  all = [(20, 21), (5, 7), (22, 24), (0, 4)]
+  for count in 0..=6 {
+    found = hole.best_few(24, 0, count)
+    expect found.filter_map(stretch => ends(stretch)) == all.first_items(count)
+  }
+
+  expect hole.best_few(0, 24, 1 << 56).size == 4
+  expect hole.best_few(7, 20, 3) == [] and hole.best_few(30, 40, 3) == []
+}
+
 test "the largest depths and grades don't overflow" {
   expect hole_of([(0, max_depth, max_grade)], 0).best(0, max_depth) == Stretch {
     from: 0,

@@ -31,6 +31,7 @@ test "every range of a short hole agrees with the plain version" (pieces: Pieces
       expected = plain.best(grades, cutoff, from, to)
       expect hole.best(from, to) == expected
       expect plain.best_in_one_pass(grades, cutoff, from, to) == expected
+      expect hole.best_few(from, to, 9) == plain.best_few(grades, cutoff, from, to, 9)
     }
   }
 }
@@ -83,7 +84,33 @@ test "long holes agree with the plain version" (seed: u32, ground: Ground) {
     to = rng.below(grades.size + 3)
     from = rng.below(to + 1)
     expect hole.best(from, to) == plain.best_in_one_pass(grades, ground.cutoff, from, to)
+    count = rng.below(8)
+    expect hole.best_few(from, to, count) == plain.best_few(grades, ground.cutoff, from, to, count)
   }
+}
+
+// This asks nothing about which stretch is best, so it doesn't share a mistake in that rule.
+test "no rock is invented, counted twice or left out" (seed: u32, ground: Ground) {
+  var rng = random.new(seed)
+  var samples = long_hole(ground, rng.below(1200), edit rng)
+  var grades = plain.unit_grades(samples)
+  to = rng.below(grades.size + 1)
+  from = rng.below(to + 1)
+  rng.shuffle(edit samples)
+  for stretch in Hole.new(samples, ground.cutoff).best_few(from, to, samples.size) {
+    expect from <= stretch.from and stretch.to <= to
+    var metal = 0
+    for depth in stretch.from..stretch.to {
+      metal += grades[depth] else panic("the core at {depth} is missing, or was already reported")
+      grades[depth] = none
+    }
+
+    expect stretch.length == stretch.to - stretch.from
+    expect stretch.score == metal - ground.cutoff * stretch.length
+    expect 2 * (stretch.average_grade * stretch.length - metal).abs() <= stretch.length
+  }
+
+  expect grades[from..to].all(left => not (left is some(grade) and grade > ground.cutoff))
 }
 
 test "ranges that end at the edges of blocks agree, for each shape of tree" {

@@ -50,6 +50,24 @@ pub fn best_in_one_pass(grades: [Int?], cutoff: Int, from: Int, to: Int) -> Stre
   winner
 }
 
+// Takes the best stretch, treats its rock as missing, and looks again.
+pub fn best_few(
+  take grades: List<Int?>,
+  cutoff: Int,
+  from: Int,
+  to: Int,
+  count: Int,
+) -> List<Stretch> {
+  var stretches = List<Stretch>()
+  for _ in 0..count {
+    stretch = best_in_one_pass(grades, cutoff, from, to) else break
+    for depth in stretch.from..stretch.to { grades[depth] = none }
+    stretches.push(stretch)
+  }
+
+  stretches
+}
+
 fn beats(score: Int, length: Int, top: Int, winner: Stretch?) -> Bool {
   other = winner else return true
   (-score, length, top) < (-other.score, other.length, other.from)

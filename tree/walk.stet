@@ -14,6 +14,9 @@ pub data End { position: Position, depth: Int, total: Int }
 
 pub data Range { first: End, last: End }
 
+pub fn Range.length(self) -> Int { @last.depth - @first.depth }
+pub fn Range.score(self) -> Int { @last.total - @first.total }
+
 // A stretch and its score. One that starts where it ends scores 0, and stands for no stretch.
 data Rise { start: Position, end: Position, score: Int }
 
