@@ -1,0 +1,35 @@
+// Times the package beside a plain scan, on holes of several sizes.
+
+import corestretch { Hole, Sample }
+import random
+import ./ground
+
+fn main() {
+  var rng = random.new(1)
+  for count in [2000, 100_000, 4_000_000] { report("gold", ground.gold(count, edit rng), edit rng) }
+  report("ties", ground.ties(4_000_000, edit rng), edit rng)
+}
+
+fn report(name: Str, samples: [Sample], edit rng: random.Rng) {
+  start = Clock.monotonic()
+  hole = Hole.new(samples, ground.cutoff)
+  building = Clock.monotonic() - start
+  bytes_each = (F64(hole.byte_size()) / F64(samples.size)).to_fixed(1)
+  Console.print("{name}, {samples.size} samples: built in {building}, {bytes_each} bytes a sample")
+
+  ranges = List.filled_by(200_000, _ => ground.any_range(samples, edit rng))
+  time("best", ranges, (from, to) => hole.best(from, to)?.from else 0)
+  time("best 5", ranges, (from, to) => hole.best_few(from, to, 5).size)
+  time("scan", ranges.first_items(400_000_000 / samples.size), (from, to) => {
+    ground.scan(samples, from, to)?.0 else 0
+  })
+}
+
+// The answers are summed and printed so that the compiler can't drop the work.
+fn time(name: Str, ranges: [(Int, Int)], query: fn(Int, Int) -> Int) {
+  var checksum = 0
+  start = Clock.monotonic()
+  for (from, to) in ranges { checksum += query(from, to) }
+  nanoseconds = (Clock.monotonic() - start).micros() * 1000 / ranges.size
+  Console.print("  {name.pad_end(6)} {"{nanoseconds}".pad_start(9)} ns  (checksum {checksum})")
+}
