@@ -34,6 +34,18 @@ test "a tie counts only the length that's inside the range" {
   expect ends(hole.best(0, 11)) == (9, 11)
 }
 
+test "a tie is settled in the same way between stretches that are blocks apart" {
+  for shorter in 0..256 by 8 {
+    for longer in 4..256 by 8 {
+      rows = List.filled_by(256, i => {
+        (i, i + 1, if i == shorter { 12 } else if longer <= i < longer + 2 { 11 } else { 0 })
+      })
+
+      expect ends(hole_of(rows).best(0, 256)) == (shorter, shorter + 1)
+    }
+  }
+}
+
 test "rock at the cutoff is left off both ends" {
   expect ends(hole_of([(0, 1, 10), (1, 2, 11), (2, 3, 10)]).best(0, 3)) == (1, 2)
 }

@@ -19,6 +19,7 @@ type Width = u8 where 1 <= it <= 8
 
 type Header {
   lowest_total: Int,
+  highest_total: Int,
   // Where the block's bytes begin. It counts in units of block_size bytes, to fit in 32 bits.
   start: u32,
   depth_width: Width,
@@ -33,8 +34,8 @@ pub type Blocks {
   pub readonly size: Size,
 }
 
-// A first depth takes 4 bytes, and a Header takes 16.
-pub fn Blocks.byte_size(self) -> Int { 4 * @first_depths.size + 16 * @headers.size + @bytes.size }
+// A first depth takes 4 bytes, and a Header takes 24.
+pub fn Blocks.byte_size(self) -> Int { 4 * @first_depths.size + 24 * @headers.size + @bytes.size }
 
 pub inline fn Blocks.depth(self, position: Position) -> Int {
   header = @headers[position / block_size]
@@ -46,6 +47,28 @@ pub inline fn Blocks.total(self, position: Position) -> Int {
   header = @headers[position / block_size]
   end = header.offset(position % block_size + 1)
   header.lowest_total + read_before(@bytes, end, header.total_width)
+}
+
+// These return the extremes of the block that has this position. They don't read its bytes, which
+// in a long hole saves a cache miss.
+pub inline fn Blocks.lowest_near(self, position: Position) -> Int {
+  @headers[position / block_size].lowest_total
+}
+
+pub inline fn Blocks.highest_near(self, position: Position) -> Int {
+  @headers[position / block_size].highest_total
+}
+
+// Calls visit with the position and total of each point in start..end, which is within one block.
+pub inline fn Blocks.each_total(self, start: Position, end: Int, visit: fn(Position, Int)) {
+  require start <= end <= (start / block_size + 1) * block_size
+
+  header = copy @headers[start / block_size]
+  var at = header.offset(start % block_size)
+  for position in start..end {
+    at += header.point_width()
+    visit(position, header.lowest_total + read_before(@bytes, at, header.total_width))
+  }
 }
 
 // Returns the position of the last point that is no deeper than the depth.
@@ -65,8 +88,10 @@ pub fn Blocks.locate(self, depth: Int) -> Position {
 
 // Where the block's point of this index begins in the bytes.
 inline fn Header.offset(self, index: Int) -> Int {
-  padding + Int(@start) * block_size + index * (Int(@depth_width) + @total_width)
+  padding + Int(@start) * block_size + index * @point_width()
 }
+
+inline fn Header.point_width(self) -> Int { Int(@depth_width) + @total_width }
 
 inline fn read_before(bytes: [u8], end: Int, width: Width) -> Int {
   Int(bytes.load_le64(end - 8) >> (64 - 8 * Int(width)))
@@ -112,6 +137,7 @@ fn Blocks.append(edit self, depths: [u32; block_size], totals: [Int; block_size]
 
   header = Header {
     lowest_total,
+    highest_total,
     start: u32((@bytes.size - padding) / block_size),
     depth_width: width_for(depths[block_size - 1] - depths[0]),
     total_width: width_for(u64(highest_total - lowest_total)),

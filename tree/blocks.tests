@@ -11,7 +11,7 @@ fn unpack(blocks: Blocks) -> List<(u32, Int)> {
 test "the layout, worked by hand" {
   blocks = pack([(100, 5), (103, -2), (110, 300)])
   expect blocks.bytes[padding..padding + 9] == [0, 7, 0, 3, 0, 0, 10, 46, 1]
-  expect blocks.byte_size() == 4 + 16 + padding + 32 * 3
+  expect blocks.byte_size() == 4 + 24 + padding + 32 * 3
 }
 
 test "points read back as they were pushed" (steps: List<(u16, i32)>) {
@@ -44,4 +44,14 @@ test "a depth is located at the last point that is no deeper" {
   for depth in 10..400 {
     expect blocks.locate(depth) == min((depth - 10) / 3, size - 1)
   }
+}
+
+test "a block knows its extremes, and lists its totals" {
+  blocks = pack(List.filled_by(40, i => (u32(i), 5 - i)))
+  expect (blocks.lowest_near(7), blocks.highest_near(7)) == (-26, 5)
+  expect (blocks.lowest_near(32), blocks.highest_near(32)) == (-34, -27)
+
+  var seen = List<(Int, Int)>()
+  blocks.each_total(33, 35, (position, total) => seen.push((position, total)))
+  expect seen == [(33, -28), (34, -29)]
 }

@@ -38,9 +38,9 @@ pub fn Tree.best(self, range: Range) -> Range? {
   end = range.last.position
   first_block = start.ceil_div(block_size)
   end_block = end / block_size
-  if first_block >= end_block {
+  if first_block > end_block {
     walker.scan(start, end)
-    return walker.finish()
+    return walker.finish(range)
   }
 
   walker.scan(start, first_block * block_size)
@@ -55,5 +55,5 @@ pub fn Tree.best(self, range: Range) -> Range? {
   }
 
   walker.scan(end_block * block_size, end)
-  walker.finish()
+  walker.finish(range)
 }

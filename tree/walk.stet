@@ -4,6 +4,7 @@
 // total from its first point to its last. The best stretch that ends at a point therefore starts at
 // the lowest total so far.
 
+import hint
 import ./blocks { Blocks, Position, block_size }
 
 data Point { position: Position, total: Int }
@@ -34,35 +35,51 @@ pub data Node {
 
 pub type Walk {
   blocks: read Blocks,
-  range: Range,
+  // Only what lies between these depths counts toward a stretch's length.
+  top: Int,
+  bottom: Int,
   // The deepest of the lowest points so far, since a stretch from there is the shortest.
   trough: Point,
   best: Rise,
 }
 
 pub inline fn Walk.new(blocks: Blocks, range: Range) -> Walk {
-  End { position, total, .. } = range.first
-  best = Rise { start: position, end: position, score: 0 }
-  Walk { blocks, range, trough: Point { position, total }, best }
+  trough = Point { position: range.first.position, total: range.first.total }
+  Walk {
+    blocks,
+    top: range.first.depth,
+    bottom: range.last.depth,
+    trough,
+    best: rise(trough, trough),
+  }
 }
 
-// Walks over the stored points from start up to, but not including, end.
-pub inline fn Walk.scan(edit self, start: Int, end: Int) {
-  for position in start..end { @step(stored_point(@blocks, position)) }
+// Walks over the stored points in start..end, which is within one block.
+pub inline fn Walk.scan(edit self, start: Position, end: Int) {
+  @blocks.each_total(start, end, (position, total) => @step(Point { position, total }))
 }
 
 // Has the same effect as walking over each of the node's points.
 pub inline fn Walk.skip(edit self, node: Node) {
-  @offer(rise(@trough, stored_point(@blocks, node.peak)))
-  @offer(rise(stored_point(@blocks, node.start), stored_point(@blocks, node.end)))
-  @lower_trough(stored_point(@blocks, node.trough))
+  // A node covers whole blocks, so its peak and its trough are also those of their own blocks.
+  @offer(rise(@trough, Point { position: node.peak, total: @blocks.highest_near(node.peak) }))
+  @lower_trough(Point { position: node.trough, total: @blocks.lowest_near(node.trough) })
+
+  // The middle is only unpacked if it could win.
+  if @blocks.highest_near(node.end) - @blocks.lowest_near(node.start) >= @best.score {
+    @offer(middle(@blocks, node))
+  }
 }
 
 // Walks on to the range's last point, and returns the best stretch unless none scores above 0.
-pub inline fn Walk.finish(edit self) -> Range? {
-  @step(Point { position: @range.last.position, total: @range.last.total })
-  if @best.score == 0 { return none }
-  Range { first: @end_at(@best.start), last: @end_at(@best.end) }
+pub inline fn Walk.finish(edit self, range: Range) -> Range? {
+  @step(Point { position: range.last.position, total: range.last.total })
+  Rise { start, end, score } = @best
+  if score == 0 { return none }
+  Range {
+    first: if start == range.first.position { range.first } else { stored_end(@blocks, start) },
+    last: if end == range.last.position { range.last } else { stored_end(@blocks, end) },
+  }
 }
 
 inline fn Walk.step(edit self, point: Point) {
@@ -78,47 +95,42 @@ inline fn Walk.lower_trough(edit self, point: Point) {
 inline fn Walk.offer(edit self, other: Rise) {
   if other.score > @best.score {
     @best = other
-  } else if other.score == @best.score and other.score > 0 and @length(other) < @length(@best) {
-    @best = other
+  } else if other.score == @best.score and other.score > 0 {
+    if length(@blocks, other, @top, @bottom) < length(@blocks, @best, @top, @bottom) {
+      @best = other
+    }
   }
 }
 
-inline fn Walk.length(self, stretch: Rise) -> Int {
-  @end_at(stretch.end).depth - @end_at(stretch.start).depth
-}
-
-inline fn Walk.end_at(self, position: Position) -> End {
-  if position == @range.first.position { return @range.first }
-  if position == @range.last.position { return @range.last }
-  stored_end(@blocks, position)
+fn length(blocks: Blocks, stretch: Rise, top: Int, bottom: Int) -> Int {
+  // Only ties need this, and inside the walk's loops it would crowd their registers.
+  hint.no_inline()
+  min(blocks.depth(stretch.end), bottom) - max(blocks.depth(stretch.start), top)
 }
 
 // Returns the node for the block that begins at this position.
 pub fn leaf(blocks: Blocks, first: Position) -> Node {
-  var peak = stored_point(blocks, first)
-  for position in first + 1..first + block_size {
-    point = stored_point(blocks, position)
-    if point.total > peak.total { peak = point }
-  }
+  var peak = stored_point(blocks, first), walker = Walk.uncut(blocks, peak, rise(peak, peak))
+  blocks.each_total(first + 1, first + block_size, (position, total) => {
+    point = Point { position, total }
+    walker.step(point)
+    if total > peak.total { peak = point }
+  })
 
-  var walker = Walk.at(blocks, first)
-  walker.scan(first + 1, first + block_size)
   walker.to_node(peak.position)
 }
 
 // Returns the node for two runs of points, of which the upper ends just before the lower begins.
 pub fn join(blocks: Blocks, upper: Node, lower: Node) -> Node {
-  var walker = Walk.at(blocks, upper.trough)
-  walker.best = rise(stored_point(blocks, upper.start), stored_point(blocks, upper.end))
+  var walker = Walk.uncut(blocks, stored_point(blocks, upper.trough), middle(blocks, upper))
   walker.skip(lower)
-  is_lower_higher = blocks.total(lower.peak) > blocks.total(upper.peak)
+  is_lower_higher = blocks.highest_near(lower.peak) > blocks.highest_near(upper.peak)
   walker.to_node(if is_lower_higher { lower.peak } else { upper.peak })
 }
 
-// Starts a walk at a stored point, with no sample cut.
-inline fn Walk.at(blocks: Blocks, position: Position) -> Walk {
-  first = stored_end(blocks, position)
-  Walk.new(blocks, Range { first, last: first })
+// Returns a walk in which every sample counts whole.
+inline fn Walk.uncut(blocks: Blocks, trough: Point, best: Rise) -> Walk {
+  Walk { blocks, top: 0, bottom: Int.max_value(), trough, best }
 }
 
 inline fn Walk.to_node(self, peak: Position) -> Node {
@@ -128,6 +140,10 @@ inline fn Walk.to_node(self, peak: Position) -> Node {
     start: u32(@best.start),
     end: u32(@best.end),
   }
+}
+
+inline fn middle(blocks: Blocks, node: Node) -> Rise {
+  rise(stored_point(blocks, node.start), stored_point(blocks, node.end))
 }
 
 inline fn rise(start: Point, end: Point) -> Rise {
