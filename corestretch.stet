@@ -49,6 +49,8 @@ pub type Hole { pub readonly cutoff: Grade, tree: Tree }
 
 // The samples may be in any order, but are only copied if they aren't in order of depth.
 pub fn Hole.new(samples: [Sample], cutoff: Grade) -> Hole fails BadSample {
+  claim succeeds == are_sound(samples)
+
   blocks = if is_in_order(samples) {
     pack(samples, cutoff)
   } else {
@@ -77,7 +79,7 @@ pub fn Hole.best(self, from: Depth, to: Depth) -> Stretch? {
 // fewer only if no rock above the cutoff is left.
 pub fn Hole.best_few(self, from: Depth, to: Depth, count: Size) -> List<Stretch> {
   claim result.size <= count
-  tested claim result.all(stretch => min(from, to) <= stretch.from < stretch.to <= max(from, to))
+  tested claim every one in result { min(from, to) <= one.from < one.to <= max(from, to) }
   tested claim every i, one in result {
     every other in result[..i] { one.to < other.from or other.to < one.from }
   }
@@ -111,10 +113,24 @@ fn has_better(a: Remainder, b: Remainder) -> Bool {
   (a.best.length(), a.best.first.depth) < (b.best.length(), b.best.first.depth)
 }
 
+// Whether each sample has some length, and no two share any depth.
+spec fn are_sound(samples: [Sample]) -> Bool {
+  (every sample in samples { sample.from < sample.to }) and every i, one in samples {
+    every j, other in samples { i == j or one.to <= other.from or other.to <= one.from }
+  }
+}
+
 // Whether each sample has some length, and ends before the next one begins.
 fn is_in_order(samples: [Sample]) -> Bool {
+  claim if result { are_sound(samples) }
+
   var depth = 0
-  for sample in samples {
+  for index, sample in samples {
+    invariant every i in 0..index { samples[i].from < samples[i].to <= depth }
+    invariant every i in 0..index {
+      every j in 0..i { samples[j].to <= samples[i].from }
+    }
+
     if not (depth <= sample.from < sample.to) { return false }
     depth = sample.to
   }
@@ -123,7 +139,15 @@ fn is_in_order(samples: [Sample]) -> Bool {
 }
 
 fn check_sorted(samples: [Sample]) fails BadSample {
+  proved require every i in 1..samples.size { samples[i - 1].from <= samples[i].from }
+  claim succeeds == are_sound(samples)
+
   for index, sample in samples {
+    invariant every i in 0..index { samples[i].from < samples[i].to <= samples[index - 1].to }
+    invariant every i in 0..index {
+      every j in 0..i { samples[j].to <= samples[i].from }
+    }
+
     if sample.from >= sample.to { fail :no_length(sample) }
     if index > 0 and samples[index - 1].to > sample.from {
       fail :overlap(samples[index - 1], sample)
