@@ -125,12 +125,7 @@ fn is_in_order(samples: [Sample]) -> Bool {
   claim if result { are_sound(samples) }
 
   var depth = 0
-  for index, sample in samples {
-    invariant every i in 0..index { samples[i].from < samples[i].to <= depth }
-    invariant every i in 0..index {
-      every j in 0..i { samples[j].to <= samples[i].from }
-    }
-
+  for sample in samples {
     if not (depth <= sample.from < sample.to) { return false }
     depth = sample.to
   }
@@ -143,11 +138,6 @@ fn check_sorted(samples: [Sample]) fails BadSample {
   claim succeeds == are_sound(samples)
 
   for index, sample in samples {
-    invariant every i in 0..index { samples[i].from < samples[i].to <= samples[index - 1].to }
-    invariant every i in 0..index {
-      every j in 0..i { samples[j].to <= samples[i].from }
-    }
-
     if sample.from >= sample.to { fail :no_length(sample) }
     if index > 0 and samples[index - 1].to > sample.from {
       fail :overlap(samples[index - 1], sample)
