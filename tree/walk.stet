@@ -4,7 +4,6 @@
 // total from its first point to its last. The best stretch that ends at a point therefore starts at
 // the lowest total so far.
 
-import hint
 import ./blocks { Blocks, Position, block_size }
 
 data Point { position: Position, total: Int }
@@ -103,8 +102,6 @@ inline fn Walk.offer(edit self, other: Rise) {
 }
 
 fn length(blocks: Blocks, stretch: Rise, top: Int, bottom: Int) -> Int {
-  // Only ties need this, and inside the walk's loops it would crowd their registers.
-  hint.no_inline()
   min(blocks.depth(stretch.end), bottom) - max(blocks.depth(stretch.start), top)
 }
 
