@@ -1,5 +1,5 @@
 import random
-import ../corestretch { Hole, Sample, max_grade }
+import ../corestretch { Hole, Sample, Stretch, max_depth, max_grade }
 import ./plain
 
 // With so few lengths and grades, ties are common.
@@ -129,4 +129,26 @@ test "ranges that end at the edges of blocks agree, for each shape of tree" {
       }
     }
   }
+}
+
+// The plain version can't reach the deepest holes, whose points are packed at the greatest widths.
+test "a change to smaller units of depth finds the same rock" (seed: u32, ground: Ground) {
+  var rng = random.new(seed)
+  samples = long_hole(ground, 1 + rng.below(600), edit rng)
+  bottom = samples[samples.size - 1].to
+  scale = max_depth / bottom
+  scaled =
+    samples.map(sample => Sample { ..sample, from: sample.from * scale, to: sample.to * scale })
+  to = rng.below(bottom + 1)
+  from = rng.below(to + 1)
+
+  found = Hole.new(scaled, ground.cutoff).best_few(from * scale, to * scale, 5)
+  expected = plain.best_few(plain.unit_grades(samples), ground.cutoff, from, to, 5)
+  expect found == expected.map(stretch => Stretch {
+    from: stretch.from * scale,
+    to: stretch.to * scale,
+    length: stretch.length * scale,
+    average_grade: stretch.average_grade,
+    score: stretch.score * scale,
+  })
 }
