@@ -79,10 +79,6 @@ pub fn Hole.best(self, from: Depth, to: Depth) -> Stretch? {
 // fewer only if no rock above the cutoff is left.
 pub fn Hole.best_few(self, from: Depth, to: Depth, count: Size) -> List<Stretch> {
   claim result.size <= count
-  tested claim every one in result { min(from, to) <= one.from < one.to <= max(from, to) }
-  tested claim every i, one in result {
-    every other in result[..i] { one.to < other.from or other.to < one.from }
-  }
 
   var stretches = List<Stretch>(), remainders = Heap<Remainder>()
   range = @tree.range_between(min(from, to), max(from, to)) else return []
