@@ -6,9 +6,8 @@
 
 pub module
 
-import ./tree/blocks { Blocks, Packer }
-import ./tree/tree { Tree }
-import ./tree/walk { Range }
+import ./search { Search }
+import ./tree/point { Narrow, Wide }
 
 // These limits are what lets any length times any grade fit in an Int.
 pub const max_depth = (1 << 32) - 1
@@ -45,13 +44,16 @@ BadSample is Shown {
 fn depths_of(sample: Sample) -> Text { "from {sample.from} to {sample.to}" }
 
 // One hole's samples, scored against one cutoff. It doesn't change once it's built.
-pub type Hole { pub readonly cutoff: Grade, tree: Tree }
+pub type Hole { pub readonly cutoff: Grade, packed: Packed }
+
+// Narrow points take half the memory and less time, and have room for nearly any real hole.
+type Packed = narrow(Search<Narrow>) | wide(Search<Wide>)
 
 // The samples may be in any order, but are only copied if they aren't in order of depth.
 pub fn Hole.new(samples: [Sample], cutoff: Grade) -> Hole fails BadSample {
-  claim succeeds == are_sound(samples)
+  tested claim succeeds == are_sound(samples)
 
-  blocks = if is_in_order(samples) {
+  packed = if is_in_order(samples) {
     pack(samples, cutoff)
   } else {
     var sorted = copy samples
@@ -60,53 +62,37 @@ pub fn Hole.new(samples: [Sample], cutoff: Grade) -> Hole fails BadSample {
     pack(sorted, cutoff)
   }
 
-  Hole { cutoff, tree: Tree.new(blocks) }
+  Hole { cutoff, packed }
 }
 
 // Returns how many bytes of heap the hole holds.
-pub fn Hole.byte_size(self) -> Int { @tree.byte_size() }
+pub fn Hole.byte_size(self) -> Int {
+  match @packed {
+    :narrow(narrow) => narrow.byte_size()
+    :wide(wide) => wide.byte_size()
+  }
+}
 
 // Returns the stretch with the highest score between two depths, which may be in either order. A
 // tie goes to the shorter stretch, and then to the shallower. A sample that's partly in the range
 // counts for that part. Returns none if no rock in the range is above the cutoff.
 pub fn Hole.best(self, from: Depth, to: Depth) -> Stretch? {
-  range = try @tree.range_between(min(from, to), max(from, to))
-  to_stretch(try @tree.best(range), @cutoff)
+  match @packed {
+    :narrow(narrow) => narrow.best(min(from, to), max(from, to))
+    :wide(wide) => wide.best(min(from, to), max(from, to))
+  }
 }
 
 // Returns up to `count` separate stretches between two depths, best first. The first is the one
 // that `best` returns, and each of the others is the best in what the earlier ones left. There are
 // fewer only if no rock above the cutoff is left.
 pub fn Hole.best_few(self, from: Depth, to: Depth, count: Size) -> List<Stretch> {
-  claim result.size <= count
+  tested claim result.size <= count
 
-  var stretches = List<Stretch>(), remainders = Heap<Remainder>()
-  range = @tree.range_between(min(from, to), max(from, to)) else return []
-  @add_remainder(range, edit remainders)
-  while stretches.size < count {
-    Remainder { whole, best } = remainders.pop(has_better) else break
-    stretches.push(to_stretch(best, @cutoff))
-    if stretches.size < count {
-      @add_remainder(Range { first: whole.first, last: best.first }, edit remainders)
-      @add_remainder(Range { first: best.last, last: whole.last }, edit remainders)
-    }
+  match @packed {
+    :narrow(narrow) => narrow.best_few(min(from, to), max(from, to), count)
+    :wide(wide) => wide.best_few(min(from, to), max(from, to), count)
   }
-
-  stretches
-}
-
-// A part of the range in which nothing has been reported yet, and the best stretch in it.
-type Remainder { whole: Range, best: Range }
-
-fn Hole.add_remainder(self, whole: Range, edit remainders: Heap<Remainder>) {
-  if whole.length() > 0 and @tree.best(whole) is some(best) {
-    remainders.push(Remainder { whole, best }, has_better)
-  }
-}
-
-fn has_better(a: Remainder, b: Remainder) -> Bool {
-  if a.best.score() != b.best.score() { return a.best.score() > b.best.score() }
-  (a.best.length(), a.best.first.depth) < (b.best.length(), b.best.first.depth)
 }
 
 // Whether each sample has some length, and no two share any depth.
@@ -141,43 +127,7 @@ fn check_sorted(samples: [Sample]) fails BadSample {
   }
 }
 
-// Stores a point at each end of each sample, with the running total of the scores above it.
-//
-// Across missing core, the total falls to the lowest that it has ever been. A stretch that crossed
-// it would then score no more than its own part below, which is shorter. So no such stretch ever
-// wins, and the search needn't know where core is missing.
-//
-// Totals can't overflow. They fall by at most the cutoff for each unit of depth, and rise by at
-// most max_grade less the cutoff, so any two are within max_depth * max_grade of each other.
-fn pack(samples: [Sample], cutoff: Grade) -> Blocks {
-  var packer = Packer.new(), total = 0, lowest_total = 0
-  for index, sample in samples {
-    if index == 0 or sample.from > samples[index - 1].to {
-      total = lowest_total
-      packer.push(u32(sample.from), total)
-    }
-
-    total += (sample.to - sample.from) * (sample.grade - cutoff)
-    lowest_total = min(lowest_total, total)
-    packer.push(u32(sample.to), total)
-  }
-
-  packer.finish()
-}
-
-fn to_stretch(range: Range, cutoff: Grade) -> Stretch {
-  length = range.length()
-  score = range.score()
-  average_grade = average(score, length, cutoff)
-  Stretch { from: range.first.depth, to: range.last.depth, length, average_grade, score }
-}
-
-fn average(score: Int, length: Int, cutoff: Grade) -> Int {
-  require score > 0, length > 0
-
-  // The sum of each length times its grade is `metal`, and the result is nearest to metal / length.
-  spec metal = score + cutoff * length
-  claim (2 * result - 1) * length <= 2 * metal < (2 * result + 1) * length
-
-  cutoff + (score + length / 2) / length
+fn pack(samples: [Sample], cutoff: Grade) -> Packed {
+  if Search<Narrow>.of(samples, cutoff) is some(narrow) { return :narrow(narrow) }
+  :wide(Search<Wide>.of(samples, cutoff) else panic("a wide point holds any depth and total"))
 }

@@ -1,0 +1,26 @@
+import ./point { Narrow, Wide }
+
+// Each row is a sample's two depths and its grade. Returns each point's depth and total.
+fn pack<P: Point>(rows: [(Int, Int, Int)]) -> List<(Int, Int)>? {
+  samples = rows.map(((from, to, grade)) => Sample { from, to, grade })
+  (try points_of<P>(samples, 10)).map(one => (one.depth(), one.total()))
+}
+
+test "the poor rock between two rich samples is one step" {
+  rows = [(0, 1, 9), (1, 3, 15), (3, 4, 11), (4, 5, 10), (5, 7, 8), (7, 8, 30), (8, 9, 0)]
+  expect pack<Narrow>(rows) == [(1, -1), (3, 9), (4, 10), (7, 6), (8, 26)]
+  expect pack<Wide>(rows) == pack<Narrow>(rows)
+}
+
+test "across missing core the total falls to its lowest" {
+  expect pack<Narrow>([(0, 1, 7), (1, 2, 30), (3, 4, 11)]) == [(1, -3), (2, 17), (3, -3), (4, -2)]
+}
+
+test "poor rock alone takes no points" { expect pack<Narrow>([(0, 1, 7), (2, 3, 10)]) == [] }
+
+test "a depth or a total that's too great is never put in a narrow point" {
+  expect pack<Narrow>([(0, (1 << 24) - 1, 11)]) == [(0, 0), ((1 << 24) - 1, (1 << 24) - 1)]
+  expect pack<Narrow>([(0, 1 << 24, 11)]) is none
+  expect pack<Narrow>([(0, 1 << 19, 9 + (1 << 19))]) is not none
+  expect pack<Narrow>([(0, 1 << 19, 10 + (1 << 19))]) is none
+}
