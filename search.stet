@@ -1,54 +1,131 @@
 // Answers a hole's queries, for either size of point.
 
-import ./corestretch { Depth, Grade, Sample, Stretch }
+import ./corestretch { Depth, Grade, Sample, Stretch, max_depth }
+import ./ranking { Ranking }
+import ./tree/few
 import ./tree/pack
 import ./tree/point { Point }
 import ./tree/tree { Tree }
-import ./tree/walk { Range }
+import ./tree/walk { End, Range }
 
-pub type Search<P: Point> { cutoff: Grade, tree: Tree<P> }
+pub type Search<P: Point> { cutoff: Grade, tree: Tree<P>, ranking: Ranking? }
 
 // Returns none if P has no room for the hole's points. The samples have to be in order.
 pub fn Search.of(samples: [Sample], cutoff: Grade) -> Search<P>? {
-  Search { cutoff, tree: Tree.new(try pack.points_of<P>(samples, cutoff)) }
+  built = Tree.new(try pack.points_of<P>(samples, cutoff))
+  if built.points.size > ranking.max_points { return Search { cutoff, tree: built, ranking: none } }
+
+  var stretches = List<Range<P>>()
+  few.each_best(built, 0, max_depth, built.points.size, found => stretches.push(found))
+  Search { cutoff, ranking: Ranking.new(built.points, stretches), tree: built }
 }
 
-pub fn Search.byte_size(self) -> Int { @tree.byte_size() }
+pub fn Search.byte_size(self) -> Int { @tree.byte_size() + (@ranking?.byte_size() else 0) }
 
-pub fn Search.best(self, top: Depth, bottom: Depth) -> Stretch? {
-  @to_stretch(try @tree.best(try @tree.range_between(top, bottom)))
+pub simd fn Search.best(self, top: Depth, bottom: Depth) -> Stretch? {
+  ranked = @ranking else return @to_stretch(try @tree.best(try @tree.range_between(top, bottom)))
+  var winner: Stretch? = none
+  ranked.each_near(@tree.points, top, bottom, whole => {
+    if winner is some(leader) and leader.score > whole.gain().total() { return false }
+    is_inside = (top <= whole.first.point.depth()) & (whole.last.point.depth() <= bottom)
+    found = if is_inside {
+      whole
+    } else {
+      part = @tree.part_between(whole, top, bottom) else return true
+      @tree.best(part) else return true
+    }
+
+    stretch = @to_stretch(found)
+    if not (winner is some(leader) and is_better(leader, stretch)) { winner = stretch }
+    not is_inside
+  })
+
+  winner
 }
 
-pub fn Search.best_few(self, top: Depth, bottom: Depth, count: Size) -> List<Stretch> {
+// Up to this many stretches are kept in order by moving the worse ones down. More take a heap.
+const max_shortlist = 32
+
+pub simd fn Search.best_few(self, top: Depth, bottom: Depth, count: Size) -> List<Stretch> {
   tested claim result.size <= count
 
-  var stretches = List<Stretch>(), remainders = Heap<Remainder<P>>()
-  range = @tree.range_between(top, bottom) else return []
-  @add_remainder(range, edit remainders)
-  while stretches.size < count {
-    Remainder { whole, best } = remainders.pop(has_better) else break
-    stretches.push(@to_stretch(best))
-    if stretches.size < count {
-      @add_remainder(Range { first: whole.first, last: best.first }, edit remainders)
-      @add_remainder(Range { first: best.last, last: whole.last }, edit remainders)
-    }
+  var stretches = List<Stretch>()
+  stretches.reserve_exact(min(count, max_shortlist))
+  if @ranking is some(ranked) and 0 < count <= max_shortlist {
+    @add_ranked(ranked, top, bottom, count, edit stretches)
+  } else {
+    few.each_best(@tree, top, bottom, count, found => stretches.push(@to_stretch(found)))
   }
 
   stretches
 }
 
-// A part of the range in which nothing has been reported yet, and the best stretch in it.
-type Remainder<P: Point> { whole: Range<P>, best: Range<P> }
+inline fn Search.add_ranked(
+  self,
+  ranked: Ranking,
+  top: Depth,
+  bottom: Depth,
+  count: Size,
+  edit stretches: List<Stretch>,
+) {
+  var cut = [(0, 0); 2], cut_count = 0
+  ranked.each_near(@tree.points, top, bottom, whole => {
+    (from, to) = (whole.first.point.depth(), whole.last.point.depth())
+    if (top <= from) & (to <= bottom) {
+      stretches.push(@to_stretch(whole))
+    } else if max(top, from) < min(to, bottom) {
+      cut[cut_count] = (whole.first.position, whole.last.position)
+      cut_count += 1
+    }
 
-fn Search.add_remainder(self, whole: Range<P>, edit remainders: Heap<Remainder<P>>) {
-  if whole.first.position < whole.last.position and @tree.best(whole) is some(best) {
-    remainders.push(Remainder { whole, best }, has_better)
+    stretches.size < count
+  })
+
+  for (start, end) in cut[..cut_count] {
+    whole = Range { first: End.stored(@tree.points, start), last: End.stored(@tree.points, end) }
+    if @tree.part_between(whole, top, bottom) is some(part) {
+      @add_all(part, count, edit stretches)
+    }
   }
 }
 
-fn has_better<P: Point>(a: Remainder<P>, b: Remainder<P>) -> Bool {
-  if b.best.gain().beats(a.best.gain()) { return false }
-  a.best.gain().beats(b.best.gain()) or a.best.first.position < b.best.first.position
+// Adds those of a range's stretches that are among the best `count` so far. Each level of calls
+// adds one further down the list, so they go no deeper than `count`.
+fn Search.add_all(self, whole: Range<P>, count: Size, edit stretches: List<Stretch>) {
+  best = @tree.best(whole) else return
+  if not insert(@to_stretch(best), count, edit stretches) { return }
+
+  // The step on each side of the best stretch is a step down.
+  if best.first.position - whole.first.position > 1 {
+    @add_all(Range { first: whole.first, last: best.first }, count, edit stretches)
+  }
+
+  if whole.last.position - best.last.position > 1 {
+    @add_all(Range { first: best.last, last: whole.last }, count, edit stretches)
+  }
+}
+
+// Keeps the stretch if it's among the best `count`. Returns whether a worse one could still be.
+inline fn insert(stretch: Stretch, count: Size, edit stretches: List<Stretch>) -> Bool {
+  if stretches.size < count {
+    stretches.push(stretch)
+  } else if is_better(stretches[count - 1], stretch) {
+    return false
+  }
+
+  var at = stretches.size - 1
+  while at > 0 and is_better(stretch, stretches[at - 1]) {
+    stretches[at] = stretches[at - 1]
+    at -= 1
+  }
+
+  stretches[at] = stretch
+  at < count - 1
+}
+
+fn is_better(a: Stretch, b: Stretch) -> Bool {
+  if a.score != b.score { return a.score > b.score }
+  (a.length, a.from) < (b.length, b.from)
 }
 
 fn Search.to_stretch(self, range: Range<P>) -> Stretch {

@@ -20,7 +20,7 @@ const depth_bits = 24
 const depth_limit = 1 << depth_bits
 const total_limit = 1 << (62 - depth_bits)
 
-// A point in one word, which is total * 2^24 - depth. That has room for 16 km in millimeters.
+// A point in one word, which is depth - total * 2^24. That has room for 16 km in millimeters.
 pub type Narrow { word: Int }
 
 pub Narrow is Point {
@@ -30,11 +30,11 @@ pub Narrow is Point {
     depth < depth_limit and -total_limit < total < total_limit
   }
 
-  fn new(depth: Int, total: Int) -> Narrow { Narrow { word: total * depth_limit - depth } }
-  fn depth(self) -> Int { -@word & (depth_limit - 1) }
-  fn total(self) -> Int { -(-@word >> depth_bits) }
+  fn new(depth: Int, total: Int) -> Narrow { Narrow { word: depth - total * depth_limit } }
+  fn depth(self) -> Int { @word & (depth_limit - 1) }
+  fn total(self) -> Int { -(@word >> depth_bits) }
   fn gain_from(self, shallower: Narrow) -> Narrow { Narrow { word: @word - shallower.word } }
-  fn beats(self, other: Narrow) -> Bool { @word > other.word }
+  fn beats(self, other: Narrow) -> Bool { @word < other.word }
 }
 
 // A point of any hole.

@@ -55,12 +55,20 @@ pub fn Tree.best(self, range: Range<P>) -> Range<P>? {
 
 // Returns the part of the points between two depths, or none if they have no such part.
 pub fn Tree.range_between(self, from: Int, to: Int) -> Range<P>? {
-  top = max(from, (try @points.first()).depth())
-  bottom = min(to, (try @points.last()).depth())
+  if @points.is_empty() { return none }
+  whole = Range { first: End.stored(@points, 0), last: End.stored(@points, @points.size - 1) }
+  @part_between(whole, from, to)
+}
+
+// Returns the part of a range that's between two depths, or none if it has no such part.
+pub inline fn Tree.part_between(self, whole: Range<P>, from: Int, to: Int) -> Range<P>? {
+  top = max(from, whole.first.point.depth())
+  bottom = min(to, whole.last.point.depth())
   if top >= bottom { return none }
 
   // The two searches share a loop, so that each runs while the other waits for memory.
-  var above_top = 0, above_bottom = 0, count = @points.size - 1
+  var above_top = whole.first.position, above_bottom = above_top
+  var count = whole.last.position - whole.first.position
   while count > 1 {
     half = count / 2
     above_top = if @points[above_top + half].depth() <= top { above_top + half } else { above_top }
