@@ -53,16 +53,12 @@ type Packed = narrow(Search<Narrow>) | wide(Search<Wide>)
 pub fn Hole.new(samples: [Sample], cutoff: Grade) -> Hole fails BadSample {
   tested claim succeeds == are_sound(samples)
 
-  packed = if is_in_order(samples) {
-    pack(samples, cutoff)
-  } else {
-    var sorted = copy samples
-    sorted.sort_by_int(sample => sample.from)
-    check_sorted(sorted)
-    pack(sorted, cutoff)
-  }
+  if pack(samples, cutoff) is some(packed) { return Hole { cutoff, packed } }
 
-  Hole { cutoff, packed }
+  var sorted = copy samples
+  sorted.sort_by_int(sample => sample.from)
+  check_sorted(sorted)
+  Hole { cutoff, packed: pack(sorted, cutoff) else panic("the samples were just put in order") }
 }
 
 // Returns how many bytes of heap the hole holds.
@@ -102,19 +98,6 @@ spec fn are_sound(samples: [Sample]) -> Bool {
   }
 }
 
-// Whether each sample has some length, and ends before the next one begins.
-fn is_in_order(samples: [Sample]) -> Bool {
-  claim if result { are_sound(samples) }
-
-  var depth = 0
-  for sample in samples {
-    if not (depth <= sample.from < sample.to) { return false }
-    depth = sample.to
-  }
-
-  true
-}
-
 fn check_sorted(samples: [Sample]) fails BadSample {
   proved require every i in 1..samples.size { samples[i - 1].from <= samples[i].from }
   claim succeeds == are_sound(samples)
@@ -127,7 +110,8 @@ fn check_sorted(samples: [Sample]) fails BadSample {
   }
 }
 
-fn pack(samples: [Sample], cutoff: Grade) -> Packed {
+// Returns none unless each sample has some length, and ends before the next one begins.
+fn pack(samples: [Sample], cutoff: Grade) -> Packed? {
   if Search<Narrow>.of(samples, cutoff) is some(narrow) { return :narrow(narrow) }
-  :wide(Search<Wide>.of(samples, cutoff) else panic("a wide point holds any depth and total"))
+  :wide(try Search<Wide>.of(samples, cutoff))
 }

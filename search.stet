@@ -10,7 +10,7 @@ import ./tree/walk { End, Range }
 
 pub type Search<P: Point> { cutoff: Grade, tree: Tree<P>, ranking: Ranking? }
 
-// Returns none if P has no room for the hole's points. The samples have to be in order.
+// Returns none if the samples aren't sound and in order, or P has no room for their points.
 pub fn Search.of(samples: [Sample], cutoff: Grade) -> Search<P>? {
   built = Tree.new(try pack.points_of<P>(samples, cutoff))
   if built.points.size > ranking.max_points { return Search { cutoff, tree: built, ranking: none } }

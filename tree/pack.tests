@@ -24,3 +24,31 @@ test "a depth or a total that's too great is never put in a narrow point" {
   expect pack<Narrow>([(0, 1 << 19, 9 + (1 << 19))]) is not none
   expect pack<Narrow>([(0, 1 << 19, 10 + (1 << 19))]) is none
 }
+
+fn rich_rows(count: Int) -> List<(Int, Int, Int)> {
+  List.filled_by(count, i => (2 * i, 2 * i + 2, 11))
+}
+
+test "a hole keeps its last point wherever in a batch it ends" {
+  for count in 1..=2 * batch_size + 1 {
+    expect pack<Narrow>(rich_rows(count)) == List.filled_by(count + 1, i => (2 * i, 2 * i))
+  }
+}
+
+test "missing core, an overlap or an empty sample is seen anywhere in a batch" {
+  for at in 1..=2 * batch_size {
+    var rows = rich_rows(2 * batch_size + 1)
+    rows[at].0 = 2 * at + 1
+    points = pack<Narrow>(rows) else panic("the samples are in order")
+    expect points[at..at + 3] == [(2 * at, 2 * at), (2 * at + 1, 0), (2 * at + 2, 1)]
+
+    rows[at].0 = 2 * at - 1
+    expect pack<Narrow>(rows) is none
+    rows[at].0 = 2 * at + 2
+    expect pack<Narrow>(rows) is none
+  }
+}
+
+test "samples that overlap are refused before their scores could overflow" {
+  expect pack<Wide>(List.filled(9, (0, corestretch.max_depth, corestretch.max_grade))) is none
+}
