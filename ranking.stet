@@ -4,11 +4,14 @@
 // others all lie inside the one or two that its ends cut. So only those need a search of the tree.
 
 import masks
+import ./split { Span }
 import ./tree/point { Point }
 import ./tree/walk { End, Range }
 
-// A query may read the whole ranking, so with more points than this the tree alone is faster.
-pub const max_points = 4096
+// Ranking compares every pair of stretches, and a query may read them all. So a hole with more
+// points or stretches than these is left to the tree alone.
+const max_points = 4096
+const max_stretches = 512
 
 const group_size = 32
 
@@ -34,20 +37,46 @@ type Shift = u8 where it <= 17
 
 pub type Ranking { groups: List<Group>, shift: Shift }
 
-pub fn Ranking.new<P: Point>(points: [P], stretches: [Range<P>]) -> Ranking {
+// Returns none if there's too much to rank.
+pub simd fn Ranking.of<P: Point>(points: [P]) -> Ranking? {
+  if points.size > max_points { return none }
+  spans = split.spans_of(points)
+  if spans.size > max_stretches { return none }
+
   deepest = points.last()?.depth() else 0
   shift: Shift = u8(max(u64(deepest).bit_width() - 15, 0))
-  var groups = List.filled(stretches.size.ceil_div(group_size), empty_group)
-  for rank, stretch in stretches {
+  var groups = List.filled(spans.size.ceil_div(group_size), empty_group)
+  each_rank(spans, (span, rank) => {
     edit group = groups[rank / group_size]
     lane = rank % group_size
-    group.rough_tops[lane] = rough(stretch.first.point.depth(), shift)
-    group.rough_bottoms[lane] = rough(stretch.last.point.depth(), shift)
-    group.starts[lane] = u16(stretch.first.position)
-    group.ends[lane] = u16(stretch.last.position)
-  }
+    group.rough_tops[lane] = rough(span.low.depth(), shift)
+    group.rough_bottoms[lane] = rough(span.high.depth(), shift)
+    (group.starts[lane], group.ends[lane]) = (span.start, span.end)
+  })
 
   Ranking { groups, shift }
+}
+
+// A span's rank is how many beat it, and how many above it tie with it. Counting those for 16 at
+// once has no branches to mispredict, which makes it faster than a sort.
+inline fn each_rank<P: Point>(spans: [Span<P>], visit: fn(Span<P>, Size)) {
+  var gains = List.filled(spans.size.round_up(16), P.new(0, 0)), ties = [u16(0); max_stretches]
+  for index, span in spans { gains[index] = span.high.gain_from(span.low) }
+  for base in 0..spans.size by 16 {
+    row = gains[base..base + 16]
+    var beaten_by = [u64(0); 16]
+    for other in gains[..spans.size] {
+      for k in 0..16 {
+        beaten_by[k] += if other.beats(row[k]) { 1 } else { 0 }
+      }
+    }
+
+    for k in 0..min(16, spans.size - base) {
+      rank = Int(beaten_by[k])
+      visit(spans[base + k], rank + ties[rank])
+      ties[rank] += 1
+    }
+  }
 }
 
 pub fn Ranking.byte_size(self) -> Int { 8 * group_size * @groups.size }

@@ -1,6 +1,6 @@
 // Answers a hole's queries, for either size of point.
 
-import ./corestretch { Depth, Grade, Sample, Stretch, max_depth }
+import ./corestretch { Depth, Grade, Sample, Stretch }
 import ./ranking { Ranking }
 import ./tree/few
 import ./tree/pack
@@ -12,12 +12,8 @@ pub type Search<P: Point> { cutoff: Grade, tree: Tree<P>, ranking: Ranking? }
 
 // Returns none if the samples aren't sound and in order, or P has no room for their points.
 pub fn Search.of(samples: [Sample], cutoff: Grade) -> Search<P>? {
-  built = Tree.new(try pack.points_of<P>(samples, cutoff))
-  if built.points.size > ranking.max_points { return Search { cutoff, tree: built, ranking: none } }
-
-  var stretches = List<Range<P>>()
-  few.each_best(built, 0, max_depth, built.points.size, found => stretches.push(found))
-  Search { cutoff, ranking: Ranking.new(built.points, stretches), tree: built }
+  points = try pack.points_of<P>(samples, cutoff)
+  Search { cutoff, ranking: Ranking.of(points), tree: Tree.new(points) }
 }
 
 pub fn Search.byte_size(self) -> Int { @tree.byte_size() + (@ranking?.byte_size() else 0) }
