@@ -2,11 +2,12 @@
 
 import ./corestretch { Depth, Grade, Sample, Stretch }
 import ./ranking { Ranking }
+import ./tree/cut
 import ./tree/few
 import ./tree/pack
 import ./tree/point { Point }
 import ./tree/tree { Tree }
-import ./tree/walk { End, Range }
+import ./tree/walk { End, Part, Range }
 
 pub type Search<P: Point> { cutoff: Grade, tree: Tree<P>, ranking: Ranking? }
 
@@ -27,8 +28,7 @@ pub simd fn Search.best(self, top: Depth, bottom: Depth) -> Stretch? {
     found = if is_inside {
       whole
     } else {
-      part = @tree.part_between(whole, top, bottom) else return true
-      @tree.best(part) else return true
+      (cut.best_part(@tree, whole, top, bottom) else return true).best
     }
 
     stretch = @to_stretch(found)
@@ -64,41 +64,45 @@ inline fn Search.add_ranked(
   count: Size,
   edit stretches: List<Stretch>,
 ) {
-  var cut = [(0, 0); 2], cut_count = 0
+  var cuts = [(0, 0); 2], cut_count = 0
   ranked.each_near(@tree.points, top, bottom, whole => {
     (from, to) = (whole.first.point.depth(), whole.last.point.depth())
     if (top <= from) & (to <= bottom) {
       stretches.push(@to_stretch(whole))
     } else if max(top, from) < min(to, bottom) {
-      cut[cut_count] = (whole.first.position, whole.last.position)
+      cuts[cut_count] = (whole.first.position, whole.last.position)
       cut_count += 1
     }
 
     stretches.size < count
   })
 
-  for (start, end) in cut[..cut_count] {
+  for (start, end) in cuts[..cut_count] {
     whole = Range { first: End.stored(@tree.points, start), last: End.stored(@tree.points, end) }
-    if @tree.part_between(whole, top, bottom) is some(part) {
-      @add_all(part, count, edit stretches)
+    if cut.best_part(@tree, whole, top, bottom) is some(part) {
+      @add_part(part, count, edit stretches)
     }
   }
 }
 
-// Adds those of a range's stretches that are among the best `count` so far. Each level of calls
-// adds one further down the list, so they go no deeper than `count`.
-fn Search.add_all(self, whole: Range<P>, count: Size, edit stretches: List<Stretch>) {
-  best = @tree.best(whole) else return
+// Adds those of a part's stretches that are among the best `count` so far. Each level of calls adds
+// one further down the list, so they go no deeper than `count`.
+inline fn Search.add_part(self, part: Part<P>, count: Size, edit stretches: List<Stretch>) {
+  Part { whole, best } = part
   if not insert(@to_stretch(best), count, edit stretches) { return }
 
-  // The step on each side of the best stretch is a step down.
+  // The step on each side of the best stretch is a step down, so it takes two to hold another.
   if best.first.position - whole.first.position > 1 {
-    @add_all(Range { first: whole.first, last: best.first }, count, edit stretches)
+    @add_range(Range { first: whole.first, last: best.first }, count, edit stretches)
   }
 
   if whole.last.position - best.last.position > 1 {
-    @add_all(Range { first: best.last, last: whole.last }, count, edit stretches)
+    @add_range(Range { first: best.last, last: whole.last }, count, edit stretches)
   }
+}
+
+fn Search.add_range(self, whole: Range<P>, count: Size, edit stretches: List<Stretch>) {
+  if @tree.best(whole) is some(best) { @add_part(Part { whole, best }, count, edit stretches) }
 }
 
 // Keeps the stretch if it's among the best `count`. Returns whether a worse one could still be.

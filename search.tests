@@ -35,3 +35,22 @@ test "a hole gives the same answers with its ranking as by the tree alone" (seed
   expect_ranking_changes_nothing<Narrow>(seed, 1 << 19)
   expect_ranking_changes_nothing<Wide>(seed, corestretch.max_depth - 4000)
 }
+
+test "a stretch is cut in the right place, whether it's short enough to scan or not" {
+  // Every third sample is poor, and the two after it more than pay for it.
+  count = each(11, 302)
+  samples = List.filled_by(count, i => Sample {
+    from: 2 * i,
+    to: 2 * i + 2,
+    grade: if i % 3 == 2 { 0 } else { 5 },
+  })
+
+  built = Search<Narrow>.of(samples, 3) else panic("these totals are small")
+  for (bottom, to) in [(3, 3), (5, 4), (9, 4), (10, 10), (2 * count - 1, 2 * count - 6)] {
+    expect built.best(0, bottom).map(found => (found.from, found.to)) == (0, to)
+  }
+
+  for (top, from) in [(1, 6), (5, 6), (6, 6), (2 * count - 3, 2 * count - 3)] {
+    expect built.best(top, 999).map(found => (found.from, found.to)) == (from, 2 * count)
+  }
+}

@@ -7,7 +7,7 @@
 import ./point { Point }
 import ./walk { End, Node, Position, Range, Walk }
 
-const block_size = 16
+const block_size = 32
 
 pub type Tree<P: Point> { pub readonly points: List<P>, nodes: List<Node> }
 
@@ -88,7 +88,7 @@ pub inline fn Tree.part_between(self, whole: Range<P>, from: Int, to: Int) -> Ra
 }
 
 // Returns the point at a depth between the one at this position and the next.
-inline fn Tree.point_at(self, position: Position, depth: Int) -> P {
+pub inline fn Tree.point_at(self, position: Position, depth: Int) -> P {
   above = @points[position]
   step = @points[position + 1].gain_from(above)
 

@@ -3,6 +3,8 @@
 // Each point has the running total of the scores above it, so a stretch's score is the rise in the
 // total from its first point to its last. The best stretch that ends at a point therefore starts at
 // the lowest total so far.
+//
+// Which way each comparison goes is close to random, so a walk chooses values and doesn't branch.
 
 import ./point { Point }
 
@@ -17,9 +19,21 @@ pub inline fn End.stored(points: [P], position: Position) -> End<P> {
   End { position, point: points[position] }
 }
 
+// These move to the other point if it's higher, or lower.
+pub inline fn End.raise_to(edit self, other: End<P>) { @move_if(other.point.beats(@point), other) }
+pub inline fn End.lower_to(edit self, other: End<P>) { @move_if(@point.beats(other.point), other) }
+
+inline fn End.move_if(edit self, should_move: Bool, other: End<P>) {
+  @position = if should_move { other.position } else { @position }
+  @point = if should_move { other.point } else { @point }
+}
+
 pub data Range<P: Point> { first: End<P>, last: End<P> }
 
 pub inline fn Range.gain(self) -> P { @last.point.gain_from(@first.point) }
+
+// A part of a range, and the best stretch in it.
+pub data Part<P: Point> { whole: Range<P>, best: Range<P> }
 
 // All that a walk needs to know about a run of points. It has only positions, since their totals
 // and depths can be read from the points.
@@ -33,7 +47,6 @@ pub data Node {
   end: u32,
 }
 
-// Which way each comparison goes is close to random, so a walk chooses values and doesn't branch.
 pub type Walk<P: Point> {
   // The deepest of the lowest points so far, since a stretch from there is the shortest.
   trough: End<P>,
@@ -58,7 +71,7 @@ pub inline fn Walk.scan(edit self, points: [P], start: Position, end: Position) 
 pub inline fn Walk.skip(edit self, points: [P], node: Node) {
   @offer(@trough, End.stored(points, node.peak))
   @offer(End.stored(points, node.start), End.stored(points, node.end))
-  @lower_trough(End.stored(points, node.trough))
+  @trough.lower_to(End.stored(points, node.trough))
 }
 
 // Walks on to the range's last point, and returns the best stretch unless none scores above 0.
@@ -80,13 +93,7 @@ pub inline fn Walk.finish(edit self, points: [P], range: Range<P>) -> Range<P>? 
 
 inline fn Walk.step(edit self, next: End<P>) {
   @offer(@trough, next)
-  @lower_trough(next)
-}
-
-inline fn Walk.lower_trough(edit self, other: End<P>) {
-  is_lower = @trough.point.beats(other.point)
-  @trough.position = if is_lower { other.position } else { @trough.position }
-  @trough.point = if is_lower { other.point } else { @trough.point }
+  @trough.lower_to(next)
 }
 
 // Of two stretches with the same score and length, the shallower is offered first, and so it stays.
@@ -106,9 +113,7 @@ pub inline fn leaf<P: Point>(points: [P], start: Position, end: Size) -> Node {
   for position in start + 1..end {
     next = End.stored(points, position)
     walker.step(next)
-    is_higher = next.point.beats(peak.point)
-    peak.position = if is_higher { next.position } else { peak.position }
-    peak.point = if is_higher { next.point } else { peak.point }
+    peak.raise_to(next)
   }
 
   walker.to_node(u32(peak.position))
