@@ -5,10 +5,10 @@ fn points_with(totals: [Int]) -> List<Narrow> {
   List.filled_by(totals.size, depth => Narrow.new(depth, totals[depth]))
 }
 
-fn ranked_ends(points: [Narrow], top: Size, bottom: Size) -> List<(Int, Int)>? {
+fn ranked_ends(points: [Narrow], top: Depth, bottom: Depth) -> List<(Int, Int)>? {
   var ends = List<(Int, Int)>()
-  (try Ranking.of(points)).each_near(points, top, bottom, found => {
-    ends.push((found.first.position, found.last.position))
+  (try Ranking.of(points, 10)).each_near(top, bottom, found => {
+    ends.push((found.from, found.to))
     true
   })
 
@@ -23,7 +23,7 @@ test "a ranking, worked by hand" {
 
 test "equal stretches are ranked by depth, up to the most that a ranking holds" {
   points = points_with(List.filled_by(2 * max_stretches + 2, depth => depth % 2))
-  expect ranked_ends(points, 0, 1 << 32) is none
-  expect ranked_ends(points[..2 * max_stretches], 0, 1 << 32)
+  expect ranked_ends(points, 0, 9999) is none
+  expect ranked_ends(points[..2 * max_stretches], 0, 9999)
     == List.filled_by(max_stretches, i => (2 * i, 2 * i + 1))
 }

@@ -7,36 +7,41 @@ import ./tree/few
 import ./tree/pack
 import ./tree/point { Point }
 import ./tree/tree { Tree }
-import ./tree/walk { End, Part, Range }
+import ./tree/walk { Part, Range }
+import ./report
 
 pub type Search<P: Point> { cutoff: Grade, tree: Tree<P>, ranking: Ranking? }
 
 // Returns none if the samples aren't sound and in order, or P has no room for their points.
 pub fn Search.of(samples: [Sample], cutoff: Grade) -> Search<P>? {
   points = try pack.points_of<P>(samples, cutoff)
-  Search { cutoff, ranking: Ranking.of(points), tree: Tree.new(points) }
+  Search { cutoff, ranking: Ranking.of(points, cutoff), tree: Tree.new(points) }
 }
 
 pub fn Search.byte_size(self) -> Int { @tree.byte_size() + (@ranking?.byte_size() else 0) }
 
 pub simd fn Search.best(self, top: Depth, bottom: Depth) -> Stretch? {
-  ranked = @ranking else return @to_stretch(try @tree.best(try @tree.range_between(top, bottom)))
+  ranked = @ranking else return @best_by_tree(top, bottom)
   var winner: Stretch? = none
-  ranked.each_near(@tree.points, top, bottom, whole => {
-    if winner is some(leader) and leader.score > whole.gain().total() { return false }
-    is_inside = (top <= whole.first.point.depth()) & (whole.last.point.depth() <= bottom)
-    found = if is_inside {
-      whole
-    } else {
-      (cut.best_part(@tree, whole, top, bottom) else return true).best
+  ranked.each_near(top, bottom, entry => {
+    whole = entry.stretch()
+    if winner is some(leader) and is_better(leader, whole) { return false }
+    if is_inside(whole, top, bottom) {
+      winner = whole
+      return false
     }
 
-    stretch = @to_stretch(found)
+    part = cut.best_part(@tree, entry.start, entry.end, top, bottom) else return true
+    stretch = @to_stretch(part.best)
     if not (winner is some(leader) and is_better(leader, stretch)) { winner = stretch }
-    not is_inside
+    true
   })
 
   winner
+}
+
+fn Search.best_by_tree(self, top: Depth, bottom: Depth) -> Stretch? {
+  @to_stretch(try @tree.best(try @tree.range_between(top, bottom)))
 }
 
 // Up to this many stretches are kept in order by moving the worse ones down. More take a heap.
@@ -64,13 +69,14 @@ inline fn Search.add_ranked(
   count: Size,
   edit stretches: List<Stretch>,
 ) {
+  // These are the positions of the stretches that the range cuts, one for each end at most.
   var cuts = [(0, 0); 2], cut_count = 0
-  ranked.each_near(@tree.points, top, bottom, whole => {
-    (from, to) = (whole.first.point.depth(), whole.last.point.depth())
-    if (top <= from) & (to <= bottom) {
-      stretches.push(@to_stretch(whole))
-    } else if max(top, from) < min(to, bottom) {
-      cuts[cut_count] = (whole.first.position, whole.last.position)
+  ranked.each_near(top, bottom, entry => {
+    whole = entry.stretch()
+    if is_inside(whole, top, bottom) {
+      stretches.push(whole)
+    } else if max(top, whole.from) < min(whole.to, bottom) {
+      cuts[cut_count] = (entry.start, entry.end)
       cut_count += 1
     }
 
@@ -78,8 +84,7 @@ inline fn Search.add_ranked(
   })
 
   for (start, end) in cuts[..cut_count] {
-    whole = Range { first: End.stored(@tree.points, start), last: End.stored(@tree.points, end) }
-    if cut.best_part(@tree, whole, top, bottom) is some(part) {
+    if cut.best_part(@tree, start, end, top, bottom) is some(part) {
       @add_part(part, count, edit stretches)
     }
   }
@@ -123,23 +128,15 @@ inline fn insert(stretch: Stretch, count: Size, edit stretches: List<Stretch>) -
   at < count - 1
 }
 
+fn is_inside(stretch: Stretch, top: Depth, bottom: Depth) -> Bool {
+  (top <= stretch.from) & (stretch.to <= bottom)
+}
+
 fn is_better(a: Stretch, b: Stretch) -> Bool {
   if a.score != b.score { return a.score > b.score }
   (a.length, a.from) < (b.length, b.from)
 }
 
-fn Search.to_stretch(self, range: Range<P>) -> Stretch {
-  (from, to) = (range.first.point.depth(), range.last.point.depth())
-  score = range.gain().total()
-  Stretch { from, to, length: to - from, average_grade: average(score, to - from, @cutoff), score }
-}
-
-fn average(score: Int, length: Int, cutoff: Grade) -> Int {
-  require score > 0, length > 0
-
-  // The sum of each length times its grade is `metal`, and the result is nearest to metal / length.
-  spec metal = score + cutoff * length
-  claim (2 * result - 1) * length <= 2 * metal < (2 * result + 1) * length
-
-  cutoff + (score + length / 2) / length
+inline fn Search.to_stretch(self, range: Range<P>) -> Stretch {
+  report.stretch_between(range.first.point, range.last.point, @cutoff)
 }

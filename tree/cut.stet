@@ -5,23 +5,26 @@
 
 import ./point { Point }
 import ./tree { Tree }
-import ./walk { End, Part, Range }
+import ./walk { End, Part, Position, Range }
 
 // In a stretch of more points than this, the tree is faster than reading each one.
 const max_scan = 128
 
-// The depths mustn't take in the whole stretch. Returns none if they take in none of its rich rock.
+// Returns the part between two depths of the stretch from `start` to `end`, or none if that part
+// has no rich rock. The depths mustn't take in the whole stretch.
 pub inline fn best_part<P: Point>(
   tree: Tree<P>,
-  stretch: Range<P>,
+  start: Position,
+  end: Position,
   top: Int,
   bottom: Int,
 ) -> Part<P>? {
+  stretch = Range { first: End.stored(tree.points, start), last: End.stored(tree.points, end) }
   if max(top, stretch.first.point.depth()) >= min(bottom, stretch.last.point.depth()) {
     return none
   }
 
-  if stretch.last.position - stretch.first.position <= max_scan {
+  if end - start <= max_scan {
     if top <= stretch.first.point.depth() { return beginning(tree, stretch.first, bottom) }
     if stretch.last.point.depth() <= bottom { return ending(tree, top, stretch.last) }
   }
