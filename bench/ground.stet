@@ -26,6 +26,11 @@ pub fn ties(count: Size, edit rng: random.Rng) -> List<Sample> {
   List.filled_by(count, i => Sample { from: i, to: i + 1, grade: cutoff - 1 + rng.below(3) })
 }
 
+// Returns the hole that packs worst: it's very deep, and every sample is above the cutoff.
+pub fn all_rich(count: Size, edit rng: random.Rng) -> List<Sample> {
+  gold(count, edit rng).map(sample => Sample { ..sample, grade: sample.grade + 2 * cutoff })
+}
+
 // Returns two depths in the hole, the shallower first.
 pub fn any_range(samples: [Sample], edit rng: random.Rng) -> (Int, Int) {
   bottom = samples[samples.size - 1].to

@@ -6,18 +6,25 @@ import ./ground
 
 fn main() {
   var rng = random.new(1)
-  for count in [2000, 100_000, 4_000_000] { report("gold", ground.gold(count, edit rng), edit rng) }
+  for count in [5, 2000, 100_000, 4_000_000] {
+    report("gold", ground.gold(count, edit rng), edit rng)
+  }
+
   report("ties", ground.ties(4_000_000, edit rng), edit rng)
+  report("all rich", ground.all_rich(100_000, edit rng), edit rng)
 }
 
 fn report(name: Str, samples: [Sample], edit rng: random.Rng) {
-  start = Clock.monotonic()
   hole = Hole.new(samples, ground.cutoff)
-  building = Clock.monotonic() - start
   bytes_each = (F64(hole.byte_size()) / F64(samples.size)).to_fixed(1)
-  Console.print("{name}, {samples.size} samples: built in {building}, {bytes_each} bytes a sample")
+  Console.print("{name}, {samples.size} samples: {bytes_each} bytes a sample")
 
   ranges = List.filled_by(200_000, _ => ground.any_range(samples, edit rng))
+  time("build", ranges.first_items(20_000_000 / samples.size), (from, _) => {
+    // The cutoff varies so that the compiler can't build just once.
+    Hole.new(samples, ground.cutoff + from % 2).byte_size()
+  })
+
   time("best", ranges, (from, to) => hole.best(from, to)?.from else 0)
   time("best 5", ranges, (from, to) => hole.best_few(from, to, 5).size)
   time("scan", ranges.first_items(400_000_000 / samples.size), (from, to) => {
@@ -26,7 +33,7 @@ fn report(name: Str, samples: [Sample], edit rng: random.Rng) {
 }
 
 // The answers are summed and printed so that the compiler can't drop the work.
-fn time(name: Str, ranges: [(Int, Int)], query: fn(Int, Int) -> Int) {
+fn time<E>(name: Str, ranges: [(Int, Int)], query: fn(Int, Int) -> Int fails E) {
   var checksum = 0
   start = Clock.monotonic()
   for (from, to) in ranges { checksum += query(from, to) }
