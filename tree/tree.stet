@@ -9,7 +9,12 @@ import ./walk { End, Node, Position, Range, Walk }
 
 const block_size = 32
 
-pub type Tree<P: Point> { pub readonly points: List<P>, nodes: List<Node> }
+pub type Tree<P: Point> {
+  pub readonly points: List<P>,
+  // The depth of each full block's last point, so that a search by depth touches less memory.
+  block_bottoms: List<u32>,
+  nodes: List<Node>,
+}
 
 pub fn Tree.new(take points: List<P>) -> Tree<P> {
   leaf_count = points.size / block_size
@@ -19,11 +24,15 @@ pub fn Tree.new(take points: List<P>) -> Tree<P> {
   }
 
   for i in reverse 1..leaf_count { nodes[i] = walk.join(points, nodes[2 * i], nodes[2 * i + 1]) }
-  Tree { points, nodes }
+  block_bottoms =
+    List.filled_by(leaf_count, block => u32(points[(block + 1) * block_size - 1].depth()))
+  Tree { points, block_bottoms, nodes }
 }
 
 // A Node takes 16 bytes.
-pub fn Tree.byte_size(self) -> Int { P.byte_size * @points.size + 16 * @nodes.size }
+pub fn Tree.byte_size(self) -> Int {
+  P.byte_size * @points.size + 4 * @block_bottoms.size + 16 * @nodes.size
+}
 
 // Returns the best stretch in the range, unless none scores above 0.
 pub fn Tree.best(self, range: Range<P>) -> Range<P>? {
@@ -47,6 +56,9 @@ pub fn Tree.best(self, range: Range<P>) -> Range<P>? {
     }
 
     start = end_block * block_size
+
+    // The rest is within one block, which seldom holds anything better.
+    if end_leaf < @nodes.size and not walker.would_gain(@points, @nodes[end_leaf]) { start = end }
   }
 
   walker.scan(@points, start, end)
@@ -55,9 +67,12 @@ pub fn Tree.best(self, range: Range<P>) -> Range<P>? {
 
 // Returns the part of the points between two depths, or none if they have no such part.
 pub fn Tree.range_between(self, from: Int, to: Int) -> Range<P>? {
-  if @points.is_empty() { return none }
-  whole = Range { first: End.stored(@points, 0), last: End.stored(@points, @points.size - 1) }
-  @part_between(whole, from, to)
+  top = max(from, (try @points.first()).depth())
+  bottom = min(to, (try @points.last()).depth())
+  if top >= bottom { return none }
+
+  count = min(block_size, @points.size - 1)
+  @cut_at(top, @window_for(top, count), bottom, @window_for(bottom - 1, count), count)
 }
 
 // Returns the part of a range that's between two depths, or none if it has no such part.
@@ -66,11 +81,29 @@ pub inline fn Tree.part_between(self, whole: Range<P>, from: Int, to: Int) -> Ra
   bottom = min(to, whole.last.point.depth())
   if top >= bottom { return none }
 
+  start = whole.first.position
+  @cut_at(top, start, bottom, start, whole.last.position - start)
+}
+
+// Returns the position of a point that's no deeper than the depth, while the one `count` on is.
+inline fn Tree.window_for(self, depth: Int, count: Size) -> Position {
+  blocks_above = @block_bottoms.partition_point(bottom => bottom <= depth)
+  min(max(blocks_above * block_size - 1, 0), @points.size - 1 - count)
+}
+
+// Returns the range between two depths, each of which is within `count` steps below its position.
+inline fn Tree.cut_at(
+  self,
+  top: Int,
+  near_top: Position,
+  bottom: Int,
+  near_bottom: Position,
+  count: Size,
+) -> Range<P> {
   // The two searches share a loop, so that each runs while the other waits for memory.
-  var above_top = whole.first.position, above_bottom = above_top
-  var count = whole.last.position - whole.first.position
-  while count > 1 {
-    half = count / 2
+  var above_top = near_top, above_bottom = near_bottom, left = count
+  while left > 1 {
+    half = left / 2
     above_top = if @points[above_top + half].depth() <= top { above_top + half } else { above_top }
     above_bottom = if @points[above_bottom + half].depth() < bottom {
       above_bottom + half
@@ -78,7 +111,7 @@ pub inline fn Tree.part_between(self, whole: Range<P>, from: Int, to: Int) -> Ra
       above_bottom
     }
 
-    count -= half
+    left -= half
   }
 
   Range {

@@ -36,3 +36,13 @@ test "ranges that end at the edges of blocks agree with a scan, for each shape o
     }
   }
 }
+
+test "a range is cut between the points on each side of its ends" {
+  size = each(2, 31, 32, 33, 64, 65, 100)
+  tree = Tree.new(List.filled_by(size, i => Narrow.new(3 * i, 6 * i)))
+  for depth in 0..3 * (size - 1) {
+    Range { first, last } = tree.range_between(depth, depth + 1) else panic("it's in the hole")
+    expect (first.position, first.point.total()) == (depth / 3, 2 * depth)
+    expect (last.position, last.point.total()) == (depth / 3 + 1, 2 * depth + 2)
+  }
+}

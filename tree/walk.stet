@@ -74,6 +74,12 @@ pub inline fn Walk.skip(edit self, points: [P], node: Node) {
   @trough.lower_to(End.stored(points, node.trough))
 }
 
+// Whether walking over the node's points would find a better stretch.
+pub inline fn Walk.would_gain(self, points: [P], node: Node) -> Bool {
+  points[node.peak].gain_from(@trough.point).beats(@gain)
+    | points[node.end].gain_from(points[node.start]).beats(@gain)
+}
+
 // Walks on to the range's last point, and returns the best stretch unless none scores above 0.
 pub inline fn Walk.finish(edit self, points: [P], range: Range<P>) -> Range<P>? {
   @step(range.last)
