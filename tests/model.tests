@@ -152,3 +152,18 @@ test "a change to smaller units of depth finds the same rock" (seed: u32, ground
     score: stretch.score * scale,
   })
 }
+
+// Holes this long have too many points or stretches to rank, so the tree answers by itself.
+test "very long holes agree with the plain version" {
+  ground = each(Ground.all)
+  var rng = random.new(Int(ground))
+  samples = long_hole(ground, 9000, edit rng)
+  hole = Hole.new(samples, ground.cutoff)
+  grades = plain.unit_grades(samples)
+  for _ in 0..60 {
+    from = rng.below(grades.size)
+    to = from + rng.below(1 << rng.below(16))
+    expect hole.best(from, to) == plain.best_in_one_pass(grades, ground.cutoff, from, to)
+    expect hole.best_few(from, to, 5) == plain.best_few(grades, ground.cutoff, from, to, 5)
+  }
+}
