@@ -51,7 +51,7 @@ type Packed = narrow(Search<Narrow>) | wide(Search<Wide>)
 
 // The samples may be in any order, but are only copied if they aren't in order of depth.
 pub fn Hole.new(samples: [Sample], cutoff: Grade) -> Hole fails BadSample {
-  tested claim succeeds == are_sound(samples)
+  claim succeeds == are_sound(samples)
 
   if pack(samples, cutoff) is some(packed) { return Hole { cutoff, packed } }
 
@@ -83,7 +83,7 @@ pub fn Hole.best(self, from: Depth, to: Depth) -> Stretch? {
 // that `best` returns, and each of the others is the best in what the earlier ones left. There are
 // fewer only if no rock above the cutoff is left.
 pub fn Hole.best_few(self, from: Depth, to: Depth, count: Size) -> List<Stretch> {
-  tested claim result.size <= count
+  claim result.size <= count
 
   match @packed {
     :narrow(narrow) => narrow.best_few(min(from, to), max(from, to), count)

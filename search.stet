@@ -2,18 +2,20 @@
 
 import ./corestretch { Depth, Grade, Sample, Stretch }
 import ./ranking { Ranking }
+import ./report
 import ./tree/cut
 import ./tree/few
 import ./tree/pack
 import ./tree/point { Point }
 import ./tree/tree { Tree }
 import ./tree/walk { Part, Range }
-import ./report
 
 pub type Search<P: Point> { cutoff: Grade, tree: Tree<P>, ranking: Ranking? }
 
 // Returns none if the samples aren't sound and in order, or P has no room for their points.
 pub fn Search.of(samples: [Sample], cutoff: Grade) -> Search<P>? {
+  claim if result is not none { pack.are_in_order(samples) }
+
   points = try pack.points_of<P>(samples, cutoff)
   Search { cutoff, ranking: Ranking.of(points, cutoff), tree: Tree.new(points) }
 }
@@ -25,6 +27,8 @@ pub simd fn Search.best(self, top: Depth, bottom: Depth) -> Stretch? {
   var winner: Stretch? = none
   ranked.each_near(top, bottom, entry => {
     whole = entry.stretch()
+
+    // A part of a stretch is worse than the whole, so none from here on could win.
     if winner is some(leader) and is_better(leader, whole) { return false }
     if is_inside(whole, top, bottom) {
       winner = whole
@@ -48,7 +52,7 @@ fn Search.best_by_tree(self, top: Depth, bottom: Depth) -> Stretch? {
 const max_shortlist = 32
 
 pub simd fn Search.best_few(self, top: Depth, bottom: Depth, count: Size) -> List<Stretch> {
-  tested claim result.size <= count
+  claim result.size <= count
 
   var stretches = List<Stretch>()
   stretches.reserve_exact(min(count, max_shortlist))
@@ -61,6 +65,7 @@ pub simd fn Search.best_few(self, top: Depth, bottom: Depth, count: Size) -> Lis
   stretches
 }
 
+// Adds the best ranked stretches that are inside the range, and then any better parts of cut ones.
 inline fn Search.add_ranked(
   self,
   ranked: Ranking,
@@ -69,9 +74,14 @@ inline fn Search.add_ranked(
   count: Size,
   edit stretches: List<Stretch>,
 ) {
+  require stretches.size < count
+  claim stretches.size <= count
+
   // These are the positions of the stretches that the range cuts, one for each end at most.
   var cuts = [(0, 0); 2], cut_count = 0
   ranked.each_near(top, bottom, entry => {
+    invariant stretches.size <= count
+
     whole = entry.stretch()
     if is_inside(whole, top, bottom) {
       stretches.push(whole)
@@ -90,14 +100,16 @@ inline fn Search.add_ranked(
   }
 }
 
-// Adds those of a part's stretches that are among the best `count` so far. Each level of calls adds
-// one further down the list, so they go no deeper than `count`.
+// Adds those of a part's stretches that are among the best `count` so far.
 inline fn Search.add_part(self, part: Part<P>, count: Size, edit stretches: List<Stretch>) {
+  claim stretches.size <= max(count, old stretches.size)
+
   Part { whole, best } = part
   if not insert(@to_stretch(best), count, edit stretches) { return }
 
   // The step on each side of the best stretch is a step down, so it takes two to hold another.
   if best.first.position - whole.first.position > 1 {
+    // allow(may-not-terminate): each level adds a stretch further down a list of at most `count`.
     @add_range(Range { first: whole.first, last: best.first }, count, edit stretches)
   }
 
@@ -107,11 +119,15 @@ inline fn Search.add_part(self, part: Part<P>, count: Size, edit stretches: List
 }
 
 fn Search.add_range(self, whole: Range<P>, count: Size, edit stretches: List<Stretch>) {
+  claim stretches.size <= max(count, old stretches.size)
+
   if @tree.best(whole) is some(best) { @add_part(Part { whole, best }, count, edit stretches) }
 }
 
 // Keeps the stretch if it's among the best `count`. Returns whether a worse one could still be.
 inline fn insert(stretch: Stretch, count: Size, edit stretches: List<Stretch>) -> Bool {
+  claim stretches.size <= max(count, old stretches.size)
+
   if stretches.size < count {
     stretches.push(stretch)
   } else if is_better(stretches[count - 1], stretch) {

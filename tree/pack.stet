@@ -26,14 +26,37 @@ type Batch {
   scores: [Int; batch_size] = [0; batch_size],
 }
 
+// Whether each sample has some length, and ends before the next one begins.
+pub spec fn are_in_order(samples: [Sample]) -> Bool {
+  every i in 0..samples.size { is_in_order_at(samples, i) }
+}
+
+spec fn is_in_order_at(samples: [Sample], i: Int) -> Bool {
+  samples[i].from < samples[i].to and (i == 0 or samples[i - 1].to <= samples[i].from)
+}
+
 // Moves on to the next samples, and returns whether they are sound and in order. A short batch is
 // filled up with empty samples.
 inline fn Batch.load(edit self, samples: [Sample], cutoff: Grade) -> Bool {
   require samples.size <= batch_size
 
+  spec above = old @ends_above[batch_size]
+  claim if result and samples.size > 0 {
+    are_in_order(samples)
+      and above <= samples[0].from
+      and @ends_above[batch_size] == samples[samples.size - 1].to
+  }
+
   var shortest = 1
   @ends_above[0] = @ends_above[batch_size]
   for k, sample in samples {
+    invariant @ends_above[0] == above
+    invariant every i in 0..k {
+      @tops[i] == samples[i].from and @ends_above[i + 1] == samples[i].to
+    }
+
+    invariant every i in 0..k { shortest <= samples[i].to - samples[i].from }
+
     @tops[k] = u32(sample.from)
     @ends_above[k + 1] = u32(sample.to)
     @scores[k] = (sample.to - sample.from) * (sample.grade - cutoff)
@@ -42,6 +65,11 @@ inline fn Batch.load(edit self, samples: [Sample], cutoff: Grade) -> Bool {
 
   bottom = @ends_above[samples.size]
   for k in samples.size..batch_size {
+    invariant @ends_above[0] == above and @ends_above[k] == bottom
+    invariant every i, sample in samples {
+      @tops[i] == sample.from and @ends_above[i + 1] == sample.to
+    }
+
     (@tops[k], @ends_above[k + 1], @scores[k]) = (bottom, bottom, 0)
   }
 
@@ -54,6 +82,8 @@ inline fn Batch.load(edit self, samples: [Sample], cutoff: Grade) -> Bool {
 // Totals can't overflow an Int. They fall by at most the cutoff for each unit of depth, and rise by
 // at most max_grade less the cutoff, so any two are within max_depth * max_grade of each other.
 pub simd fn points_of<P: Point>(samples: [Sample], cutoff: Grade) -> List<P>? {
+  claim if result is not none { are_in_order(samples) }
+
   var points = List<P>(), batch = Batch {}
   var sums = [0; batch_size], buffer = [P.new(0, 0); 2 * batch_size]
 
@@ -63,6 +93,9 @@ pub simd fn points_of<P: Point>(samples: [Sample], cutoff: Grade) -> List<P>? {
 
   // The last batch is always short, so that an empty sample follows the hole's last one.
   for start in 0..=samples.size by batch_size {
+    invariant every i in 0..min(start, samples.size) { is_in_order_at(samples, i) }
+    invariant if 0 < start <= samples.size { batch.ends_above[batch_size] == samples[start - 1].to }
+
     count = min(batch_size, samples.size - start)
     if not batch.load(samples[start..start + count], cutoff) { return none }
     for k in 0..min(count + 1, batch_size) by 4 {
