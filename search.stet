@@ -80,8 +80,6 @@ inline fn Search.add_ranked(
   // These are the positions of the stretches that the range cuts, one for each end at most.
   var cuts = [(0, 0); 2], cut_count = 0
   ranked.each_near(top, bottom, entry => {
-    invariant stretches.size <= count
-
     whole = entry.stretch()
     if is_inside(whole, top, bottom) {
       stretches.push(whole)

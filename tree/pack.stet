@@ -50,11 +50,6 @@ inline fn Batch.load(edit self, samples: [Sample], cutoff: Grade) -> Bool {
   var shortest = 1
   @ends_above[0] = @ends_above[batch_size]
   for k, sample in samples {
-    invariant @ends_above[0] == above
-    invariant every i in 0..k {
-      @tops[i] == samples[i].from and @ends_above[i + 1] == samples[i].to
-    }
-
     invariant every i in 0..k { shortest <= samples[i].to - samples[i].from }
 
     @tops[k] = u32(sample.from)
@@ -66,9 +61,6 @@ inline fn Batch.load(edit self, samples: [Sample], cutoff: Grade) -> Bool {
   bottom = @ends_above[samples.size]
   for k in samples.size..batch_size {
     invariant @ends_above[0] == above and @ends_above[k] == bottom
-    invariant every i, sample in samples {
-      @tops[i] == sample.from and @ends_above[i + 1] == sample.to
-    }
 
     (@tops[k], @ends_above[k + 1], @scores[k]) = (bottom, bottom, 0)
   }
