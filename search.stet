@@ -99,6 +99,7 @@ inline fn Search.add_ranked(
 }
 
 // Adds those of a part's stretches that are among the best `count` so far.
+// allow(may-not-terminate): each level adds a stretch further down a list of at most `count`.
 inline fn Search.add_part(self, part: Part<P>, count: Size, edit stretches: List<Stretch>) {
   claim stretches.size <= max(count, old stretches.size)
 
@@ -107,7 +108,6 @@ inline fn Search.add_part(self, part: Part<P>, count: Size, edit stretches: List
 
   // The step on each side of the best stretch is a step down, so it takes two to hold another.
   if best.first.position - whole.first.position > 1 {
-    // allow(may-not-terminate): each level adds a stretch further down a list of at most `count`.
     @add_range(Range { first: whole.first, last: best.first }, count, edit stretches)
   }
 

@@ -47,6 +47,7 @@ inline fn add_rise<P: Point>(points: [P], start: Int, end: Int, edit spans: List
     lower: i16(spans.size - 1),
   }
 
+  // allow(may-not-terminate): each span links to one above it.
   while span.lower >= 0 {
     other = copy spans[span.lower]
     if span.low.beats(other.low) {

@@ -7,7 +7,6 @@
 // it would then score no more than its own part below, which is shorter. So no such stretch ever
 // wins, and the search needn't know where core is missing.
 
-import hint
 import masks
 import ../corestretch { Depth, Grade, Sample }
 import ./point { Point }
@@ -117,7 +116,6 @@ pub simd fn points_of<P: Point>(samples: [Sample], cutoff: Grade) -> List<P>? {
         kept += 1
       } else {
         // Each side of missing core keeps its point only if the sample on that side is rich.
-        hint.cold_path()
         kept += Int((after_rich >> k) & 1)
         buffer[kept] = P.new(batch.tops[k], lowest)
         kept += Int((rich >> k) & 1)
