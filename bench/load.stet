@@ -17,7 +17,7 @@ fn main() {
   var drilling = List.filled_by(5000, _ => deposit.assayed(edit rng))
   for _ in 0..20 { drilling.push(deposit.scanned(edit rng)) }
 
-  var checksum = 0, building = 0s, asking = 0s, bytes = 0
+  var checksum = 0, building = 0s, asking = 0s, bytes = 0, most_bytes = 0
   for _ in 0..rounds {
     for cutoff in deposit.cutoffs {
       start = Clock.monotonic()
@@ -26,16 +26,18 @@ fn main() {
       for index, hole in holes { checksum = checksum *% 31 +% ask(hole, drilling[index]) }
       building += built - start
       asking += Clock.monotonic() - built
-      bytes += holes.sum(hole => hole.byte_size())
+      held = holes.sum(hole => hole.byte_size())
+      (bytes, most_bytes) = (bytes + held, max(most_bytes, held))
     }
   }
 
-  megabytes = (F64(bytes) / F64(rounds * deposit.cutoffs.size) / 1e6).to_fixed(1)
-  Log.line(
-    "a round: building {building / rounds}, asking {asking / rounds}, {megabytes} MB a cutoff"
-  )
+  Log.line("a round: building {building / rounds}, asking {asking / rounds}")
+  average_bytes = bytes / (rounds * deposit.cutoffs.size)
+  Log.line("a cutoff: {megabytes(average_bytes)} MB on average, {megabytes(most_bytes)} MB at most")
   Console.print("checksum {checksum}")
 }
+
+fn megabytes(bytes: Int) -> F64 { (F64(bytes) / 1e5).round() / 10.0 }
 
 fn ask(hole: Hole, drilled: Drilled) -> Int {
   var checksum = 0
