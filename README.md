@@ -42,19 +42,30 @@ A `Stretch` has `from`, `to`, `length`, `average_grade` and `score`.
 - **An average** is weighted by length, and rounded to the nearest whole number, with halves going up. The exact one is the cutoff plus `score / length`.
 
 ## How it works
-The hole is stored as the running total of the scores at each end of each sample, so the best stretch is the greatest rise in that total. Across missing core the total falls to its lowest yet, so crossing it never pays.
+The hole is stored as the running total of the scores at each end of each sample that's above the cutoff, so the best stretch is the greatest rise in that total. Across missing core the total falls to its lowest yet, so crossing it never pays.
 
-- tree/blocks.stet packs these points in blocks of 32, in as few bytes as each block needs.
-- tree/tree.stet keeps a tree over the blocks in one list, with no links.
+- tree/pack.stet packs the samples into these points. All the poor rock between two rich samples becomes one step down.
+- tree/point.stet puts a point in 8 bytes. It takes 16 in a hole whose depths reach 2^24 or whose totals reach 2^38.
+- tree/tree.stet keeps a tree over blocks of 32 points in one list, with no links.
 - tree/walk.stet has its node, which is just four positions: where the best beginning ends, where the best ending starts, and both ends of the best middle.
+- ranking.stet keeps the whole hole's stretches, best first, if it has at most 4,096 points and 512 stretches. A query (search.stet) takes those that are inside its range as they are, and only searches the one or two that its ends cut. The tree alone answers for a larger hole, or when you ask for more than 32 stretches.
 
-Building takes linear time, and each stretch that's reported takes logarithmic time. These are from bench/main.stet, for random ranges of made-up gold holes on one core of a shared Xeon server:
+Building takes linear time, and each stretch that's reported takes logarithmic time.
+
+## Speed and size
+All times are for one core of a shared Xeon server, and drift by about a quarter with its load.
+
+bench/load.stet builds a made-up gold deposit of 5,020 holes and 7.5 million samples at each of five cutoffs, and makes 13 million queries in all. That takes 0.25 s to build and 0.7 s to ask, or about a fifth longer without AVX-512. The holes hold 19 MB at the average cutoff, and 40 MB at the lowest.
+
+bench/main.stet times random ranges of single holes, in millimeters:
 
 | Samples | Bytes a sample | Building | `best` | `best_few`, for 5 | A plain scan for the best |
 |-:|-:|-:|-:|-:|-:|
-| 2,000 | 7.1 | 0.08 ms | 0.3 µs | 1.3 µs | 1.4 µs |
-| 100,000 | 7.2 | 1.6 ms | 0.4 µs | 2.0 µs | 63 µs |
-| 4,000,000 | 7.2 | 100 ms | 1.8 µs | 4.6 µs | 6,100 µs |
+| 5 | 61 | 0.2 µs | 0.04 µs | 0.05 µs | 0.03 µs |
+| 2,000 | 5.3 | 11 µs | 0.12 µs | 0.26 µs | 2.3 µs |
+| 100,000 | 7.0 | 0.6 ms | 0.3 µs | 1.8 µs | 100 µs |
+| 4,000,000 | 7.0 | 46 ms | 2.0 µs | 4.8 µs | 6,900 µs |
+| 100,000, all above the cutoff | 17.2 | 1.1 ms | 0.4 µs | 2.1 µs | 120 µs |
 
 ## What's proved, and what's tested
 **Proved,** for calls that return:
@@ -62,6 +73,6 @@ Building takes linear time, and each stretch that's reported takes logarithmic t
 - `best_few` returns no more stretches than you asked for.
 - Given a stretch's score and length, its average is rounded as described above. Finding that score and length is only tested.
 
-**Only tested:** the packing, the tree and the search. That includes that the first stretch is the best, how ties are settled, and that stretches stay in the range, never overlap and never cross missing core (laws.stet). The tests compare the package with a plain version that goes one unit of depth at a time (tests/plain.tests), and with a scan on holes of up to 4.7 million samples (test/large.stet).
+**Only tested:** the packing, the tree, the ranking and the search. That includes that the first stretch is the best, how ties are settled, and that stretches stay in the range, never overlap and never cross missing core (laws.stet). The tests compare the package with a plain version that goes one unit of depth at a time (tests/plain.tests), and with a scan on holes of up to 4.7 million samples (test/large.stet). They also compare a ranked hole's answers with the tree's alone.
 
 **Checked at run time:** the ranges of depths and grades, and the indexes and sums that the compiler couldn't show to be safe. A bug there would panic, and wouldn't wrap around.

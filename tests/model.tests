@@ -113,7 +113,7 @@ test "no rock is invented, counted twice or left out" (seed: u32, ground: Ground
   expect grades[from..to].all(left => not (left is some(grade) and grade > ground.cutoff))
 }
 
-test "ranges that end at the edges of blocks agree, for each shape of tree" {
+test "ranges that end near every 32nd sample agree with the plain version" {
   var rng = random.new(1)
   for block_count in 1..=9 {
     for spare in [-2, -1, 0] {
