@@ -1,4 +1,5 @@
 import random
+import ./tests/plain
 import ./tree/point { Narrow, Wide }
 
 // Samples of one to three units, which often tie, and a few of which follow missing core.
@@ -52,5 +53,64 @@ test "a stretch is cut in the right place, whether it's short enough to scan or 
 
   for (top, from) in [(1, 6), (5, 6), (6, 6), (2 * count - 3, 2 * count - 3)] {
     expect built.best(top, 999).map(found => (found.from, found.to)) == (from, 2 * count)
+  }
+}
+
+// Returns samples of one unit that pack into this many points. Each run of rich ones takes 8
+// points, apart from the last, which takes what's left.
+fn runs_of_rich(point_count: Int, run_count: Int, poor_length: Int) -> List<Sample> {
+  var rng = random.new(point_count), samples = List<Sample>(), depth = 0
+  for run in 0..run_count {
+    for _ in 1..if run < run_count - 1 { 8 } else { point_count - 8 * run } {
+      samples.push(Sample { from: depth, to: depth + 1, grade: 11 + rng.below(3) })
+      depth += 1
+    }
+
+    samples.push(Sample { from: depth, to: depth + poor_length, grade: 0 })
+    depth += poor_length
+  }
+
+  samples
+}
+
+test "holes on each side of the ranking's limits agree with the plain version" {
+  // A poor sample of 3 units parts the runs. With one of 1 unit, they join into a few long
+  // stretches.
+  (point_count, run_count, poor_length, is_ranked) = each(
+    (4095, 512, 3, true),
+    (4096, 512, 3, true),
+    (4097, 512, 3, false),
+    (4096, 512, 1, true),
+    (4097, 512, 1, false),
+    (4096, 1, 1, true),
+  )
+
+  samples = runs_of_rich(point_count, run_count, poor_length)
+  built = Search<Narrow>.of(samples, 10) else panic("these totals are small")
+  expect built.tree.points.size == point_count and (built.ranking is not none) == is_ranked
+
+  grades = plain.unit_grades(samples)
+  for from in [0, 1, 7, grades.size / 2, grades.size - 12] {
+    for to in grades.size - 11..=grades.size + 1 {
+      expect built.best(from, to) == plain.best_in_one_pass(grades, 10, from, to)
+      expect built.best_few(from, to, 3) == plain.best_few(grades, 10, from, to, 3)
+    }
+  }
+
+  for count in [max_shortlist, max_shortlist + 1] {
+    expect built.best_few(1, grades.size, count)
+      == plain.best_few(grades, 10, 1, grades.size, count)
+  }
+}
+
+// Rough depths lose one more bit each time that a hole's bottom passes a power of two.
+test "no stretch is hidden by its rough depth, however deep the hole ends" {
+  end = min((1 << each(14..=32)) + each(-1, 0, 1), corestretch.max_depth)
+  samples = List.filled_by(4, i => Sample { from: end - 7 + 2 * i, to: end - 6 + 2 * i, grade: 9 })
+  built = Search<Wide>.of(samples, 0) else panic("the samples are in order")
+  for index, Sample { from, to, .. } in samples {
+    expect built.best(from, to).map(found => (found.from, found.to)) == (from, to)
+    expect built.best_few(from, corestretch.max_depth, 9).size == 4 - index
+    expect built.best_few(0, to, 9).size == index + 1
   }
 }
