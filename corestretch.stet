@@ -6,6 +6,7 @@
 
 pub module
 
+import ./rules { Core }
 import ./search { Search }
 import ./tree/point { Narrow, Wide }
 
@@ -51,7 +52,7 @@ type Packed = narrow(Search<Narrow>) | wide(Search<Wide>)
 
 // The samples may be in any order, but are only copied if they aren't in order of depth.
 pub fn Hole.new(samples: [Sample], cutoff: Grade) -> Hole fails BadSample {
-  claim succeeds == are_sound(samples)
+  claim succeeds == rules.are_sound(samples)
 
   if pack(samples, cutoff) is some(packed) { return Hole { cutoff, packed } }
 
@@ -91,16 +92,9 @@ pub fn Hole.best_few(self, from: Depth, to: Depth, count: Size) -> List<Stretch>
   }
 }
 
-// Whether each sample has some length, and no two share any depth.
-spec fn are_sound(samples: [Sample]) -> Bool {
-  (every sample in samples { sample.from < sample.to }) and every i, one in samples {
-    every j, other in samples { i == j or one.to <= other.from or other.to <= one.from }
-  }
-}
-
 fn check_sorted(samples: [Sample]) fails BadSample {
   proved require every i in 1..samples.size { samples[i - 1].from <= samples[i].from }
-  claim succeeds == are_sound(samples)
+  claim succeeds == rules.are_sound(samples)
 
   for index, sample in samples {
     if sample.from >= sample.to { fail :no_length(sample) }

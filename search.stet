@@ -3,6 +3,7 @@
 import ./corestretch { Depth, Grade, Sample, Stretch }
 import ./ranking { Ranking }
 import ./report
+import ./rules { Core }
 import ./tree/cut
 import ./tree/few
 import ./tree/pack
@@ -14,7 +15,7 @@ pub type Search<P: Point> { cutoff: Grade, tree: Tree<P>, ranking: Ranking? }
 
 // Returns none if the samples aren't sound and in order, or P has no room for their points.
 pub fn Search.of(samples: [Sample], cutoff: Grade) -> Search<P>? {
-  claim if result is not none { pack.are_in_order(samples) }
+  claim if result is not none { rules.are_sound(samples) }
 
   points = try pack.points_of<P>(samples, cutoff)
   Search { cutoff, ranking: Ranking.of(points, cutoff), tree: Tree.new(points) }

@@ -52,6 +52,10 @@ pub spec fn fits<P: Point>(mark: Mark) -> Bool {
   0 <= mark.depth < P.depth_limit and -P.total_limit < mark.total < P.total_limit
 }
 
+pub spec fn fits_any_hole<P: Point>() -> Bool {
+  P.depth_limit > max_depth and P.total_limit > max_score
+}
+
 const depth_bits = 24
 const depth_limit = 1 << depth_bits
 const total_limit = 1 << (62 - depth_bits)

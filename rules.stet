@@ -1,0 +1,55 @@
+// The spec's words, for claims to use. They speak only of samples and depths, and share nothing
+// with the code.
+
+import ./corestretch { Sample, Stretch }
+
+// The rock between two depths.
+pub spec data Interval { from: Int, to: Int }
+
+pub spec fn Interval.length(self) -> Int { @to - @from }
+
+pub spec fn Interval.contains(self, other: Interval) -> Bool {
+  @from <= other.from <= other.to <= @to
+}
+
+pub spec fn Interval.is_apart(self, other: Interval) -> Bool {
+  @to <= other.from or other.to <= @from
+}
+
+// The higher score wins, and a tie goes to the shorter and then to the shallower.
+pub spec fn outranks(one: Interval, one_score: Int, other: Interval, other_score: Int) -> Bool {
+  if one_score != other_score { return one_score > other_score }
+  if one.length() != other.length() { return one.length() < other.length() }
+  one.from < other.from
+}
+
+// What a hole was built from.
+pub spec data Core { samples: [Sample], cutoff: Int }
+
+// Whether each sample has some length, and no two share any depth.
+pub spec fn are_sound(samples: [Sample]) -> Bool {
+  (every sample in samples { sample.from < sample.to }) and every i, one in samples {
+    every j, other in samples { i == j or one.to <= other.from or other.to <= one.from }
+  }
+}
+
+pub spec fn shared_length(sample: Sample, part: Interval) -> Int {
+  max(min(sample.to, part.to) - max(sample.from, part.from), 0)
+}
+
+// Each sample scores the length that it has in the part, times its grade above the cutoff.
+pub spec fn Core.score(self, part: Interval) -> Int {
+  opaque
+  @samples.sum(sample => shared_length(sample, part) * (sample.grade - @cutoff))
+}
+
+// Whether a sample has the unit of rock just below this depth.
+pub spec fn Core.has_rock_at(self, depth: Int) -> Bool {
+  opaque
+  any sample in @samples { sample.from <= depth < sample.to }
+}
+
+// Whether none of the part is missing core.
+pub spec fn Core.covers(self, part: Interval) -> Bool {
+  every depth in part.from..part.to { @has_rock_at(depth) }
+}
