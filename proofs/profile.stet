@@ -79,6 +79,19 @@ pub spec fn Profile.height(self, depth: Int) -> Int {
 
 pub spec fn Profile.rise(self, part: Interval) -> Int { @height(part.to) - @height(part.from) }
 
+pub spec fn Profile.depth(self, position: Int) -> Int {
+  if 0 <= position < @marks.size { @marks[position].depth } else { 0 }
+}
+
+pub spec fn Profile.depths(self) -> Interval {
+  Interval { from: @depth(0), to: @depth(@marks.size - 1) }
+}
+
+// Whether the point is on the profile that these points draw.
+pub spec fn lies_on<P: Point>(one: P, points: [P]) -> Bool {
+  fits<P>(one.mark()) and one.mark().total == profile_of(points).height(one.mark().depth)
+}
+
 pub spec fn Profile.climbs(self, part: Interval) -> Bool {
   every x in part.from..part.to {
     every y in x + 1..=part.to { @height(x) < @height(y) }
@@ -97,6 +110,13 @@ pub proof fn marks_are_in_order(profile: Profile, i: Int, j: Int) {
   about profile.is_valid(), profile.marks[i], profile.marks[j]
   claim (i < j) == (profile.marks[i].depth < profile.marks[j].depth)
   claim profile.marks[i].total - profile.marks[j].total <= max_score
+}
+
+pub proof fn marks_above(profile: Profile, depth: Int, i: Int) {
+  require profile.is_valid(), 0 <= i < profile.marks.size
+
+  about profile.mark_above(depth), profile.marks[i]
+  claim (i <= profile.mark_above(depth)) == (profile.marks[i].depth <= depth)
 }
 
 pub proof fn height_at_mark(profile: Profile, i: Int) {
@@ -185,4 +205,14 @@ pub proof fn heights_are_close(profile: Profile, one: Int, other: Int) {
   spec j = profile.mark_above(other)
   if 0 <= i < profile.marks.size - 1 { height_in_step(profile, i, one) }
   if 0 <= j < profile.marks.size - 1 { height_in_step(profile, j, other) }
+}
+
+pub proof fn stored_point_lies_on<P: Point>(points: [P], i: Int) {
+  require are_packed(points), 0 <= i < points.size
+
+  about are_packed(points), points[i]
+  claim lies_on(points[i], points) and points[i].mark() == profile_of(points).marks[i]
+  claim i <= points[i].mark().depth <= max_depth
+
+  position_is_at_most_depth(profile_of(points), i)
 }

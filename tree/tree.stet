@@ -4,7 +4,10 @@
 // and 2i + 1. Node 0 is spare. Unless n is a power of two, a few nodes pair the deepest blocks with
 // the shallowest. They mean nothing, and no search reads them.
 
-import ./point { Point }
+import ../proofs/best { is_best }
+import ../proofs/profile as profiles { Profile, are_packed, lies_on, profile_of }
+import ../rules { Interval }
+import ./point { Mark, Point }
 import ./walk { End, Node, Position, Range, Walk }
 
 const block_size = 32
@@ -15,18 +18,93 @@ pub type Tree<P: Point> {
   block_bottoms: List<u32>,
   nodes: List<Node>,
 }
+  claim are_packed(@points)
+  claim @block_bottoms.size == @points.size / block_size and @nodes.size == 2 * @block_bottoms.size
+  claim every block, bottom in @block_bottoms {
+    bottom == profile_of(@points).depth((block + 1) * block_size - 1)
+  }
+
+  claim every i in 1..@nodes.size { is_built(@nodes, i, profile_of(@points)) }
+
+pub spec fn Tree.profile(self) -> Profile { profile_of(@points) }
+
+// Whether a node is right for its block, or joins its two children.
+spec fn is_built(nodes: [Node], i: Int, profile: Profile) -> Bool {
+  leaf_count = nodes.size / 2
+  1 <= i < 2 * leaf_count
+    and nodes[i].is_within(profile.marks.size)
+    and if i < leaf_count {
+      nodes[i].joins(nodes[2 * i], nodes[2 * i + 1], profile)
+    } else {
+      covers_blocks(nodes[i], i - leaf_count, i - leaf_count + 1, profile)
+    }
+}
+
+spec fn covers_blocks(node: Node, from: Int, to: Int, profile: Profile) -> Bool {
+  node.run.from == from * block_size
+    and node.run.to == to * block_size - 1
+    and node.is_right(profile)
+}
 
 pub fn Tree.new(take points: List<P>) -> Tree<P> {
+  proved require are_packed(points)
+  claim identical(result.points, points)
+
+  spec profile = profile_of(points)
+  proof if points.size > 0 { profiles.stored_point_lies_on(points, points.size - 1) }
   leaf_count = points.size / block_size
   var nodes = List.filled(2 * leaf_count, Node { peak: 0, trough: 0, start: 0, end: 0 })
   for block in 0..leaf_count {
+    invariant every i in leaf_count..leaf_count + block { is_built(nodes, i, profile) }
+
     nodes[leaf_count + block] = walk.leaf(points, block * block_size, (block + 1) * block_size)
   }
 
-  for i in reverse 1..leaf_count { nodes[i] = walk.join(points, nodes[2 * i], nodes[2 * i + 1]) }
+  for i in reverse 1..leaf_count {
+    invariant every j in max(i, 1)..2 * leaf_count { is_built(nodes, j, profile) }
+
+    prove is_built(nodes, 2 * i, profile) and is_built(nodes, 2 * i + 1, profile)
+    nodes[i] = walk.join(points, nodes[2 * i], nodes[2 * i + 1])
+  }
+
   block_bottoms =
     List.filled_by(leaf_count, block => u32(points[(block + 1) * block_size - 1].depth()))
   Tree { points, block_bottoms, nodes }
+}
+
+// A node whose leaves are all at one height covers their blocks, so it isn't one that means
+// nothing.
+proof fn node_covers_its_leaves(nodes: [Node], profile: Profile, i: Int, height: Int, leaf: Int) {
+  spec leaf_count = nodes.size / 2
+
+  require every j in 1..nodes.size { is_built(nodes, j, profile) }
+  require 0 <= height,
+    leaf == i * (1 << height),
+    leaf_count <= leaf,
+    leaf + (1 << height) <= 2 * leaf_count
+  decreases height
+
+  claim 1 <= i < nodes.size
+  claim covers_blocks(nodes[i], leaf - leaf_count, leaf + (1 << height) - leaf_count, profile)
+
+  prove 1 <= i <= leaf
+  prove is_built(nodes, i, profile)
+  if height > 0 {
+    prove 1 << height == 2 * (1 << (height - 1))
+    prove 2 * (i + 1) <= (i + 1) * (1 << height)
+    node_covers_its_leaves(nodes, profile, 2 * i, height - 1, leaf)
+    node_covers_its_leaves(nodes, profile, 2 * i + 1, height - 1, leaf + (1 << (height - 1)))
+  }
+}
+
+// Returns the height of the largest node that begins at this leaf and doesn't pass the end.
+inline fn tallest_from(leaf: Size, end_leaf: Size) -> Int {
+  require leaf < end_leaf
+  claim 0 <= result < 57
+  claim leaf + (1 << result) <= end_leaf
+  claim leaf == (leaf >> result) * (1 << result)
+
+  min(u64(leaf).trailing_zeros(), u64(end_leaf - leaf).bit_width() - 1)
 }
 
 // A Node takes 16 bytes.
@@ -36,7 +114,11 @@ pub fn Tree.byte_size(self) -> Int {
 
 // Returns the best stretch in the range, unless none scores above 0.
 pub fn Tree.best(self, range: Range<P>) -> Range<P>? {
+  proved require range.is_valid(@points)
+  claim walk.is_found(result, range, @points)
+
   var walker = Walk.new(range.first), start = range.first.position + 1
+  proof best.spot_is_its_own_best(@profile(), range.first.depth())
   end = range.last.position
 
   // The points strictly between a long range's ends are a few loose ones, whole blocks, and a few
@@ -46,11 +128,16 @@ pub fn Tree.best(self, range: Range<P>) -> Range<P>? {
     end_block = end / block_size
     walker.scan(@points, start, first_block * block_size)
 
-    // Each step takes the largest node that begins at this leaf and doesn't pass the end.
     var leaf = @nodes.size / 2 + first_block
     end_leaf = @nodes.size / 2 + end_block
     while leaf < end_leaf {
-      height = min(u64(leaf).trailing_zeros(), u64(end_leaf - leaf).bit_width() - 1)
+      invariant walker.is_safe(@points) and walker.is_right(@points)
+      invariant walker.top == range.first.depth() and @nodes.size / 2 <= leaf <= end_leaf
+      invariant walker.reached + 1 == (leaf - @nodes.size / 2) * block_size
+      decreases end_leaf - leaf
+
+      height = tallest_from(leaf, end_leaf)
+      proof node_covers_its_leaves(@nodes, @profile(), leaf >> height, height, leaf)
       walker.skip(@points, @nodes[leaf >> height])
       leaf += 1 << height
     }
@@ -58,6 +145,7 @@ pub fn Tree.best(self, range: Range<P>) -> Range<P>? {
     start = end_block * block_size
 
     // The rest is within one block, which seldom holds anything better.
+    prove end_leaf == @nodes.size or is_built(@nodes, end_leaf, @profile())
     if end_leaf < @nodes.size and not walker.would_gain(@points, @nodes[end_leaf]) { start = end }
   }
 
@@ -65,8 +153,17 @@ pub fn Tree.best(self, range: Range<P>) -> Range<P>? {
   walker.finish(@points, range)
 }
 
+// Whether the range is what `whole` has between two depths, or is none because that's nothing.
+pub spec fn Tree.is_clipped(self, range: Range<P>?, whole: Interval, from: Int, to: Int) -> Bool {
+  shared = Interval { from: max(from, whole.from), to: min(to, whole.to) }
+  if range is some(found) { return found.is_valid(@points) and found.depths() == shared }
+  shared.from >= shared.to
+}
+
 // Returns the part of the points between two depths, or none if they have no such part.
 pub fn Tree.range_between(self, from: Int, to: Int) -> Range<P>? {
+  claim @is_clipped(result, @profile().depths(), from, to)
+
   top = max(from, (try @points.first()).depth())
   bottom = min(to, (try @points.last()).depth())
   if top >= bottom { return none }
@@ -77,6 +174,9 @@ pub fn Tree.range_between(self, from: Int, to: Int) -> Range<P>? {
 
 // Returns the part of a range that's between two depths, or none if it has no such part.
 pub inline fn Tree.part_between(self, whole: Range<P>, from: Int, to: Int) -> Range<P>? {
+  proved require whole.is_valid(@points)
+  claim @is_clipped(result, whole.depths(), from, to)
+
   top = max(from, whole.first.point.depth())
   bottom = min(to, whole.last.point.depth())
   if top >= bottom { return none }
@@ -85,8 +185,16 @@ pub inline fn Tree.part_between(self, whole: Range<P>, from: Int, to: Int) -> Ra
   @cut_at(top, start, bottom, start, whole.last.position - start)
 }
 
-// Returns the position of a point that's no deeper than the depth, while the one `count` on is.
+// Whether the point at this position is no deeper than the depth, while the one `count` on is.
+spec fn Tree.is_near(self, position: Int, depth: Int, count: Int) -> Bool {
+  0 <= position <= @profile().mark_above(depth) < position + count < @points.size
+}
+
 inline fn Tree.window_for(self, depth: Int, count: Size) -> Position {
+  proved require @points.size > 0 and count == min(block_size, @points.size - 1)
+  proved require @profile().depths().from <= depth < @profile().depths().to
+  claim @is_near(result, depth, count)
+
   blocks_above = @block_bottoms.partition_point(bottom => bottom <= depth)
   min(max(blocks_above * block_size - 1, 0), @points.size - 1 - count)
 }
@@ -100,9 +208,15 @@ inline fn Tree.cut_at(
   near_bottom: Position,
   count: Size,
 ) -> Range<P> {
+  proved require top < bottom and @is_near(near_top, top, count)
+  proved require @is_near(near_bottom, bottom - 1, count)
+  claim result.is_valid(@points) and result.depths() == Interval { from: top, to: bottom }
+
   // The two searches share a loop, so that each runs while the other waits for memory.
   var above_top = near_top, above_bottom = near_bottom, left = count
   while left > 1 {
+    invariant @is_near(above_top, top, left) and @is_near(above_bottom, bottom - 1, left)
+
     half = left / 2
     above_top = if @points[above_top + half].depth() <= top { above_top + half } else { above_top }
     above_bottom = if @points[above_bottom + half].depth() < bottom {
@@ -122,11 +236,17 @@ inline fn Tree.cut_at(
 
 // Returns the point at a depth between the one at this position and the next.
 pub inline fn Tree.point_at(self, position: Position, depth: Int) -> P {
-  above = @points[position]
-  step = @points[position + 1].gain_from(above)
+  proved require position + 1 < @points.size
+  proved require @profile().depth(position) <= depth <= @profile().depth(position + 1)
+  claim result.mark().depth == depth and lies_on(result, @points)
 
-  // In a rich sample this is exactly its grade less the cutoff. In a step down it's rounded toward
-  // 0, so the total never rises there.
-  slope = step.total() / step.depth()
-  P.new(depth, above.total() + slope * (depth - above.depth()))
+  proof profiles.height_in_step(@profile(), position, depth)
+  (above, below) = (@points[position], @points[position + 1])
+  step = below.gain_from(above)
+
+  // In a rich sample this is exactly its grade less the cutoff. A step down is level until its end.
+  slope = max(step.total(), 0) / step.depth()
+  prove slope == profiles.slope(above.mark(), below.mark())
+  between = P.new(depth, above.total() + slope * (depth - above.depth()))
+  if depth == below.depth() { below } else { between }
 }
