@@ -5,6 +5,7 @@
 
 import masks
 import ./corestretch { Depth, Grade, Stretch }
+import ./proofs/profile as profiles { Profile, profile_of }
 import ./report
 import ./split { Span }
 import ./tree/point { Point }
@@ -49,13 +50,14 @@ pub simd fn Ranking.of<P: Point>(points: [P], cutoff: Grade) -> Ranking? {
   spans = split.spans_of(points)
   if spans.size > max_stretches { return none }
 
+  profile: ProofOnly<Profile> = proof_only(profile_of(points))
   deepest = points.last()?.depth() else 0
   shift: Shift = u8(max(u64(deepest).bit_width() - 15, 0))
   var groups = List.filled(spans.size.ceil_div(group_size), empty_group)
   var entries = List.filled(spans.size, empty_entry)
   each_rank(spans, (span, rank) => {
     Stretch { from, to, average_grade, score, .. } =
-      report.stretch_between(span.low, span.high, cutoff)
+      report.stretch_between(span.low, span.high, cutoff, profile)
     edit group = groups[rank / group_size]
     group.rough_tops[rank % group_size] = rough(from, shift)
     group.rough_bottoms[rank % group_size] = rough(to, shift)

@@ -53,3 +53,13 @@ pub spec fn Core.has_rock_at(self, depth: Int) -> Bool {
 pub spec fn Core.covers(self, part: Interval) -> Bool {
   every depth in part.from..part.to { @has_rock_at(depth) }
 }
+
+pub spec fn depths_of(stretch: Stretch) -> Interval {
+  Interval { from: stretch.from, to: stretch.to }
+}
+
+// Whether the average is the whole number nearest to metal / length, with halves going up.
+pub spec fn is_average(average: Int, metal: Int, length: Int) -> Bool {
+  opaque
+  (2 * average - 1) * length <= 2 * metal < (2 * average + 1) * length
+}

@@ -60,7 +60,7 @@ pub simd fn Search.best_few(self, top: Depth, bottom: Depth, count: Size) -> Lis
   if @ranking is some(ranked) and 0 < count <= max_shortlist {
     @add_ranked(ranked, top, bottom, count, edit stretches)
   } else {
-    few.each_best(@tree, top, bottom, count, found => stretches.push(@to_stretch(found)))
+    few.add_best(@tree, @cutoff, top, bottom, count, edit stretches)
   }
 
   stretches
@@ -153,5 +153,5 @@ fn is_better(a: Stretch, b: Stretch) -> Bool {
 }
 
 inline fn Search.to_stretch(self, range: Range<P>) -> Stretch {
-  report.stretch_between(range.first.point, range.last.point, @cutoff)
+  report.stretch_between(range.first.point, range.last.point, @cutoff, proof_only(@tree.profile()))
 }

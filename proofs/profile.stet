@@ -87,10 +87,12 @@ pub spec fn Profile.depths(self) -> Interval {
   Interval { from: @depth(0), to: @depth(@marks.size - 1) }
 }
 
-// Whether the point is on the profile that these points draw.
-pub spec fn lies_on<P: Point>(one: P, points: [P]) -> Bool {
-  fits<P>(one.mark()) and one.mark().total == profile_of(points).height(one.mark().depth)
+pub spec fn Profile.has<P: Point>(self, one: P) -> Bool {
+  fits<P>(one.mark()) and one.mark().total == @height(one.mark().depth)
 }
+
+// Whether the point is on the profile that these points draw.
+pub spec fn lies_on<P: Point>(one: P, points: [P]) -> Bool { profile_of(points).has(one) }
 
 pub spec fn Profile.climbs(self, part: Interval) -> Bool {
   every x in part.from..part.to {
@@ -215,4 +217,13 @@ pub proof fn stored_point_lies_on<P: Point>(points: [P], i: Int) {
   claim i <= points[i].mark().depth <= max_depth
 
   position_is_at_most_depth(profile_of(points), i)
+}
+
+pub proof fn points_can_be_subtracted<P: Point>(profile: Profile, one: P, other: P) {
+  require profile.is_valid(), profile.has(one), profile.has(other)
+
+  about profile.has(one), profile.has(other)
+  claim point.can_subtract(one, other)
+
+  heights_are_close(profile, one.mark().depth, other.mark().depth)
 }

@@ -26,7 +26,8 @@ pub trait Point: Plain {
     }
 
   new(depth: Int, total: Int) -> Self
-    claim if fits<Self>(Mark { depth, total }) { result.mark() == Mark { depth, total } }
+    proved require fits<Self>(Mark { depth, total })
+    claim result.mark() == Mark { depth, total }
 
   depth(self) -> Int
     claim result == @mark().depth
@@ -35,6 +36,7 @@ pub trait Point: Plain {
     claim result == @mark().total
 
   gain_from(self, shallower: Self) -> Self
+    proved require can_subtract(self, shallower)
     claim if shallower.mark().depth <= @mark().depth {
       result.mark().depth == @mark().depth - shallower.mark().depth
         and result.mark().total == @mark().total - shallower.mark().total
@@ -50,6 +52,12 @@ pub spec fn Mark.beats(self, other: Mark) -> Bool {
 
 pub spec fn fits<P: Point>(mark: Mark) -> Bool {
   0 <= mark.depth < P.depth_limit and -P.total_limit < mark.total < P.total_limit
+}
+
+pub spec fn can_subtract<P: Point>(one: P, other: P) -> Bool {
+  fits<P>(one.mark())
+    and fits<P>(other.mark())
+    and (one.mark().total - other.mark().total).abs() <= max_score
 }
 
 pub spec fn fits_any_hole<P: Point>() -> Bool {
@@ -86,6 +94,7 @@ pub Narrow is Point {
 
 // A point of any hole.
 pub type Wide { sum: Int, distance: Int }
+  claim @sum <= max_score
 
 pub Wide is Point {
   byte_size = 16

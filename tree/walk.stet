@@ -50,6 +50,14 @@ pub spec fn Range.is_valid(self, points: [P]) -> Bool {
     and @first.position < @last.position < points.size
 }
 
+pub spec fn Range.is_valid_or_empty(self, points: [P]) -> Bool {
+  if @first.position == @last.position {
+    @first.depth() == @last.depth()
+  } else {
+    @is_valid(points)
+  }
+}
+
 // Whether this is the best stretch of the whole, and so is cut only where the whole is.
 pub spec fn Range.is_best_of(self, whole: Range<P>, points: [P]) -> Bool {
   @is_valid(points)
@@ -65,10 +73,19 @@ pub spec fn is_found<P: Point>(found: Range<P>?, whole: Range<P>, points: [P]) -
   is_best(profile_of(points), whole.depths(), spot(whole.first.depth()))
 }
 
-pub inline fn Range.gain(self) -> P { @last.point.gain_from(@first.point) }
-
 // A part of a range, and the best stretch in it.
 pub data Part<P: Point> { whole: Range<P>, best: Range<P> }
+
+pub spec fn Part.is_valid(self, points: [P]) -> Bool {
+  @whole.is_valid(points) and @best.is_best_of(@whole, points)
+}
+
+// What's left on each side of the best stretch is a range too.
+pub proof fn sides_are_ranges<P: Point>(part: Part<P>, points: [P]) {
+  require are_packed(points), part.is_valid(points)
+  claim Range { first: part.whole.first, last: part.best.first }.is_valid_or_empty(points)
+  claim Range { first: part.best.last, last: part.whole.last }.is_valid_or_empty(points)
+}
 
 pub data Run { from: Int, to: Int }
 
@@ -303,6 +320,8 @@ inline fn Walk.step(edit self, points: [P], position: Position) {
 
 // Of two stretches with the same score and length, the shallower is offered first, and so it stays.
 inline fn Walk.offer(edit self, first: End<P>, last: End<P>) {
+  proved require point.can_subtract(last.point, first.point)
+
   gain = last.point.gain_from(first.point)
   is_better = gain.beats(@gain)
   @start = if is_better { first.position } else { @start }

@@ -1,0 +1,109 @@
+// The shape of the stretches that are reported.
+//
+// A part of a profile is solid if it starts below all the rest of it and ends above, so that
+// cutting anything off lowers its score. A range's stretches are its maximal solid parts.
+
+import ../rules { Interval }
+import ./best { is_best, is_better }
+import ./profile as profiles { Profile }
+
+pub spec fn is_solid(profile: Profile, part: Interval) -> Bool {
+  part.from < part.to and every depth in part.from..=part.to {
+    (depth == part.from or profile.height(part.from) < profile.height(depth))
+      and (depth == part.to or profile.height(depth) < profile.height(part.to))
+  }
+}
+
+// Whether no solid part of the range crosses this depth.
+pub spec fn is_break(profile: Profile, range: Interval, depth: Int) -> Bool {
+  every part: Interval {
+    not (range.contains(part) and part.from < depth < part.to and is_solid(profile, part))
+  }
+}
+
+// Whether a part of the range can be searched by itself.
+pub spec fn is_closed(profile: Profile, range: Interval, part: Interval) -> Bool {
+  range.contains(part) and is_break(profile, range, part.from) and is_break(profile, range, part.to)
+}
+
+pub spec fn is_maximal(profile: Profile, range: Interval, part: Interval) -> Bool {
+  is_closed(profile, range, part) and is_solid(profile, part)
+}
+
+pub spec fn above(whole: Interval, part: Interval) -> Interval {
+  Interval { from: whole.from, to: part.from }
+}
+
+pub spec fn below(whole: Interval, part: Interval) -> Interval {
+  Interval { from: part.to, to: whole.to }
+}
+
+pub proof fn part_is_worse_than_whole(profile: Profile, whole: Interval, part: Interval) {
+  require is_solid(profile, whole), whole.contains(part)
+  claim part == whole or profile.rise(part) < profile.rise(whole)
+  claim profile.rise(whole) > 0
+}
+
+pub proof fn best_is_solid(profile: Profile, range: Interval, part: Interval) {
+  require is_best(profile, range, part), profile.rise(part) > 0
+  claim is_solid(profile, part)
+
+  prove every depth in part.from..=part.to {
+    (depth == part.from or profile.height(part.from) < profile.height(depth))
+      and (depth == part.to or profile.height(depth) < profile.height(part.to))
+  } by {
+    prove not is_better(profile, Interval { from: part.from, to: depth }, part)
+    prove not is_better(profile, Interval { from: depth, to: part.to }, part)
+  }
+}
+
+// The best of a closed part is a stretch of the range. Its others are worse, and to one side.
+pub proof fn best_splits(profile: Profile, range: Interval, whole: Interval, winner: Interval) {
+  require is_closed(profile, range, whole),
+    is_best(profile, whole, winner),
+    profile.rise(winner) > 0
+  claim is_maximal(profile, range, winner)
+  claim is_closed(profile, range, above(whole, winner))
+  claim is_closed(profile, range, below(whole, winner))
+  claim every part: Interval {
+    if is_maximal(profile, range, part) and whole.contains(part) and part != winner {
+      is_better(profile, winner, part)
+        and (above(whole, winner).contains(part) or below(whole, winner).contains(part))
+    }
+  }
+
+  best_is_solid(profile, whole, winner)
+  prove every part: Interval {
+    if range.contains(part) and is_solid(profile, part) {
+      not part.from < winner.from < part.to and not part.from < winner.to < part.to
+    }
+  } by {
+    spec joined = Interval { from: min(part.from, winner.from), to: max(part.to, winner.to) }
+    prove if whole.contains(joined) { not is_better(profile, joined, winner) }
+  }
+}
+
+pub proof fn nothing_is_solid(profile: Profile, whole: Interval) {
+  require is_best(profile, whole, best.spot(whole.from))
+  claim every part: Interval { not (whole.contains(part) and is_solid(profile, part)) }
+}
+
+// A solid part starts and ends in steps up, so it's between the first mark and the last.
+pub proof fn solid_ends_climb(profile: Profile, part: Interval) {
+  require profile.is_valid(), is_solid(profile, part)
+  claim profile.rises(profile.mark_above(part.from))
+    and profile.rises(profile.mark_above(part.to - 1))
+  claim profile.depths().contains(part)
+
+  profiles.unit_climbs(profile, part.from)
+  profiles.unit_climbs(profile, part.to - 1)
+}
+
+pub proof fn solids_are_in_the_hole(profile: Profile) {
+  require profile.is_valid()
+  claim every part: Interval {
+    if is_solid(profile, part) { profile.depths().contains(part) }
+  } by {
+    solid_ends_climb(profile, part)
+  }
+}
