@@ -46,6 +46,8 @@ pub type Ranking { groups: List<Group>, entries: List<Entry>, shift: Shift }
 
 // Returns none if there's too much to rank.
 pub simd fn Ranking.of<P: Point>(points: [P], cutoff: Grade) -> Ranking? {
+  proved require profiles.are_packed(points)
+
   if points.size > max_points { return none }
   spans = split.spans_of(points)
   if spans.size > max_stretches { return none }
