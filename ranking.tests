@@ -7,10 +7,9 @@ fn points_with(totals: [Int]) -> List<Narrow> {
 
 fn ranked_ends(points: [Narrow], top: Depth, bottom: Depth) -> List<(Int, Int)>? {
   var ends = List<(Int, Int)>()
-  (try Ranking.of(points, 10)).each_near(top, bottom, found => {
-    ends.push((found.from, found.to))
-    true
-  })
+  ranked = try Ranking.of(points, 10)
+  var cursor = ranked.near(top, bottom)
+  while ranked.next(edit cursor) is some(found) { ends.push((found.from, found.to)) }
 
   ends
 }

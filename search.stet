@@ -26,21 +26,21 @@ pub fn Search.byte_size(self) -> Int { @tree.byte_size() + (@ranking?.byte_size(
 pub simd fn Search.best(self, top: Depth, bottom: Depth) -> Stretch? {
   ranked = @ranking else return @best_by_tree(top, bottom)
   var winner: Stretch? = none
-  ranked.each_near(top, bottom, entry => {
+  var cursor = ranked.near(top, bottom)
+  while ranked.next(edit cursor) is some(entry) {
     whole = entry.stretch()
 
     // A part of a stretch is worse than the whole, so none from here on could win.
-    if winner is some(leader) and is_better(leader, whole) { return false }
+    if winner is some(leader) and is_better(leader, whole) { break }
     if is_inside(whole, top, bottom) {
       winner = whole
-      return false
+      break
     }
 
-    part = cut.best_part(@tree, entry.start, entry.end, top, bottom) else return true
+    part = cut.best_part(@tree, entry.start, entry.end, top, bottom) else continue
     stretch = @to_stretch(part.best)
     if not (winner is some(leader) and is_better(leader, stretch)) { winner = stretch }
-    true
-  })
+  }
 
   winner
 }
@@ -80,7 +80,8 @@ inline fn Search.add_ranked(
 
   // These are the positions of the stretches that the range cuts, one for each end at most.
   var cuts = [(0, 0); 2], cut_count = 0
-  ranked.each_near(top, bottom, entry => {
+  var cursor = ranked.near(top, bottom)
+  while ranked.next(edit cursor) is some(entry) {
     whole = entry.stretch()
     if is_inside(whole, top, bottom) {
       stretches.push(whole)
@@ -89,8 +90,8 @@ inline fn Search.add_ranked(
       cut_count += 1
     }
 
-    stretches.size < count
-  })
+    if stretches.size == count { break }
+  }
 
   for (start, end) in cuts[..cut_count] {
     if cut.best_part(@tree, start, end, top, bottom) is some(part) {
