@@ -77,6 +77,28 @@ pub spec fn are_ranked(entries: [Entry], profile: Profile, cutoff: Int) -> Bool 
     }
 }
 
+// Whether the part is inside a stretch of this rank or a worse one.
+pub spec fn has_from(entries: [Entry], rank: Int, part: Interval) -> Bool {
+  any i in max(rank, 0)..entries.size { entries[i].depths().contains(part) }
+}
+
+// A part of a stretch is worse than the whole, so nothing from this rank on beats its stretch.
+pub proof fn rest_are_worse(entries: [Entry], profile: Profile, cutoff: Int, rank: Int) {
+  require are_ranked(entries, profile, cutoff), 0 <= rank < entries.size
+  claim entries[rank].is_right(profile, cutoff)
+  claim every part: Interval {
+    if has_from(entries, rank, part) { not is_better(profile, part, entries[rank].depths()) }
+  }
+
+  prove every part: Interval {
+    every i in rank..entries.size {
+      if entries[i].depths().contains(part) { not is_better(profile, part, entries[rank].depths()) }
+    }
+  } by {
+    solid.part_is_worse_than_whole(profile, entries[i].depths(), part)
+  }
+}
+
 pub type Ranking { groups: List<Group>, pub readonly entries: List<Entry>, shift: Shift }
   claim @entries.size <= max_stretches and @groups.size == @entries.size.ceil_div(group_size)
   claim every rank in 0..@entries.size {

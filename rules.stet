@@ -12,6 +12,10 @@ pub spec fn Interval.contains(self, other: Interval) -> Bool {
   @from <= other.from <= other.to <= @to
 }
 
+pub spec fn Interval.within(self, other: Interval) -> Interval {
+  Interval { from: max(@from, other.from), to: min(@to, other.to) }
+}
+
 pub spec fn Interval.is_apart(self, other: Interval) -> Bool {
   @to <= other.from or other.to <= @from
 }

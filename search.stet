@@ -1,9 +1,15 @@
 // Answers a hole's queries, for either size of point.
 
 import ./corestretch { Depth, Grade, Sample, Stretch }
-import ./ranking { Ranking }
+import ./proofs/best
+import ./proofs/packing
+import ./proofs/profile as profiles { Profile }
+import ./proofs/query as queries { Query }
+import ./proofs/solid { is_solid }
+import ./proofs/trail
+import ./ranking { Entry, Ranking }
 import ./report
-import ./rules { Core }
+import ./rules { Core, Interval, depths_of }
 import ./tree/cut
 import ./tree/few
 import ./tree/pack
@@ -12,10 +18,31 @@ import ./tree/tree { Tree }
 import ./tree/walk { Part, Range }
 
 pub type Search<P: Point> { cutoff: Grade, tree: Tree<P>, ranking: Ranking? }
+  claim if @ranking is some(ranked) { ranking.are_ranked(ranked.entries, @tree.profile(), @cutoff) }
+
+pub spec fn Search.query(self, top: Int, bottom: Int, count: Int) -> Query {
+  Query {
+    profile: @tree.profile(),
+    cutoff: @cutoff,
+    range: Interval { from: top, to: bottom },
+    count,
+  }
+}
+
+// Whether this searches the samples of that core.
+pub spec fn Search.is_of(self, core: Core) -> Bool {
+  @cutoff == core.cutoff and @tree.profile().is_valid() and trail.traces(@tree.profile(), core)
+}
 
 // Returns none if the samples aren't sound and in order, or P has no room for their points.
 pub fn Search.of(samples: [Sample], cutoff: Grade) -> Search<P>? {
-  claim if result is not none { rules.are_sound(samples) }
+  claim if result is some(built) {
+    rules.are_sound(samples) and built.is_of(Core { samples, cutoff })
+  }
+
+  claim if point.fits_any_hole<P>() and packing.are_in_order(samples, samples.size) {
+    result is not none
+  }
 
   points = try pack.points_of<P>(samples, cutoff)
   Search { cutoff, ranking: Ranking.of(points, cutoff), tree: Tree.new(points) }
@@ -24,11 +51,26 @@ pub fn Search.of(samples: [Sample], cutoff: Grade) -> Search<P>? {
 pub fn Search.byte_size(self) -> Int { @tree.byte_size() + (@ranking?.byte_size() else 0) }
 
 pub simd fn Search.best(self, top: Depth, bottom: Depth) -> Stretch? {
+  spec query = @query(top, bottom, 1)
+  claim query.is_won_by(result)
+
   ranked = @ranking else return @best_by_tree(top, bottom)
   var winner: Stretch? = none
   var cursor = ranked.near(top, bottom)
-  while ranked.next(edit cursor) is some(entry) {
+  loop {
+    invariant cursor.is_for(ranked, query.range)
+    invariant if winner is some(leader) { query.could_lead(leader) }
+    invariant every part: Interval {
+      if query.would_lead(part, winner) { ranking.has_from(ranked.entries, cursor.passed, part) }
+    }
+
+    spec left = ranked.entries.size - cursor.passed
+
+    decreases left
+
+    entry = ranked.next(edit cursor) else break
     whole = entry.stretch()
+    proof ranking.rest_are_worse(ranked.entries, query.profile, @cutoff, cursor.passed - 1)
 
     // A part of a stretch is worse than the whole, so none from here on could win.
     if winner is some(leader) and is_better(leader, whole) { break }
@@ -38,6 +80,7 @@ pub simd fn Search.best(self, top: Depth, bottom: Depth) -> Stretch? {
     }
 
     part = cut.best_part(@tree, entry.start, entry.end, top, bottom) else continue
+    proof solid.best_is_solid(query.profile, part.whole.depths(), part.best.depths())
     stretch = @to_stretch(part.best)
     if not (winner is some(leader) and is_better(leader, stretch)) { winner = stretch }
   }
@@ -46,7 +89,13 @@ pub simd fn Search.best(self, top: Depth, bottom: Depth) -> Stretch? {
 }
 
 fn Search.best_by_tree(self, top: Depth, bottom: Depth) -> Stretch? {
-  @to_stretch(try @tree.best(try @tree.range_between(top, bottom)))
+  claim @query(top, bottom, 1).is_won_by(result)
+
+  proof solid.solids_are_in_the_hole(@tree.profile())
+  range = try @tree.range_between(top, bottom)
+  found = try @tree.best(range)
+  proof solid.best_is_solid(@tree.profile(), range.depths(), found.depths())
+  @to_stretch(found)
 }
 
 // Up to this many stretches are kept in order by moving the worse ones down. More take a heap.
@@ -154,5 +203,9 @@ fn is_better(a: Stretch, b: Stretch) -> Bool {
 }
 
 inline fn Search.to_stretch(self, range: Range<P>) -> Stretch {
+  proved require range.is_valid(@tree.points) and @tree.profile().rise(range.depths()) > 0
+  claim depths_of(result) == range.depths()
+    and queries.is_measured(result, @tree.profile(), @cutoff)
+
   report.stretch_between(range.first.point, range.last.point, @cutoff, proof_only(@tree.profile()))
 }

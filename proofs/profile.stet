@@ -83,9 +83,11 @@ pub spec fn Profile.depth(self, position: Int) -> Int {
   if 0 <= position < @marks.size { @marks[position].depth } else { 0 }
 }
 
-pub spec fn Profile.depths(self) -> Interval {
-  Interval { from: @depth(0), to: @depth(@marks.size - 1) }
+pub spec fn Profile.between(self, first: Int, last: Int) -> Interval {
+  Interval { from: @depth(first), to: @depth(last) }
 }
+
+pub spec fn Profile.depths(self) -> Interval { @between(0, @marks.size - 1) }
 
 pub spec fn Profile.has<P: Point>(self, one: P) -> Bool {
   fits<P>(one.mark()) and one.mark().total == @height(one.mark().depth)

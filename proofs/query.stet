@@ -4,7 +4,7 @@ import ../corestretch { Stretch }
 import ../rules { Interval, depths_of }
 import ./best { is_better }
 import ./profile { Profile }
-import ./solid { is_maximal }
+import ./solid { is_maximal, is_solid }
 
 // Whether the stretch has the length, the score and the average that its depths call for.
 pub spec fn is_measured(stretch: Stretch, profile: Profile, cutoff: Int) -> Bool {
@@ -53,4 +53,23 @@ pub spec fn Query.is_answered(self, stretches: [Stretch]) -> Bool {
   @is_shortlist(stretches) and every part: Interval {
     if @has_stretch(part) { @accounts_for(stretches, part) }
   }
+}
+
+// Whether the stretch is a solid part of the range.
+pub spec fn Query.could_lead(self, stretch: Stretch) -> Bool {
+  is_measured(stretch, @profile, @cutoff)
+    and @range.contains(depths_of(stretch))
+    and is_solid(@profile, depths_of(stretch))
+}
+
+// Whether the part is a solid one of the range, and there's no leader yet or it's a worse one.
+pub spec fn Query.would_lead(self, part: Interval, leader: Stretch?) -> Bool {
+  @range.contains(part)
+    and is_solid(@profile, part)
+    and not (leader is some(stretch) and not is_better(@profile, part, depths_of(stretch)))
+}
+
+pub spec fn Query.is_won_by(self, winner: Stretch?) -> Bool {
+  not (winner is some(stretch) and not @could_lead(stretch))
+    and every part: Interval { not @would_lead(part, winner) }
 }
