@@ -99,6 +99,21 @@ pub proof fn rest_are_worse(entries: [Entry], profile: Profile, cutoff: Int, ran
   }
 }
 
+// What a range has of a ranked stretch can be searched by itself. If that's all of it, then it's
+// one of the range's stretches.
+pub proof fn entry_is_closed(
+  entries: [Entry],
+  profile: Profile,
+  cutoff: Int,
+  rank: Int,
+  range: Interval,
+) {
+  require are_ranked(entries, profile, cutoff), 0 <= rank < entries.size
+
+  spec shared = entries[rank].depths().within(range)
+  claim if shared.from < shared.to { solid.is_closed(profile, range, shared) }
+}
+
 pub type Ranking { groups: List<Group>, pub readonly entries: List<Entry>, shift: Shift }
   claim @entries.size <= max_stretches and @groups.size == @entries.size.ceil_div(group_size)
   claim every rank in 0..@entries.size {

@@ -102,7 +102,7 @@ fn Search.best_by_tree(self, top: Depth, bottom: Depth) -> Stretch? {
 const max_shortlist = 32
 
 pub simd fn Search.best_few(self, top: Depth, bottom: Depth, count: Size) -> List<Stretch> {
-  claim result.size <= count
+  claim @query(top, bottom, count).is_answered(result)
 
   var stretches = List<Stretch>()
   stretches.reserve_exact(min(count, max_shortlist))
@@ -115,6 +115,39 @@ pub simd fn Search.best_few(self, top: Depth, bottom: Depth, count: Size) -> Lis
   stretches
 }
 
+// The positions of the stretches that a range cuts, one for each end at most.
+type Cuts { ends: [(u16, u16); 2] = [(u16(0), u16(0)); 2], count: Size = 0 }
+
+spec fn Cuts.depths(self, i: Int, profile: Profile) -> Interval {
+  (start, end) = @ends[if i == 0 { 0 } else { 1 }]
+  profile.between(start, end)
+}
+
+spec fn Cuts.is_cut(self, i: Int, query: Query) -> Bool {
+  (start, end) = @ends[if i == 0 { 0 } else { 1 }]
+  whole = @depths(i, query.profile)
+  shared = whole.within(query.range)
+  start < end < query.profile.marks.size
+    and is_solid(query.profile, whole)
+    and shared != whole
+    and shared.from < shared.to
+    and solid.is_closed(query.profile, query.range, shared)
+}
+
+// Whether the cuts from this one on are separate, and the list has nothing of them yet.
+spec fn Cuts.are_waiting(self, from: Int, query: Query, stretches: [Stretch]) -> Bool {
+  @count <= 2
+    and (@count < 2 or @depths(0, query.profile).is_apart(@depths(1, query.profile)))
+    and every i in from..@count {
+      @is_cut(i, query) and queries.avoid(stretches, @depths(i, query.profile))
+    }
+}
+
+spec fn Cuts.have(self, from: Int, profile: Profile, part: Interval) -> Bool {
+  (from <= 0 < @count and @depths(0, profile).contains(part))
+    or (from <= 1 < @count and @depths(1, profile).contains(part))
+}
+
 // Adds the best ranked stretches that are inside the range, and then any better parts of cut ones.
 inline fn Search.add_ranked(
   self,
@@ -124,73 +157,237 @@ inline fn Search.add_ranked(
   count: Size,
   edit stretches: List<Stretch>,
 ) {
-  require stretches.size < count
-  claim stretches.size <= count
+  spec query = @query(top, bottom, count)
+  proved require stretches.size == 0 < count <= max_shortlist
+  proved require ranking.are_ranked(ranked.entries, query.profile, @cutoff)
+  claim query.is_answered(stretches)
 
-  // These are the positions of the stretches that the range cuts, one for each end at most.
-  var cuts = [(0, 0); 2], cut_count = 0
-  var cursor = ranked.near(top, bottom)
-  while ranked.next(edit cursor) is some(entry) {
+  cuts = add_inside(ranked, top, bottom, count, edit stretches, proof_only(query))
+  for index in 0..cuts.count {
+    invariant query.is_shortlist(stretches) and cuts.are_waiting(index, query, stretches)
+    invariant every part: Interval {
+      if query.has_stretch(part) {
+        query.accounts_for(stretches, part) or cuts.have(index, query.profile, part)
+      }
+    }
+
+    prove cuts.is_cut(index, query)
+    (start, end) = cuts.ends[index]
+    if cut.best_part(@tree, start, end, top, bottom) is some(part) {
+      @add_part(part, count, edit stretches, proof_only(query), proof_only(0))
+    }
+  }
+}
+
+// Adds the best ranked stretches that are inside the range, and returns the better ones that it
+// cuts.
+inline fn add_inside(
+  ranked: Ranking,
+  top: Depth,
+  bottom: Depth,
+  count: Size,
+  edit stretches: List<Stretch>,
+  query: ProofOnly<Query>,
+) -> Cuts {
+  proved require query.range == Interval { from: top, to: bottom } and query.count == count
+  proved require stretches.size == 0 < count
+  proved require ranking.are_ranked(ranked.entries, query.profile, query.cutoff)
+  claim query.is_shortlist(stretches) and result.are_waiting(0, query, stretches)
+  claim every part: Interval {
+    if query.has_stretch(part) {
+      query.accounts_for(stretches, part) or result.have(0, query.profile, part)
+    }
+  }
+
+  var cuts = Cuts {}, cursor = ranked.near(top, bottom)
+  loop {
+    invariant cursor.is_for(ranked, query.range) and stretches.size < count
+    invariant query.is_shortlist(stretches) and cuts.are_waiting(0, query, stretches)
+    invariant every rank in cursor.passed..ranked.entries.size {
+      is_new(ranked.entries[rank].depths(), stretches, cuts, query)
+    }
+
+    invariant every part: Interval {
+      if query.has_stretch(part) {
+        queries.lists(stretches, part)
+          or cuts.have(0, query.profile, part)
+          or ranking.has_from(ranked.entries, cursor.passed, part)
+      }
+    }
+
+    spec left = ranked.entries.size - cursor.passed
+
+    decreases left
+
+    entry = ranked.next(edit cursor) else break
+    proof {
+      ranking.rest_are_worse(ranked.entries, query.profile, query.cutoff, cursor.passed - 1)
+      ranking.entry_is_closed(
+        ranked.entries,
+        query.profile,
+        query.cutoff,
+        cursor.passed - 1,
+        query.range,
+      )
+      prove is_new(entry.depths(), stretches, cuts, query)
+    }
+
     whole = entry.stretch()
     if is_inside(whole, top, bottom) {
+      prove query.admits(whole) and depths_of(whole) == entry.depths()
+      prove every part: Interval {
+        if query.has_stretch(part) and entry.depths().contains(part) { part == entry.depths() }
+      }
+
       stretches.push(whole)
+      prove stretches[stretches.size - 1] == whole
+      if stretches.size == count { break }
     } else if max(top, whole.from) < min(whole.to, bottom) {
-      cuts[cut_count] = (entry.start, entry.end)
-      cut_count += 1
-    }
+      // Each cut stretch has an end of the range inside it, and they're separate.
+      prove cuts.count < 2 by {
+        prove cuts.count < 2 or (cuts.is_cut(0, query) and cuts.is_cut(1, query))
+      }
 
-    if stretches.size == count { break }
-  }
-
-  for (start, end) in cuts[..cut_count] {
-    if cut.best_part(@tree, start, end, top, bottom) is some(part) {
-      @add_part(part, count, edit stretches)
+      cuts.ends[cuts.count] = (entry.start, entry.end)
+      cuts.count += 1
     }
   }
+
+  cuts
+}
+
+// Whether a ranked stretch is separate from all that came before it, and worse than those listed.
+spec fn is_new(whole: Interval, stretches: [Stretch], cuts: Cuts, query: Query) -> Bool {
+  query.all_beat(stretches, whole)
+    and queries.avoid(stretches, whole)
+    and (cuts.count < 1 or cuts.depths(0, query.profile).is_apart(whole))
+    and (cuts.count < 2 or cuts.depths(1, query.profile).is_apart(whole))
+}
+
+// Whether a part of the range is ready to be added to the list, below its first `safe` stretches.
+spec fn Search.can_add(
+  self,
+  whole: Interval,
+  count: Int,
+  stretches: [Stretch],
+  query: Query,
+  safe: Int,
+) -> Bool {
+  query == @query(query.range.from, query.range.to, count)
+    and safe < count <= max_shortlist
+    and query.is_shortlist(stretches)
+    and solid.is_closed(query.profile, query.range, whole)
+    and queries.avoid(stretches, whole)
+    and query.are_safe(stretches, safe, whole)
 }
 
 // Adds those of a part's stretches that are among the best `count` so far.
-// allow(may-not-terminate): each level adds a stretch further down a list of at most `count`.
-inline fn Search.add_part(self, part: Part<P>, count: Size, edit stretches: List<Stretch>) {
-  claim stretches.size <= max(count, old stretches.size)
+inline fn Search.add_part(
+  self,
+  part: Part<P>,
+  count: Size,
+  edit stretches: List<Stretch>,
+  query: ProofOnly<Query>,
+  safe: ProofOnly<Int>,
+) {
+  proved require part.is_valid(@tree.points)
+    and @can_add(part.whole.depths(), count, stretches, query, safe)
+  claim query.took_in(part.whole.depths(), old stretches, stretches)
+  claim safe <= stretches.size and stretches[..safe] == (old stretches)[..safe]
+  claim terminates
+
+  // Each level adds a stretch further down the list.
+  spec levels = 2 * (max_shortlist - safe)
+  decreases levels
 
   Part { whole, best } = part
-  if not insert(@to_stretch(best), count, edit stretches) { return }
+  proof solid.best_splits(query.profile, query.range, whole.depths(), best.depths())
+  stretch = @to_stretch(best)
+  at = insert(stretch, count, edit stretches, query)
+  proof queries.insertion_keeps_order(query, stretch, at, old stretches, stretches)
+  prove safe <= at
+  prove query.all_beat(stretches[..min(at, count)], best.depths())
+  if at >= count - 1 { return }
+
+  above = Range { first: whole.first, last: best.first }
+  below = Range { first: best.last, last: whole.last }
+  proof {
+    walk.sides_are_ranges(part, @tree.points)
+    walk.sides_start_down(part, @tree.points)
+    prove query.are_safe(stretches, at + 1, above.depths())
+    prove query.are_safe(stretches, at + 1, below.depths())
+  }
 
   // The step on each side of the best stretch is a step down, so it takes two to hold another.
-  if best.first.position - whole.first.position > 1 {
-    @add_range(Range { first: whole.first, last: best.first }, count, edit stretches)
+  spec inserted = stretches
+  if above.steps() > 1 {
+    @add_range(above, count, edit stretches, query, proof_only(at + 1))
   }
 
-  if whole.last.position - best.last.position > 1 {
-    @add_range(Range { first: best.last, last: whole.last }, count, edit stretches)
+  prove query.took_in(above.depths(), inserted, stretches)
+  spec halfway = stretches
+  if below.steps() > 1 {
+    @add_range(below, count, edit stretches, query, proof_only(at + 1))
+  }
+
+  prove query.took_in(below.depths(), halfway, stretches)
+}
+
+fn Search.add_range(
+  self,
+  whole: Range<P>,
+  count: Size,
+  edit stretches: List<Stretch>,
+  query: ProofOnly<Query>,
+  safe: ProofOnly<Int>,
+) {
+  proved require whole.is_valid(@tree.points)
+    and @can_add(whole.depths(), count, stretches, query, safe)
+  claim query.took_in(whole.depths(), old stretches, stretches)
+  claim safe <= stretches.size and stretches[..safe] == (old stretches)[..safe]
+  spec levels = 2 * (max_shortlist - safe) + 1
+  decreases levels
+
+  if @tree.best(whole) is some(best) {
+    @add_part(Part { whole, best }, count, edit stretches, query, safe)
   }
 }
 
-fn Search.add_range(self, whole: Range<P>, count: Size, edit stretches: List<Stretch>) {
-  claim stretches.size <= max(count, old stretches.size)
-
-  if @tree.best(whole) is some(best) { @add_part(Part { whole, best }, count, edit stretches) }
-}
-
-// Keeps the stretch if it's among the best `count`. Returns whether a worse one could still be.
-inline fn insert(stretch: Stretch, count: Size, edit stretches: List<Stretch>) -> Bool {
-  claim stretches.size <= max(count, old stretches.size)
+// Keeps the stretch if it's among the best `count`. Returns how many are better.
+inline fn insert(
+  stretch: Stretch,
+  count: Size,
+  edit stretches: List<Stretch>,
+  query: ProofOnly<Query>,
+) -> Size {
+  spec before = old stretches
+  proved require query.count == count > 0 and query.is_shortlist(before)
+  proved require query.admits(stretch) and queries.avoid(before, depths_of(stretch))
+  claim query.is_inserted(stretch, result, before, stretches)
 
   if stretches.size < count {
     stretches.push(stretch)
   } else if is_better(stretches[count - 1], stretch) {
-    return false
+    return count
   }
 
   var at = stretches.size - 1
   while at > 0 and is_better(stretch, stretches[at - 1]) {
+    invariant 0 <= at < stretches.size and stretches.size == min(before.size + 1, count)
+    invariant every i, one in stretches {
+      i == at or one == before[if i < at { i } else { i - 1 }]
+    }
+
+    invariant every i in at..before.size {
+      not best.is_better(query.profile, depths_of(before[i]), depths_of(stretch))
+    }
+
     stretches[at] = stretches[at - 1]
     at -= 1
   }
 
   stretches[at] = stretch
-  at < count - 1
+  at
 }
 
 fn is_inside(stretch: Stretch, top: Depth, bottom: Depth) -> Bool {

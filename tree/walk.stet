@@ -8,6 +8,7 @@
 
 import ../proofs/best { both, is_best, is_peak, is_trough, spot }
 import ../proofs/profile as profiles { Profile, are_packed, lies_on, profile_of }
+import ../proofs/solid
 import ../rules { Interval }
 import ./point { Mark, Point }
 
@@ -38,6 +39,8 @@ inline fn End.move_if(edit self, should_move: Bool, other: End<P>) {
 }
 
 pub data Range<P: Point> { first: End<P>, last: End<P> }
+
+pub inline fn Range.steps(self) -> Int { @last.position - @first.position }
 
 pub spec fn Range.depths(self) -> Interval { Interval { from: @first.depth(), to: @last.depth() } }
 
@@ -85,6 +88,24 @@ pub proof fn sides_are_ranges<P: Point>(part: Part<P>, points: [P]) {
   require are_packed(points), part.is_valid(points)
   claim Range { first: part.whole.first, last: part.best.first }.is_valid_or_empty(points)
   claim Range { first: part.best.last, last: part.whole.last }.is_valid_or_empty(points)
+}
+
+// A single step beside the best stretch can't go up, or the stretch would have taken it in.
+pub proof fn sides_start_down<P: Point>(part: Part<P>, points: [P]) {
+  require are_packed(points), part.is_valid(points)
+
+  spec profile = profile_of(points)
+  spec above = Range { first: part.whole.first, last: part.best.first }
+  spec below = Range { first: part.best.last, last: part.whole.last }
+  claim if above.steps() <= 1 { profile.never_climbs(above.depths()) }
+  claim if below.steps() <= 1 { profile.never_climbs(below.depths()) }
+
+  sides_are_ranges(part, points)
+  spec (whole, winner) = (part.whole.depths(), part.best.depths())
+  prove not best.is_better(profile, Interval { from: whole.from, to: winner.to }, winner)
+  prove not best.is_better(profile, Interval { from: winner.from, to: whole.to }, winner)
+  if above.steps() == 1 { profiles.step_goes_one_way(profile, above.first.position) }
+  if below.steps() == 1 { profiles.step_goes_one_way(profile, below.first.position) }
 }
 
 pub data Run { from: Int, to: Int }
