@@ -107,3 +107,62 @@ pub proof fn solids_are_in_the_hole(profile: Profile) {
     solid_ends_climb(profile, part)
   }
 }
+
+// Any part that rises has a solid part in it that's at least as good.
+pub proof fn solid_part_exists(profile: Profile, whole: Interval) {
+  require whole.from <= whole.to, profile.rise(whole) > 0
+  decreases whole.length()
+  claim any part: Interval {
+    whole.contains(part) and is_solid(profile, part) and not is_better(profile, whole, part)
+  }
+
+  if is_solid(profile, whole) { return }
+  prove every depth in whole.from + 1..whole.to {
+    if profile.height(depth) <= profile.height(whole.from)
+        or profile.height(whole.to) <= profile.height(depth) {
+      any part: Interval {
+        whole.contains(part) and is_solid(profile, part) and not is_better(profile, whole, part)
+      }
+    }
+  } by {
+    if profile.height(depth) <= profile.height(whole.from) {
+      solid_part_exists(profile, Interval { from: depth, to: whole.to })
+    } else {
+      solid_part_exists(profile, Interval { from: whole.from, to: depth })
+    }
+  }
+}
+
+// Two solid parts that cross make a longer one, so each is inside one of the range's stretches.
+pub proof fn maximal_part_exists(profile: Profile, range: Interval, part: Interval) {
+  require range.contains(part), is_solid(profile, part)
+  decreases range.length() - part.length()
+  claim any whole: Interval { whole.contains(part) and is_maximal(profile, range, whole) }
+
+  if is_maximal(profile, range, part) { return }
+  prove every other: Interval {
+    if range.contains(other)
+        and is_solid(profile, other)
+        and (other.from < part.from < other.to or other.from < part.to < other.to) {
+      any whole: Interval { whole.contains(part) and is_maximal(profile, range, whole) }
+    }
+  } by {
+    spec joined = Interval { from: min(part.from, other.from), to: max(part.to, other.to) }
+    prove is_solid(profile, joined)
+    maximal_part_exists(profile, range, joined)
+  }
+}
+
+// If two stretches of a range so much as touched, they would be one.
+pub proof fn maximal_parts_never_touch(
+  profile: Profile,
+  range: Interval,
+  one: Interval,
+  other: Interval,
+) {
+  require is_maximal(profile, range, one), is_maximal(profile, range, other), one != other
+  claim one.to < other.from or other.to < one.from
+
+  spec joined = Interval { from: min(one.from, other.from), to: max(one.to, other.to) }
+  prove if one.to == other.from or other.to == one.from { is_solid(profile, joined) }
+}

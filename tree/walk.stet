@@ -188,6 +188,8 @@ pub spec fn Walk.is_right(self, points: [P]) -> Bool {
 }
 
 pub inline fn Walk.new(first: End<P>) -> Walk<P> {
+  claim result.top == first.depth() and result.reached == first.position
+
   Walk {
     trough: first,
     start: first.position,
