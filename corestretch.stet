@@ -6,7 +6,10 @@
 
 pub module
 
-import ./rules { Core }
+import ./proofs/answers
+import ./proofs/packing
+import ./proofs/query { Query }
+import ./rules { Core, Interval }
 import ./search { Search }
 import ./tree/point { Narrow, Wide }
 
@@ -45,21 +48,55 @@ BadSample is Shown {
 fn depths_of(sample: Sample) -> Text { "from {sample.from} to {sample.to}" }
 
 // One hole's samples, scored against one cutoff. It doesn't change once it's built.
-pub type Hole { pub readonly cutoff: Grade, packed: Packed }
+pub type Hole {
+  pub readonly cutoff: Grade,
+  packed: Packed,
+  internal readonly core: ProofOnly<Core>,
+}
+  claim @core.cutoff == @cutoff and @packed.is_of(@core)
 
 // Narrow points take half the memory and less time, and have room for nearly any real hole.
 type Packed = narrow(Search<Narrow>) | wide(Search<Wide>)
 
+spec fn Packed.query(self, range: Interval, count: Int) -> Query {
+  match self {
+    :narrow(narrow) => narrow.query(range.from, range.to, count)
+    :wide(wide) => wide.query(range.from, range.to, count)
+  }
+}
+
+spec fn Packed.is_of(self, core: Core) -> Bool {
+  match self {
+    :narrow(narrow) => narrow.is_of(core)
+    :wide(wide) => wide.is_of(core)
+  }
+}
+
 // The samples may be in any order, but are only copied if they aren't in order of depth.
 pub fn Hole.new(samples: [Sample], cutoff: Grade) -> Hole fails BadSample {
+  spec core = Core { samples, cutoff }
   claim succeeds == rules.are_sound(samples)
+  claim if succeeds { result.core == core and result.cutoff == cutoff }
 
-  if pack(samples, cutoff) is some(packed) { return Hole { cutoff, packed } }
+  if pack(samples, cutoff) is some(packed) {
+    return Hole { cutoff, packed, core: proof_only(core) }
+  }
 
   var sorted = copy samples
   sorted.sort_by_int(sample => sample.from)
   check_sorted(sorted)
-  Hole { cutoff, packed: pack(sorted, cutoff) else panic("the samples were just put in order") }
+  packed = pack(sorted, cutoff) else panic("the samples were just put in order")
+  proof {
+    if packed is :narrow(narrow) {
+      search.order_is_ignored(narrow, Core { samples: sorted, cutoff }, core)
+    }
+
+    if packed is :wide(wide) {
+      search.order_is_ignored(wide, Core { samples: sorted, cutoff }, core)
+    }
+  }
+
+  Hole { cutoff, packed, core: proof_only(core) }
 }
 
 // Returns how many bytes of heap the hole holds.
@@ -74,27 +111,49 @@ pub fn Hole.byte_size(self) -> Int {
 // tie goes to the shorter stretch, and then to the shallower. A sample that's partly in the range
 // counts for that part. Returns none if no rock in the range is above the cutoff.
 pub fn Hole.best(self, from: Depth, to: Depth) -> Stretch? {
-  match @packed {
+  spec range = rules.between(from, to)
+  claim if result is some(stretch) {
+    @core.is_best(stretch, range, [])
+  } else {
+    @core.offers_nothing(range, [])
+  }
+
+  winner = match @packed {
     :narrow(narrow) => narrow.best(min(from, to), max(from, to))
     :wide(wide) => wide.best(min(from, to), max(from, to))
   }
+
+  proof answers.winner_is_best(@packed.query(range, 1), @core, winner)
+  winner
 }
 
 // Returns up to `count` separate stretches between two depths, best first. The first is the one
 // that `best` returns, and each of the others is the best in what the earlier ones left. There are
 // fewer only if no rock above the cutoff is left.
 pub fn Hole.best_few(self, from: Depth, to: Depth, count: Size) -> List<Stretch> {
+  spec range = rules.between(from, to)
   claim result.size <= count
+  claim every i, stretch in result { @core.is_best(stretch, range, result[..i]) }
+  claim result.size == count or @core.offers_nothing(range, result)
 
-  match @packed {
+  // No two stretches even touch.
+  claim every i, one in result {
+    every other in result[..i] { one.to < other.from or other.to < one.from }
+  }
+
+  stretches = match @packed {
     :narrow(narrow) => narrow.best_few(min(from, to), max(from, to), count)
     :wide(wide) => wide.best_few(min(from, to), max(from, to), count)
   }
+
+  proof answers.each_is_best_of_the_rest(@packed.query(range, count), @core, stretches)
+  stretches
 }
 
 fn check_sorted(samples: [Sample]) fails BadSample {
   proved require every i in 1..samples.size { samples[i - 1].from <= samples[i].from }
   claim succeeds == rules.are_sound(samples)
+  claim if succeeds { packing.are_in_order(samples, samples.size) }
 
   for index, sample in samples {
     if sample.from >= sample.to { fail :no_length(sample) }
@@ -106,6 +165,9 @@ fn check_sorted(samples: [Sample]) fails BadSample {
 
 // Returns none unless each sample has some length, and ends before the next one begins.
 fn pack(samples: [Sample], cutoff: Grade) -> Packed? {
+  claim if result is some(packed) { packed.is_of(Core { samples, cutoff }) }
+  claim if packing.are_in_order(samples, samples.size) { result is not none }
+
   if Search<Narrow>.of(samples, cutoff) is some(narrow) { return :narrow(narrow) }
   :wide(try Search<Wide>.of(samples, cutoff))
 }

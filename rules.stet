@@ -6,6 +6,10 @@ import ./corestretch { Sample, Stretch }
 // The rock between two depths.
 pub spec data Interval { from: Int, to: Int }
 
+pub spec fn between(one: Int, other: Int) -> Interval {
+  Interval { from: min(one, other), to: max(one, other) }
+}
+
 pub spec fn Interval.length(self) -> Int { @to - @from }
 
 pub spec fn Interval.contains(self, other: Interval) -> Bool {
@@ -47,6 +51,12 @@ pub spec fn Core.score(self, part: Interval) -> Int {
   @samples.sum(sample => shared_length(sample, part) * (sample.grade - @cutoff))
 }
 
+// The sum of each sample's length in the part times its grade.
+pub spec fn Core.metal(self, part: Interval) -> Int {
+  opaque
+  @samples.sum(sample => shared_length(sample, part) * sample.grade)
+}
+
 // Whether a sample has the unit of rock just below this depth.
 pub spec fn Core.has_rock_at(self, depth: Int) -> Bool {
   opaque
@@ -66,4 +76,31 @@ pub spec fn depths_of(stretch: Stretch) -> Interval {
 pub spec fn is_average(average: Int, metal: Int, length: Int) -> Bool {
   opaque
   (2 * average - 1) * length <= 2 * metal < (2 * average + 1) * length
+}
+
+// Whether the stretch's length, score and average are those of the samples between its depths.
+pub spec fn Core.agrees_with(self, stretch: Stretch) -> Bool {
+  stretch.length == stretch.to - stretch.from
+    and stretch.score == @score(depths_of(stretch))
+    and is_average(stretch.average_grade, @metal(depths_of(stretch)), stretch.length)
+}
+
+// Whether a part could be reported next. It has to be in the range, cross no missing core, score
+// above 0, and share no rock with the stretches that were already taken.
+pub spec fn Core.offers(self, part: Interval, range: Interval, taken: [Stretch]) -> Bool {
+  range.contains(part)
+    and @covers(part)
+    and @score(part) > 0
+    and every stretch in taken { depths_of(stretch).is_apart(part) }
+}
+
+pub spec fn Core.is_best(self, stretch: Stretch, range: Interval, taken: [Stretch]) -> Bool {
+  chosen = depths_of(stretch)
+  @agrees_with(stretch) and @offers(chosen, range, taken) and every part: Interval {
+    if @offers(part, range, taken) { not outranks(part, @score(part), chosen, @score(chosen)) }
+  }
+}
+
+pub spec fn Core.offers_nothing(self, range: Interval, taken: [Stretch]) -> Bool {
+  every part: Interval { not @offers(part, range, taken) }
 }

@@ -2,11 +2,11 @@
 
 import ./corestretch { Depth, Grade, Sample, Stretch }
 import ./proofs/best
+import ./proofs/mirror
 import ./proofs/packing
 import ./proofs/profile as profiles { Profile }
 import ./proofs/query as queries { Query }
 import ./proofs/solid { is_solid }
-import ./proofs/trail
 import ./ranking { Entry, Ranking }
 import ./report
 import ./rules { Core, Interval, depths_of }
@@ -29,22 +29,29 @@ pub spec fn Search.query(self, top: Int, bottom: Int, count: Int) -> Query {
   }
 }
 
-// Whether this searches the samples of that core.
 pub spec fn Search.is_of(self, core: Core) -> Bool {
-  @cutoff == core.cutoff and @tree.profile().is_valid() and trail.traces(@tree.profile(), core)
+  rules.are_sound(core.samples) and @cutoff == core.cutoff and mirror.mirrors(@tree.profile(), core)
+}
+
+pub proof fn order_is_ignored<P: Point>(built: Search<P>, core: Core, other: Core) {
+  require built.is_of(core),
+    is_permutation(core.samples, other.samples),
+    core.cutoff == other.cutoff
+  claim built.is_of(other)
+
+  mirror.order_of_samples_is_ignored(built.tree.profile(), core, other)
 }
 
 // Returns none if the samples aren't sound and in order, or P has no room for their points.
 pub fn Search.of(samples: [Sample], cutoff: Grade) -> Search<P>? {
-  claim if result is some(built) {
-    rules.are_sound(samples) and built.is_of(Core { samples, cutoff })
-  }
+  claim if result is some(built) { built.is_of(Core { samples, cutoff }) }
 
   claim if point.fits_any_hole<P>() and packing.are_in_order(samples, samples.size) {
     result is not none
   }
 
   points = try pack.points_of<P>(samples, cutoff)
+  proof mirror.trace_mirrors(profiles.profile_of(points), Core { samples, cutoff })
   Search { cutoff, ranking: Ranking.of(points, cutoff), tree: Tree.new(points) }
 }
 

@@ -1,0 +1,159 @@
+// Turns what the searches promise about the profile into what the spec asks about the samples.
+
+import ../corestretch { Sample, Stretch }
+import ../rules { Core, Interval, depths_of, outranks, shared_length }
+import ./best { is_better }
+import ./mirror { mirrors }
+import ./query as queries { Query }
+import ./solid { is_solid }
+
+pub spec fn is_about(query: Query, core: Core) -> Bool {
+  rules.are_sound(core.samples) and query.cutoff == core.cutoff and mirrors(query.profile, core)
+}
+
+spec fn length_in(samples: [Sample], part: Interval) -> Int {
+  samples.sum(sample => shared_length(sample, part))
+}
+
+pub proof fn samples_fill_unbroken_core(core: Core, part: Interval) {
+  require rules.are_sound(core.samples), part.from <= part.to, core.covers(part)
+  decreases part.length()
+  claim core.samples.sum(sample => shared_length(sample, part)) == part.length()
+
+  if part.from == part.to { return }
+  spec shorter = Interval { ..part, to: part.to - 1 }
+  samples_fill_unbroken_core(core, shorter)
+  prove core.has_rock_at(shorter.to)
+  prove every i, last in core.samples {
+    if last.from <= shorter.to < last.to {
+      length_in(core.samples, part) == length_in(core.samples, shorter) + 1
+    }
+  } by {
+    sum_differs_at(
+      core.samples,
+      i,
+      one => shared_length(one, part),
+      one => shared_length(one, shorter),
+    )
+  }
+}
+
+proof fn metal_is_score_plus_cutoff(core: Core, part: Interval) {
+  decreases core.samples.size
+  claim core.metal(part) == core.score(part) + core.cutoff * length_in(core.samples, part)
+
+  if core.samples.size > 0 {
+    metal_is_score_plus_cutoff(
+      Core { ..core, samples: core.samples[..core.samples.size - 1] },
+      part,
+    )
+  }
+}
+
+proof fn stretch_is_real(query: Query, core: Core, stretch: Stretch) {
+  require is_about(query, core), query.could_lead(stretch)
+  claim core.agrees_with(stretch) and core.covers(depths_of(stretch)) and stretch.score > 0
+
+  prove core.covers(depths_of(stretch))
+
+  samples_fill_unbroken_core(core, depths_of(stretch))
+  metal_is_score_plus_cutoff(core, depths_of(stretch))
+}
+
+pub proof fn winner_is_best(query: Query, core: Core, winner: Stretch?) {
+  require is_about(query, core), query.is_won_by(winner)
+  claim if winner is some(stretch) {
+    core.is_best(stretch, query.range, [])
+  } else {
+    core.offers_nothing(query.range, [])
+  }
+
+  if winner is some(stretch) { stretch_is_real(query, core, stretch) }
+  prove every rival: Interval {
+    if core.offers(rival, query.range, []) {
+      winner is some(stretch)
+        and not outranks(rival, core.score(rival), depths_of(stretch), stretch.score)
+    }
+  } by {
+    prove mirror.has_solid_part(query.profile, rival, core.score(rival))
+    prove every part: Interval {
+      is_solid(query.profile, part) or not query.would_lead(part, winner)
+    }
+
+    prove every part: Interval {
+      if rival.contains(part) and is_solid(query.profile, part) {
+        winner is some(stretch) and not is_better(query.profile, part, depths_of(stretch))
+      }
+    } by {
+      prove not query.would_lead(part, winner)
+    }
+  }
+}
+
+// A rival to the stretch at this place is no better than one of its solid parts. That's inside a
+// stretch of the range, which can't be an earlier one since the rival shares rock with it.
+proof fn rival_loses(query: Query, core: Core, stretches: [Stretch], at: Int, rival: Interval) {
+  require is_about(query, core), query.is_answered(stretches)
+  require 0 <= at <= stretches.size,
+    at < query.count,
+    core.offers(rival, query.range, stretches[..at])
+  claim at < stretches.size
+    and not outranks(rival, core.score(rival), depths_of(stretches[at]), stretches[at].score)
+
+  prove mirror.has_solid_part(query.profile, rival, core.score(rival))
+  prove every part: Interval {
+    if rival.contains(part) and is_solid(query.profile, part) {
+      at < stretches.size and not is_better(query.profile, part, depths_of(stretches[at]))
+    }
+  } by {
+    solid.maximal_part_exists(query.profile, query.range, part)
+    prove every whole: Interval {
+      if whole.contains(part) and query.has_stretch(whole) {
+        at < stretches.size and not is_better(query.profile, part, depths_of(stretches[at]))
+      }
+    } by {
+      solid.part_is_worse_than_whole(query.profile, whole, part)
+      prove every i in 0..at { depths_of(stretches[..at][i]) != whole }
+      prove at < stretches.size and not is_better(query.profile, whole, depths_of(stretches[at]))
+    }
+  }
+}
+
+pub proof fn each_is_best_of_the_rest(query: Query, core: Core, stretches: [Stretch]) {
+  require is_about(query, core), query.is_answered(stretches)
+  claim every i, stretch in stretches { core.is_best(stretch, query.range, stretches[..i]) }
+  claim stretches.size == query.count or core.offers_nothing(query.range, stretches)
+  claim every i, one in stretches {
+    every other in stretches[..i] { one.to < other.from or other.to < one.from }
+  }
+
+  prove every i, one in stretches {
+    every j in 0..i { one.to < stretches[j].from or stretches[j].to < one.from }
+  } by {
+    solid.maximal_parts_never_touch(
+      query.profile,
+      query.range,
+      depths_of(one),
+      depths_of(stretches[j]),
+    )
+  }
+
+  prove every i, stretch in stretches { core.is_best(stretch, query.range, stretches[..i]) } by {
+    stretch_is_real(query, core, stretch)
+    prove every rival: Interval {
+      if core.offers(rival, query.range, stretches[..i]) {
+        not outranks(rival, core.score(rival), depths_of(stretch), stretch.score)
+      }
+    } by {
+      rival_loses(query, core, stretches, i, rival)
+    }
+  }
+
+  if stretches.size < query.count {
+    prove every rival: Interval {
+      if core.offers(rival, query.range, stretches) { false }
+    } by {
+      rival_loses(query, core, stretches, stretches.size, rival)
+    }
+  }
+}
