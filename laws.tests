@@ -1,5 +1,7 @@
+import ./tests/plain
+
 // Generated samples nearly always overlap, so these are laid end to end, with some core missing.
-test "the laws hold of sound samples" (
+test "samples of any grade agree with the plain version" (
   pieces: List<(u8, Grade, Bool)>,
   cutoff: Grade,
   from: u8,
@@ -12,5 +14,8 @@ test "the laws hold of sound samples" (
     depth += 1 + extra
   }
 
-  expect build_and_query(samples, cutoff, from, to, 5) succeeds
+  (top, bottom) = (min(Int(from), to), max(Int(from), to))
+  expected = plain.best_few(plain.unit_grades(samples), cutoff, top, bottom, 5)
+  expect build_and_query(samples, cutoff, from, to, 5) == expected
+  expect ask_both_ways(Hole.new(samples, cutoff), from, to, 5) == (expected.first(), expected)
 }

@@ -11,7 +11,7 @@ pub spec fn is_about(query: Query, core: Core) -> Bool {
   rules.are_sound(core.samples) and query.cutoff == core.cutoff and mirrors(query.profile, core)
 }
 
-spec fn length_in(samples: [Sample], part: Interval) -> Int {
+pub spec fn length_in(samples: [Sample], part: Interval) -> Int {
   samples.sum(sample => shared_length(sample, part))
 }
 
@@ -38,7 +38,7 @@ pub proof fn samples_fill_unbroken_core(core: Core, part: Interval) {
   }
 }
 
-proof fn metal_is_score_plus_cutoff(core: Core, part: Interval) {
+pub proof fn metal_is_score_plus_cutoff(core: Core, part: Interval) {
   decreases core.samples.size
   claim core.metal(part) == core.score(part) + core.cutoff * length_in(core.samples, part)
 

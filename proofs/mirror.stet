@@ -41,7 +41,7 @@ spec fn fallen(profile: Profile, core: Core, depth: Int) -> Int {
   total_at(core, depth) - profile.height(depth)
 }
 
-proof fn score_is_a_difference(core: Core, part: Interval) {
+pub proof fn score_is_a_difference(core: Core, part: Interval) {
   require 0 <= part.from <= part.to
   claim core.score(part) == total_at(core, part.to) - total_at(core, part.from)
 }
