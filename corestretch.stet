@@ -8,10 +8,8 @@ pub module
 
 import ./proofs/answers
 import ./proofs/packing
-import ./proofs/query { Query }
-import ./rules { Core, Interval }
-import ./search { Search }
-import ./tree/point { Narrow, Wide }
+import ./rules { Core }
+import ./tree/packed as packs { Packed }
 
 // These limits are what lets any length times any grade fit in an Int.
 pub const max_depth = (1 << 32) - 1
@@ -55,57 +53,26 @@ pub type Hole {
 }
   claim @core.cutoff == @cutoff and @packed.is_of(@core)
 
-// Narrow points take half the memory and less time, and have room for nearly any real hole.
-type Packed = narrow(Search<Narrow>) | wide(Search<Wide>)
-
-spec fn Packed.query(self, range: Interval, count: Int) -> Query {
-  match self {
-    :narrow(narrow) => narrow.query(range.from, range.to, count)
-    :wide(wide) => wide.query(range.from, range.to, count)
-  }
-}
-
-spec fn Packed.is_of(self, core: Core) -> Bool {
-  match self {
-    :narrow(narrow) => narrow.is_of(core)
-    :wide(wide) => wide.is_of(core)
-  }
-}
-
 // The samples may be in any order, but are only copied if they aren't in order of depth.
 pub fn Hole.new(samples: [Sample], cutoff: Grade) -> Hole fails BadSample {
   spec core = Core { samples, cutoff }
   claim succeeds == rules.are_sound(samples)
   claim if succeeds { result.core == core and result.cutoff == cutoff }
 
-  if pack(samples, cutoff) is some(packed) {
+  if Packed.of(samples, cutoff) is some(packed) {
     return Hole { cutoff, packed, core: proof_only(core) }
   }
 
   var sorted = copy samples
   sorted.sort_by_int(sample => sample.from)
   check_sorted(sorted)
-  packed = pack(sorted, cutoff) else panic("the samples were just put in order")
-  proof {
-    if packed is :narrow(narrow) {
-      search.order_is_ignored(narrow, Core { samples: sorted, cutoff }, core)
-    }
-
-    if packed is :wide(wide) {
-      search.order_is_ignored(wide, Core { samples: sorted, cutoff }, core)
-    }
-  }
-
+  packed = Packed.of(sorted, cutoff) else panic("the samples were just put in order")
+  proof packs.order_is_ignored(packed, Core { samples: sorted, cutoff }, core)
   Hole { cutoff, packed, core: proof_only(core) }
 }
 
 // Returns how many bytes of heap the hole holds.
-pub fn Hole.byte_size(self) -> Int {
-  match @packed {
-    :narrow(narrow) => narrow.byte_size()
-    :wide(wide) => wide.byte_size()
-  }
-}
+pub fn Hole.byte_size(self) -> Int { @packed.byte_size() }
 
 // Returns the stretch with the highest score between two depths, which may be in either order. A
 // tie goes to the shorter stretch, and then to the shallower. A sample that's partly in the range
@@ -118,11 +85,7 @@ pub fn Hole.best(self, from: Depth, to: Depth) -> Stretch? {
     @core.offers_nothing(range, [])
   }
 
-  winner = match @packed {
-    :narrow(narrow) => narrow.best(min(from, to), max(from, to))
-    :wide(wide) => wide.best(min(from, to), max(from, to))
-  }
-
+  winner = @packed.best(min(from, to), max(from, to))
   proof answers.winner_is_best(@packed.query(range, 1), @core, winner)
   winner
 }
@@ -141,11 +104,7 @@ pub fn Hole.best_few(self, from: Depth, to: Depth, count: Size) -> List<Stretch>
     every other in result[..i] { one.to < other.from or other.to < one.from }
   }
 
-  stretches = match @packed {
-    :narrow(narrow) => narrow.best_few(min(from, to), max(from, to), count)
-    :wide(wide) => wide.best_few(min(from, to), max(from, to), count)
-  }
-
+  stretches = @packed.best_few(min(from, to), max(from, to), count)
   proof answers.each_is_best_of_the_rest(@packed.query(range, count), @core, stretches)
   stretches
 }
@@ -161,13 +120,4 @@ fn check_sorted(samples: [Sample]) fails BadSample {
       fail :overlap(samples[index - 1], sample)
     }
   }
-}
-
-// Returns none unless each sample has some length, and ends before the next one begins.
-fn pack(samples: [Sample], cutoff: Grade) -> Packed? {
-  claim if result is some(packed) { packed.is_of(Core { samples, cutoff }) }
-  claim if packing.are_in_order(samples, samples.size) { result is not none }
-
-  if Search<Narrow>.of(samples, cutoff) is some(narrow) { return :narrow(narrow) }
-  :wide(try Search<Wide>.of(samples, cutoff))
 }

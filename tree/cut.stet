@@ -16,7 +16,7 @@ const max_scan = 128
 
 // Returns the part between two depths of the stretch from `start` to `end`, or none if that part
 // has no rich rock.
-pub inline fn best_part<P: Point>(
+internal inline fn best_part<P: Point>(
   tree: Tree<P>,
   start: Position,
   end: Position,

@@ -5,7 +5,7 @@ import ../proofs/best { is_better }
 import ../proofs/profile { profile_of }
 import ../proofs/query { Query, lists }
 import ../proofs/solid
-import ../report
+import ./report
 import ../rules { Interval, depths_of }
 import ./point { Mark, Point }
 import ./tree { Tree }
@@ -44,7 +44,7 @@ spec fn is_in_one_of<P: Point>(remainders: [Remainder<P>], part: Interval) -> Bo
 }
 
 // Adds up to `count` separate stretches between two depths to an empty list, best first.
-pub fn add_best<P: Point>(
+internal fn add_best<P: Point>(
   tree: Tree<P>,
   cutoff: Grade,
   top: Depth,

@@ -82,7 +82,7 @@ inline fn Batch.load(edit self, samples: [Sample], start: Size, cutoff: Grade) -
 
 // Returns none unless each sample has some length and ends before the next one begins, and P has
 // room for the points.
-pub simd fn points_of<P: Point>(samples: [Sample], cutoff: Grade) -> List<P>? {
+internal simd fn points_of<P: Point>(samples: [Sample], cutoff: Grade) -> List<P>? {
   spec core = Core { samples, cutoff }
   claim if result is some(points) {
     rules.are_sound(samples)

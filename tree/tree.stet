@@ -12,7 +12,7 @@ import ./walk { End, Node, Position, Range, Walk }
 
 const block_size = 32
 
-pub type Tree<P: Point> {
+internal type Tree<P: Point> {
   pub readonly points: List<P>,
   // The depth of each full block's last point, so that a search by depth touches less memory.
   block_bottoms: List<u32>,
@@ -26,7 +26,7 @@ pub type Tree<P: Point> {
 
   claim every i in 1..@nodes.size { is_built(@nodes, i, profile_of(@points)) }
 
-pub spec fn Tree.profile(self) -> Profile { profile_of(@points) }
+internal spec fn Tree.profile(self) -> Profile { profile_of(@points) }
 
 // Whether a node is right for its block, or joins its two children.
 spec fn is_built(nodes: [Node], i: Int, profile: Profile) -> Bool {
@@ -46,7 +46,7 @@ spec fn covers_blocks(node: Node, from: Int, to: Int, profile: Profile) -> Bool 
     and node.is_right(profile)
 }
 
-pub fn Tree.new(take points: List<P>) -> Tree<P> {
+internal fn Tree.new(take points: List<P>) -> Tree<P> {
   proved require are_packed(points)
   claim identical(result.points, points)
 
@@ -108,12 +108,12 @@ inline fn tallest_from(leaf: Size, end_leaf: Size) -> Int {
 }
 
 // A Node takes 16 bytes.
-pub fn Tree.byte_size(self) -> Int {
+internal fn Tree.byte_size(self) -> Int {
   P.byte_size * @points.size + 4 * @block_bottoms.size + 16 * @nodes.size
 }
 
 // Returns the best stretch in the range, unless none scores above 0.
-pub fn Tree.best(self, range: Range<P>) -> Range<P>? {
+internal fn Tree.best(self, range: Range<P>) -> Range<P>? {
   proved require range.is_valid(@points)
   claim walk.is_found(result, range, @points)
 
@@ -154,14 +154,20 @@ pub fn Tree.best(self, range: Range<P>) -> Range<P>? {
 }
 
 // Whether the range is what `whole` has between two depths, or is none because that's nothing.
-pub spec fn Tree.is_clipped(self, range: Range<P>?, whole: Interval, from: Int, to: Int) -> Bool {
+internal spec fn Tree.is_clipped(
+  self,
+  range: Range<P>?,
+  whole: Interval,
+  from: Int,
+  to: Int,
+) -> Bool {
   shared = Interval { from: max(from, whole.from), to: min(to, whole.to) }
   if range is some(found) { return found.is_valid(@points) and found.depths() == shared }
   shared.from >= shared.to
 }
 
 // Returns the part of the points between two depths, or none if they have no such part.
-pub fn Tree.range_between(self, from: Int, to: Int) -> Range<P>? {
+internal fn Tree.range_between(self, from: Int, to: Int) -> Range<P>? {
   claim @is_clipped(result, @profile().depths(), from, to)
 
   top = max(from, (try @points.first()).depth())
@@ -173,7 +179,7 @@ pub fn Tree.range_between(self, from: Int, to: Int) -> Range<P>? {
 }
 
 // Returns the part of a range that's between two depths, or none if it has no such part.
-pub inline fn Tree.part_between(self, whole: Range<P>, from: Int, to: Int) -> Range<P>? {
+internal inline fn Tree.part_between(self, whole: Range<P>, from: Int, to: Int) -> Range<P>? {
   proved require whole.is_valid(@points)
   claim @is_clipped(result, whole.depths(), from, to)
 
@@ -235,7 +241,7 @@ inline fn Tree.cut_at(
 }
 
 // Returns the point at a depth between the one at this position and the next.
-pub inline fn Tree.point_at(self, position: Position, depth: Int) -> P {
+internal inline fn Tree.point_at(self, position: Position, depth: Int) -> P {
   proved require position + 1 < @points.size
   proved require @profile().depth(position) <= depth <= @profile().depth(position + 1)
   claim result.mark().depth == depth and lies_on(result, @points)

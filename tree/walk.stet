@@ -13,38 +13,45 @@ import ../rules { Interval }
 import ./point { Mark, Point }
 
 // A point's place in the list. Depths rise and fit in 32 bits, so positions fit as well.
-pub type Position = Int where 0 <= it < 1 << 32
+internal type Position = Int where 0 <= it < 1 << 32
 
 // One end of a range. A range may end between two stored points. Its End then has the position of
 // the one outside the range, but the point at which it was cut.
-pub data End<P: Point> { position: Position, point: P }
+internal data End<P: Point> { position: Position, point: P }
 
-pub spec fn End.depth(self) -> Int { @point.mark().depth }
+internal spec fn End.depth(self) -> Int { @point.mark().depth }
 
-pub spec fn End.is_stored(self, points: [P]) -> Bool {
+internal spec fn End.is_stored(self, points: [P]) -> Bool {
   @position < points.size and @point.mark() == profile_of(points).marks[@position]
 }
 
-pub inline fn End.stored(points: [P], position: Position) -> End<P> {
+internal inline fn End.stored(points: [P], position: Position) -> End<P> {
   End { position, point: points[position] }
 }
 
 // These move to the other point if it's higher, or lower.
-pub inline fn End.raise_to(edit self, other: End<P>) { @move_if(other.point.beats(@point), other) }
-pub inline fn End.lower_to(edit self, other: End<P>) { @move_if(@point.beats(other.point), other) }
+internal inline fn End.raise_to(edit self, other: End<P>) {
+  @move_if(other.point.beats(@point), other)
+}
+
+internal inline fn End.lower_to(edit self, other: End<P>) {
+  @move_if(@point.beats(other.point), other)
+}
 
 inline fn End.move_if(edit self, should_move: Bool, other: End<P>) {
   @position = if should_move { other.position } else { @position }
   @point = if should_move { other.point } else { @point }
 }
 
-pub data Range<P: Point> { first: End<P>, last: End<P> }
+internal data Range<P: Point> { first: End<P>, last: End<P> }
 
-pub inline fn Range.steps(self) -> Int { @last.position - @first.position }
+internal inline fn Range.steps(self) -> Int { @last.position - @first.position }
 
-pub spec fn Range.depths(self) -> Interval { Interval { from: @first.depth(), to: @last.depth() } }
+internal spec fn Range.depths(self) -> Interval {
+  Interval { from: @first.depth(), to: @last.depth() }
+}
 
-pub spec fn Range.is_valid(self, points: [P]) -> Bool {
+internal spec fn Range.is_valid(self, points: [P]) -> Bool {
   @first.depth() < @last.depth()
     and lies_on(@first.point, points)
     and lies_on(@last.point, points)
@@ -53,7 +60,7 @@ pub spec fn Range.is_valid(self, points: [P]) -> Bool {
     and @first.position < @last.position < points.size
 }
 
-pub spec fn Range.is_valid_or_empty(self, points: [P]) -> Bool {
+internal spec fn Range.is_valid_or_empty(self, points: [P]) -> Bool {
   if @first.position == @last.position {
     @first.depth() == @last.depth()
   } else {
@@ -62,7 +69,7 @@ pub spec fn Range.is_valid_or_empty(self, points: [P]) -> Bool {
 }
 
 // Whether this is the best stretch of the whole, and so is cut only where the whole is.
-pub spec fn Range.is_best_of(self, whole: Range<P>, points: [P]) -> Bool {
+internal spec fn Range.is_best_of(self, whole: Range<P>, points: [P]) -> Bool {
   @is_valid(points)
     and is_best(profile_of(points), whole.depths(), @depths())
     and profile_of(points).rise(@depths()) > 0
@@ -71,27 +78,27 @@ pub spec fn Range.is_best_of(self, whole: Range<P>, points: [P]) -> Bool {
 }
 
 // Whether it's the best stretch of the whole, or none because nothing there scores above 0.
-pub spec fn is_found<P: Point>(found: Range<P>?, whole: Range<P>, points: [P]) -> Bool {
+internal spec fn is_found<P: Point>(found: Range<P>?, whole: Range<P>, points: [P]) -> Bool {
   if found is some(range) { return range.is_best_of(whole, points) }
   is_best(profile_of(points), whole.depths(), spot(whole.first.depth()))
 }
 
 // A part of a range, and the best stretch in it.
-pub data Part<P: Point> { whole: Range<P>, best: Range<P> }
+internal data Part<P: Point> { whole: Range<P>, best: Range<P> }
 
-pub spec fn Part.is_valid(self, points: [P]) -> Bool {
+internal spec fn Part.is_valid(self, points: [P]) -> Bool {
   @whole.is_valid(points) and @best.is_best_of(@whole, points)
 }
 
 // What's left on each side of the best stretch is a range too.
-pub proof fn sides_are_ranges<P: Point>(part: Part<P>, points: [P]) {
+internal proof fn sides_are_ranges<P: Point>(part: Part<P>, points: [P]) {
   require are_packed(points), part.is_valid(points)
   claim Range { first: part.whole.first, last: part.best.first }.is_valid_or_empty(points)
   claim Range { first: part.best.last, last: part.whole.last }.is_valid_or_empty(points)
 }
 
 // A single step beside the best stretch can't go up, or the stretch would have taken it in.
-pub proof fn sides_start_down<P: Point>(part: Part<P>, points: [P]) {
+internal proof fn sides_start_down<P: Point>(part: Part<P>, points: [P]) {
   require are_packed(points), part.is_valid(points)
 
   spec profile = profile_of(points)
@@ -108,11 +115,11 @@ pub proof fn sides_start_down<P: Point>(part: Part<P>, points: [P]) {
   if below.steps() == 1 { profiles.step_goes_one_way(profile, below.first.position) }
 }
 
-pub data Run { from: Int, to: Int }
+internal data Run { from: Int, to: Int }
 
 // All that a walk needs to know about a run of points. It has only positions, since their totals
 // and depths can be read from the points.
-pub data Node {
+internal data Node {
   // The best beginning ends here, at the shallowest of the highest points.
   peak: u32,
   // The best ending starts here, at the deepest of the lowest points.
@@ -124,19 +131,19 @@ pub data Node {
   run: ProofOnly<Run> = proof_only(Run { from: 0, to: 0 }),
 }
 
-pub spec fn Node.is_within(self, size: Int) -> Bool {
+internal spec fn Node.is_within(self, size: Int) -> Bool {
   @peak < size and @trough < size and @start < size and @end < size
 }
 
-pub spec fn Node.depths(self, profile: Profile) -> Interval {
+internal spec fn Node.depths(self, profile: Profile) -> Interval {
   Interval { from: profile.depth(@run.from), to: profile.depth(@run.to) }
 }
 
-pub spec fn Node.middle(self, profile: Profile) -> Interval {
+internal spec fn Node.middle(self, profile: Profile) -> Interval {
   Interval { from: profile.depth(@start), to: profile.depth(@end) }
 }
 
-pub spec fn Node.is_right(self, profile: Profile) -> Bool {
+internal spec fn Node.is_right(self, profile: Profile) -> Bool {
   0 <= @run.from <= @run.to < profile.marks.size
     and @is_within(profile.marks.size)
     and is_peak(profile, @depths(profile), profile.depth(@peak))
@@ -144,7 +151,7 @@ pub spec fn Node.is_right(self, profile: Profile) -> Bool {
     and is_best(profile, @depths(profile), @middle(profile))
 }
 
-pub type Walk<P: Point> {
+internal type Walk<P: Point> {
   // The deepest of the lowest points so far, since a stretch from there is the shortest.
   trough: End<P>,
   // The best stretch so far. One that starts where it ends stands for no stretch.
@@ -165,17 +172,17 @@ spec fn Walk.seen(self, profile: Profile) -> Interval {
   Interval { from: @top, to: max(profile.depth(@reached), @top) }
 }
 
-pub spec fn Walk.leader(self, profile: Profile) -> Interval { @between(profile, @start, @end) }
+internal spec fn Walk.leader(self, profile: Profile) -> Interval { @between(profile, @start, @end) }
 
 // This much is true even of a walk over the nodes that mean nothing.
-pub spec fn Walk.is_safe(self, points: [P]) -> Bool {
+internal spec fn Walk.is_safe(self, points: [P]) -> Bool {
   are_packed(points)
     and lies_on(@trough.point, points)
     and max(@trough.position, max(@start, @end)) < points.size
 }
 
 // Whether the walk has the trough and the best stretch of all that it has passed.
-pub spec fn Walk.is_right(self, points: [P]) -> Bool {
+internal spec fn Walk.is_right(self, points: [P]) -> Bool {
   profile = profile_of(points)
   first = profile.mark_above(@top)
   leader = @leader(profile)
@@ -187,7 +194,7 @@ pub spec fn Walk.is_right(self, points: [P]) -> Bool {
     and is_best(profile, @seen(profile), leader)
 }
 
-pub inline fn Walk.new(first: End<P>) -> Walk<P> {
+internal inline fn Walk.new(first: End<P>) -> Walk<P> {
   claim result.top == first.depth() and result.reached == first.position
 
   Walk {
@@ -201,7 +208,7 @@ pub inline fn Walk.new(first: End<P>) -> Walk<P> {
 }
 
 // Walks over the stored points in start..end.
-pub inline fn Walk.scan(edit self, points: [P], start: Position, end: Position) {
+internal inline fn Walk.scan(edit self, points: [P], start: Position, end: Position) {
   require end <= points.size
   proved require @is_safe(points) and @is_right(points)
   proved require start == end or @reached + 1 == start <= end
@@ -217,7 +224,7 @@ pub inline fn Walk.scan(edit self, points: [P], start: Position, end: Position) 
 }
 
 // Has the same effect as walking over each of the node's points.
-pub inline fn Walk.skip(edit self, points: [P], node: Node) {
+internal inline fn Walk.skip(edit self, points: [P], node: Node) {
   spec profile = profile_of(points)
   spec is_next =
     (old self).is_right(points) and node.is_right(profile) and node.run.from == old @reached + 1
@@ -286,7 +293,7 @@ proof fn depth_follows<P: Point>(walker: Walk<P>, points: [P], depth: Int) {
 }
 
 // Whether walking over the node's points would find a better stretch.
-pub inline fn Walk.would_gain(self, points: [P], node: Node) -> Bool {
+internal inline fn Walk.would_gain(self, points: [P], node: Node) -> Bool {
   spec profile = profile_of(points)
   proved require @is_safe(points) and @is_right(points)
   proved require node.is_right(profile) and node.run.from == @reached + 1
@@ -299,7 +306,7 @@ pub inline fn Walk.would_gain(self, points: [P], node: Node) -> Bool {
 }
 
 // Walks on to the range's last point, and returns the best stretch unless none scores above 0.
-pub inline fn Walk.finish(edit self, points: [P], range: Range<P>) -> Range<P>? {
+internal inline fn Walk.finish(edit self, points: [P], range: Range<P>) -> Range<P>? {
   spec profile = profile_of(points)
   proved require @is_safe(points) and @is_right(points) and range.is_valid(points)
   proved require @top == range.first.depth() and @reached < range.last.position
@@ -353,7 +360,7 @@ inline fn Walk.offer(edit self, first: End<P>, last: End<P>) {
 }
 
 // Returns the node for the points in start..end.
-pub inline fn leaf<P: Point>(points: [P], start: Position, end: Size) -> Node {
+internal inline fn leaf<P: Point>(points: [P], start: Position, end: Size) -> Node {
   require start < end <= points.size
 
   spec profile = profile_of(points)
@@ -382,7 +389,7 @@ pub inline fn leaf<P: Point>(points: [P], start: Position, end: Size) -> Node {
 
 // Whether the node is right for the two runs together, if theirs are right and one follows the
 // other.
-pub spec fn Node.joins(self, upper: Node, lower: Node, profile: Profile) -> Bool {
+internal spec fn Node.joins(self, upper: Node, lower: Node, profile: Profile) -> Bool {
   opaque
   @run == Run { from: upper.run.from, to: lower.run.to }
     and if upper.is_right(profile)
@@ -395,7 +402,7 @@ pub spec fn Node.joins(self, upper: Node, lower: Node, profile: Profile) -> Bool
 }
 
 // Returns the node for two runs of points, of which the upper ends just before the lower begins.
-pub inline fn join<P: Point>(points: [P], upper: Node, lower: Node) -> Node {
+internal inline fn join<P: Point>(points: [P], upper: Node, lower: Node) -> Node {
   spec profile = profile_of(points)
   proved require are_packed(points)
     and upper.is_within(points.size)

@@ -1,26 +1,26 @@
 // Answers a hole's queries, for either size of point.
 
-import ./corestretch { Depth, Grade, Sample, Stretch }
-import ./proofs/best
-import ./proofs/mirror
-import ./proofs/packing
-import ./proofs/profile as profiles { Profile }
-import ./proofs/query as queries { Query }
-import ./proofs/solid { is_solid }
+import ../corestretch { Depth, Grade, Sample, Stretch }
+import ../proofs/best
+import ../proofs/mirror
+import ../proofs/packing
+import ../proofs/profile as profiles { Profile }
+import ../proofs/query as queries { Query }
+import ../proofs/solid { is_solid }
 import ./ranking { Entry, Ranking }
 import ./report
-import ./rules { Core, Interval, depths_of }
-import ./tree/cut
-import ./tree/few
-import ./tree/pack
-import ./tree/point { Point }
-import ./tree/tree { Tree }
-import ./tree/walk { Part, Range }
+import ../rules { Core, Interval, depths_of }
+import ./cut
+import ./few
+import ./pack
+import ./point { Point }
+import ./tree { Tree }
+import ./walk { Part, Range }
 
-pub type Search<P: Point> { cutoff: Grade, tree: Tree<P>, ranking: Ranking? }
+internal type Search<P: Point> { cutoff: Grade, tree: Tree<P>, ranking: Ranking? }
   claim if @ranking is some(ranked) { ranking.are_ranked(ranked.entries, @tree.profile(), @cutoff) }
 
-pub spec fn Search.query(self, top: Int, bottom: Int, count: Int) -> Query {
+internal spec fn Search.query(self, top: Int, bottom: Int, count: Int) -> Query {
   Query {
     profile: @tree.profile(),
     cutoff: @cutoff,
@@ -29,21 +29,12 @@ pub spec fn Search.query(self, top: Int, bottom: Int, count: Int) -> Query {
   }
 }
 
-pub spec fn Search.is_of(self, core: Core) -> Bool {
+internal spec fn Search.is_of(self, core: Core) -> Bool {
   rules.are_sound(core.samples) and @cutoff == core.cutoff and mirror.mirrors(@tree.profile(), core)
 }
 
-pub proof fn order_is_ignored<P: Point>(built: Search<P>, core: Core, other: Core) {
-  require built.is_of(core),
-    is_permutation(core.samples, other.samples),
-    core.cutoff == other.cutoff
-  claim built.is_of(other)
-
-  mirror.order_of_samples_is_ignored(built.tree.profile(), core, other)
-}
-
 // Returns none if the samples aren't sound and in order, or P has no room for their points.
-pub fn Search.of(samples: [Sample], cutoff: Grade) -> Search<P>? {
+internal fn Search.of(samples: [Sample], cutoff: Grade) -> Search<P>? {
   claim if result is some(built) { built.is_of(Core { samples, cutoff }) }
 
   claim if point.fits_any_hole<P>() and packing.are_in_order(samples, samples.size) {
@@ -55,9 +46,9 @@ pub fn Search.of(samples: [Sample], cutoff: Grade) -> Search<P>? {
   Search { cutoff, ranking: Ranking.of(points, cutoff), tree: Tree.new(points) }
 }
 
-pub fn Search.byte_size(self) -> Int { @tree.byte_size() + (@ranking?.byte_size() else 0) }
+internal fn Search.byte_size(self) -> Int { @tree.byte_size() + (@ranking?.byte_size() else 0) }
 
-pub simd fn Search.best(self, top: Depth, bottom: Depth) -> Stretch? {
+internal simd fn Search.best(self, top: Depth, bottom: Depth) -> Stretch? {
   spec query = @query(top, bottom, 1)
   claim query.is_won_by(result)
 
@@ -108,7 +99,7 @@ fn Search.best_by_tree(self, top: Depth, bottom: Depth) -> Stretch? {
 // Up to this many stretches are kept in order by moving the worse ones down. More take a heap.
 const max_shortlist = 32
 
-pub simd fn Search.best_few(self, top: Depth, bottom: Depth, count: Size) -> List<Stretch> {
+internal simd fn Search.best_few(self, top: Depth, bottom: Depth, count: Size) -> List<Stretch> {
   claim @query(top, bottom, count).is_answered(result)
 
   var stretches = List<Stretch>()

@@ -4,15 +4,15 @@
 // others all lie inside the one or two that its ends cut. So only those need a search of the tree.
 
 import masks
-import ./corestretch { Depth, Grade, Stretch }
-import ./proofs/best { is_better }
-import ./proofs/profile as profiles { Profile, profile_of }
-import ./proofs/ranks { rank_of }
-import ./proofs/solid { is_solid }
+import ../corestretch { Depth, Grade, Stretch }
+import ../proofs/best { is_better }
+import ../proofs/profile as profiles { Profile, profile_of }
+import ../proofs/ranks { rank_of }
+import ../proofs/solid { is_solid }
 import ./report
-import ./rules { Interval }
+import ../rules { Interval }
 import ./split { Span }
-import ./tree/point { Mark, Point }
+import ./point { Mark, Point }
 
 // Ranking compares every pair of stretches, and a query may read them all. So a hole with more
 // points or stretches than these is left to the tree alone.
@@ -35,11 +35,11 @@ const empty_group = Group { rough_tops: [i16(0); group_size], rough_bottoms: [i1
 type Shift = u8 where it <= 17
 
 // A stretch that's ready to report, and the positions of its ends.
-pub data Entry { score: Int, from: u32, to: u32, average_grade: u32, start: u16, end: u16 }
+internal data Entry { score: Int, from: u32, to: u32, average_grade: u32, start: u16, end: u16 }
 
 const empty_entry = Entry { score: 0, from: 0, to: 0, average_grade: 0, start: 0, end: 0 }
 
-pub inline fn Entry.stretch(self) -> Stretch {
+internal inline fn Entry.stretch(self) -> Stretch {
   Stretch {
     from: @from,
     to: @to,
@@ -49,9 +49,9 @@ pub inline fn Entry.stretch(self) -> Stretch {
   }
 }
 
-pub spec fn Entry.depths(self) -> Interval { Interval { from: @from, to: @to } }
+internal spec fn Entry.depths(self) -> Interval { Interval { from: @from, to: @to } }
 
-pub spec fn Entry.is_right(self, profile: Profile, cutoff: Int) -> Bool {
+internal spec fn Entry.is_right(self, profile: Profile, cutoff: Int) -> Bool {
   length = @depths().length()
   @start < @end < profile.marks.size
     and @from == profile.depth(@start)
@@ -62,7 +62,7 @@ pub spec fn Entry.is_right(self, profile: Profile, cutoff: Int) -> Bool {
 }
 
 // Whether these are all of the hole's stretches, best first.
-pub spec fn are_ranked(entries: [Entry], profile: Profile, cutoff: Int) -> Bool {
+internal spec fn are_ranked(entries: [Entry], profile: Profile, cutoff: Int) -> Bool {
   (every entry in entries { entry.is_right(profile, cutoff) })
     and (every j, worse in entries {
       every i in 0..j {
@@ -78,12 +78,12 @@ pub spec fn are_ranked(entries: [Entry], profile: Profile, cutoff: Int) -> Bool 
 }
 
 // Whether the part is inside a stretch of this rank or a worse one.
-pub spec fn has_from(entries: [Entry], rank: Int, part: Interval) -> Bool {
+internal spec fn has_from(entries: [Entry], rank: Int, part: Interval) -> Bool {
   any i in max(rank, 0)..entries.size { entries[i].depths().contains(part) }
 }
 
 // A part of a stretch is worse than the whole, so nothing from this rank on beats its stretch.
-pub proof fn rest_are_worse(entries: [Entry], profile: Profile, cutoff: Int, rank: Int) {
+internal proof fn rest_are_worse(entries: [Entry], profile: Profile, cutoff: Int, rank: Int) {
   require are_ranked(entries, profile, cutoff), 0 <= rank < entries.size
   claim entries[rank].is_right(profile, cutoff)
   claim every part: Interval {
@@ -101,7 +101,7 @@ pub proof fn rest_are_worse(entries: [Entry], profile: Profile, cutoff: Int, ran
 
 // What a range has of a ranked stretch can be searched by itself. If that's all of it, then it's
 // one of the range's stretches.
-pub proof fn entry_is_closed(
+internal proof fn entry_is_closed(
   entries: [Entry],
   profile: Profile,
   cutoff: Int,
@@ -114,7 +114,7 @@ pub proof fn entry_is_closed(
   claim if shared.from < shared.to { solid.is_closed(profile, range, shared) }
 }
 
-pub type Ranking { groups: List<Group>, pub readonly entries: List<Entry>, shift: Shift }
+internal type Ranking { groups: List<Group>, pub readonly entries: List<Entry>, shift: Shift }
   claim @entries.size <= max_stretches and @groups.size == @entries.size.ceil_div(group_size)
   claim every rank in 0..@entries.size {
     is_in_group(@groups, rank, @entries[rank].depths(), @shift)
@@ -133,7 +133,7 @@ spec fn is_in_group(groups: [Group], rank: Int, depths: Interval, shift: Shift) 
 }
 
 // Returns none if there's too much to rank.
-pub simd fn Ranking.of<P: Point>(points: [P], cutoff: Grade) -> Ranking? {
+internal simd fn Ranking.of<P: Point>(points: [P], cutoff: Grade) -> Ranking? {
   spec profile = profile_of(points)
   proved require profiles.are_packed(points)
   claim if result is some(ranking) { are_ranked(ranking.entries, profile, cutoff) }
@@ -338,10 +338,10 @@ inline fn add_to_group(edit groups: List<Group>, rank: Size, entry: Entry, shift
 }
 
 // An Entry takes 24 bytes.
-pub fn Ranking.byte_size(self) -> Int { 4 * group_size * @groups.size + 24 * @entries.size }
+internal fn Ranking.byte_size(self) -> Int { 4 * group_size * @groups.size + 24 * @entries.size }
 
 // A place in the list of the stretches that are near a range.
-pub type Cursor {
+internal type Cursor {
   rough_top: i16,
   rough_bottom: i16,
   groups_read: Size = 0,
@@ -356,7 +356,7 @@ spec fn Cursor.is_near(self, groups: [Group], rank: Int) -> Bool {
   rough_at(groups, rank).from <= @rough_bottom and rough_at(groups, rank).to >= @rough_top
 }
 
-pub spec fn Cursor.is_for(self, ranking: Ranking, range: Interval) -> Bool {
+internal spec fn Cursor.is_for(self, ranking: Ranking, range: Interval) -> Bool {
   base = (@groups_read - 1) * group_size
   @range == range
     and @rough_top == roughly(range.from, ranking.shift)
@@ -369,7 +369,7 @@ pub spec fn Cursor.is_for(self, ranking: Ranking, range: Interval) -> Bool {
     }
 }
 
-pub inline fn Ranking.near(self, top: Depth, bottom: Depth) -> Cursor {
+internal inline fn Ranking.near(self, top: Depth, bottom: Depth) -> Cursor {
   claim result.is_for(self, Interval { from: top, to: bottom }) and result.passed == 0
 
   Cursor {
@@ -381,7 +381,7 @@ pub inline fn Ranking.near(self, top: Depth, bottom: Depth) -> Cursor {
 
 // Returns the next best of the stretches that share rock with the cursor's range. It may also
 // return some that only come close.
-pub inline fn Ranking.next(self, edit cursor: Cursor) -> Entry? {
+internal inline fn Ranking.next(self, edit cursor: Cursor) -> Entry? {
   spec range = old cursor.range
   proved require cursor.is_for(self, range)
   claim if result is some(entry) {

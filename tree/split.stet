@@ -2,12 +2,12 @@
 // ones that would be found by taking the best, and then the best of what's left, again and again.
 
 import masks
-import ./proofs/profile as profiles { Profile, are_packed, profile_of }
-import ./proofs/solid { is_solid }
-import ./rules { Interval }
-import ./tree/point { Point }
+import ../proofs/profile as profiles { Profile, are_packed, profile_of }
+import ../proofs/solid { is_solid }
+import ../rules { Interval }
+import ./point { Point }
 
-pub data Span<P: Point> {
+internal data Span<P: Point> {
   start: u16,
   end: u16,
   low: P,
@@ -16,11 +16,11 @@ pub data Span<P: Point> {
   lower: i16,
 }
 
-pub spec fn Span.depths(self) -> Interval {
+internal spec fn Span.depths(self) -> Interval {
   Interval { from: @low.mark().depth, to: @high.mark().depth }
 }
 
-pub spec fn Span.is_valid(self, profile: Profile) -> Bool {
+internal spec fn Span.is_valid(self, profile: Profile) -> Bool {
   @start < @end < profile.marks.size
     and @low.mark() == profile.marks[@start]
     and @high.mark() == profile.marks[@end]
@@ -29,7 +29,7 @@ pub spec fn Span.is_valid(self, profile: Profile) -> Bool {
     and is_solid(profile, @depths())
 }
 
-pub spec fn are_in_order<P: Point>(spans: [Span<P>], profile: Profile) -> Bool {
+internal spec fn are_in_order<P: Point>(spans: [Span<P>], profile: Profile) -> Bool {
   (every span in spans { span.is_valid(profile) }) and every j, deeper in spans {
     every i in 0..j { spans[i].depths().to < deeper.depths().from }
   }
@@ -79,7 +79,7 @@ spec fn are_listed<P: Point>(spans: [Span<P>], profile: Profile, start: Int) -> 
 }
 
 // Returns the stretches in order of depth.
-pub inline fn spans_of<P: Point>(points: [P]) -> List<Span<P>> {
+internal inline fn spans_of<P: Point>(points: [P]) -> List<Span<P>> {
   require points.size < 1 << 15
 
   spec profile = profile_of(points)

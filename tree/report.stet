@@ -1,12 +1,12 @@
 // Turns two points into the Stretch that a caller sees.
 
-import ./corestretch { Grade, Stretch, max_depth, max_grade }
-import ./proofs/profile as profiles { Profile }
-import ./proofs/query
-import ./rules { Interval }
-import ./tree/point { Point, fits, max_score }
+import ../corestretch { Grade, Stretch, max_depth, max_grade }
+import ../proofs/profile as profiles { Profile }
+import ../proofs/query
+import ../rules { Interval }
+import ./point { Point, fits, max_score }
 
-pub inline fn stretch_between<P: Point>(
+internal inline fn stretch_between<P: Point>(
   first: P,
   last: P,
   cutoff: Grade,

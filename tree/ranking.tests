@@ -1,4 +1,4 @@
-import ./tree/point { Narrow }
+import ./point { Narrow }
 
 // There's a point at each unit of depth.
 fn points_with(totals: [Int]) -> List<Narrow> {
