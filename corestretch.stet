@@ -6,6 +6,10 @@
 
 pub module
 
+must not panic
+must terminate
+must be proved
+
 import ./proofs/answers
 import ./proofs/packing
 import ./rules { Core }
@@ -66,7 +70,7 @@ pub fn Hole.new(samples: [Sample], cutoff: Grade) -> Hole fails BadSample {
   var sorted = copy samples
   sorted.sort_by_int(sample => sample.from)
   check_sorted(sorted)
-  packed = Packed.of(sorted, cutoff) else panic("the samples were just put in order")
+  packed = Packed.of(sorted, cutoff) else never
   proof packs.order_is_ignored(packed, Core { samples: sorted, cutoff }, core)
   Hole { cutoff, packed, core: proof_only(core) }
 }

@@ -12,8 +12,10 @@ pub const max_score = max_depth * max_grade
 // The two numbers that a point stands for.
 pub spec data Mark { depth: Int, total: Int }
 
+pub type PointSize = Int where 1 <= it <= 16
+
 pub trait Point: Plain {
-  const byte_size: Int
+  const byte_size: PointSize
   const depth_limit: Int
   const total_limit: Int
 

@@ -55,16 +55,12 @@ internal simd fn Search.best(self, top: Depth, bottom: Depth) -> Stretch? {
   ranked = @ranking else return @best_by_tree(top, bottom)
   var winner: Stretch? = none
   var cursor = ranked.near(top, bottom)
-  loop {
-    invariant cursor.is_for(ranked, query.range)
+  for given in 0..ranked.entries.size {
+    invariant given <= cursor.passed and cursor.is_for(ranked, query.range)
     invariant if winner is some(leader) { query.could_lead(leader) }
     invariant every part: Interval {
       if query.would_lead(part, winner) { ranking.has_from(ranked.entries, cursor.passed, part) }
     }
-
-    spec left = ranked.entries.size - cursor.passed
-
-    decreases left
 
     entry = ranked.next(edit cursor) else break
     whole = entry.stretch()
@@ -98,6 +94,8 @@ fn Search.best_by_tree(self, top: Depth, bottom: Depth) -> Stretch? {
 
 // Up to this many stretches are kept in order by moving the worse ones down. More take a heap.
 const max_shortlist = 32
+
+type Place = Int where 0 <= it <= max_shortlist
 
 internal simd fn Search.best_few(self, top: Depth, bottom: Depth, count: Size) -> List<Stretch> {
   claim @query(top, bottom, count).is_answered(result)
@@ -172,7 +170,7 @@ inline fn Search.add_ranked(
     prove cuts.is_cut(index, query)
     (start, end) = cuts.ends[index]
     if cut.best_part(@tree, start, end, top, bottom) is some(part) {
-      @add_part(part, count, edit stretches, proof_only(query), proof_only(0))
+      @add_part(part, count, edit stretches, proof_only(query), 0)
     }
   }
 }
@@ -198,8 +196,10 @@ inline fn add_inside(
   }
 
   var cuts = Cuts {}, cursor = ranked.near(top, bottom)
-  loop {
-    invariant cursor.is_for(ranked, query.range) and stretches.size < count
+  for given in 0..ranked.entries.size {
+    invariant given <= cursor.passed
+      and cursor.is_for(ranked, query.range)
+      and stretches.size < count
     invariant query.is_shortlist(stretches) and cuts.are_waiting(0, query, stretches)
     invariant every rank in cursor.passed..ranked.entries.size {
       is_new(ranked.entries[rank].depths(), stretches, cuts, query)
@@ -212,10 +212,6 @@ inline fn add_inside(
           or ranking.has_from(ranked.entries, cursor.passed, part)
       }
     }
-
-    spec left = ranked.entries.size - cursor.passed
-
-    decreases left
 
     entry = ranked.next(edit cursor) else break
     proof {
@@ -286,24 +282,21 @@ inline fn Search.add_part(
   count: Size,
   edit stretches: List<Stretch>,
   query: ProofOnly<Query>,
-  safe: ProofOnly<Int>,
+  safe: Place,
 ) {
   proved require part.is_valid(@tree.points)
     and @can_add(part.whole.depths(), count, stretches, query, safe)
   claim query.took_in(part.whole.depths(), old stretches, stretches)
   claim safe <= stretches.size and stretches[..safe] == (old stretches)[..safe]
-  claim terminates
 
   // Each level adds a stretch further down the list.
-  spec levels = 2 * (max_shortlist - safe)
-  decreases levels
+  decreases 2 * (max_shortlist - safe)
 
   Part { whole, best } = part
   proof solid.best_splits(query.profile, query.range, whole.depths(), best.depths())
   stretch = @to_stretch(best)
-  at = insert(stretch, count, edit stretches, query)
+  at = insert(stretch, safe, count, edit stretches, query)
   proof queries.insertion_keeps_order(query, stretch, at, old stretches, stretches)
-  prove safe <= at
   prove query.all_beat(stretches[..min(at, count)], best.depths())
   if at >= count - 1 { return }
 
@@ -318,15 +311,11 @@ inline fn Search.add_part(
 
   // The step on each side of the best stretch is a step down, so it takes two to hold another.
   spec inserted = stretches
-  if above.steps() > 1 {
-    @add_range(above, count, edit stretches, query, proof_only(at + 1))
-  }
+  if above.steps() > 1 { @add_range(above, count, edit stretches, query, at + 1) }
 
   prove query.took_in(above.depths(), inserted, stretches)
   spec halfway = stretches
-  if below.steps() > 1 {
-    @add_range(below, count, edit stretches, query, proof_only(at + 1))
-  }
+  if below.steps() > 1 { @add_range(below, count, edit stretches, query, at + 1) }
 
   prove query.took_in(below.depths(), halfway, stretches)
 }
@@ -337,28 +326,33 @@ fn Search.add_range(
   count: Size,
   edit stretches: List<Stretch>,
   query: ProofOnly<Query>,
-  safe: ProofOnly<Int>,
+  safe: Place,
 ) {
   proved require whole.is_valid(@tree.points)
     and @can_add(whole.depths(), count, stretches, query, safe)
   claim query.took_in(whole.depths(), old stretches, stretches)
   claim safe <= stretches.size and stretches[..safe] == (old stretches)[..safe]
-  spec levels = 2 * (max_shortlist - safe) + 1
-  decreases levels
+  decreases 2 * (max_shortlist - safe) + 1
 
   if @tree.best(whole) is some(best) {
     @add_part(Part { whole, best }, count, edit stretches, query, safe)
   }
 }
 
-// Keeps the stretch if it's among the best `count`. Returns how many are better.
+// Keeps the stretch if it's among the best `count`, and returns how many are better. The first
+// `safe` are known to be.
 inline fn insert(
   stretch: Stretch,
+  safe: Place,
   count: Size,
   edit stretches: List<Stretch>,
   query: ProofOnly<Query>,
 ) -> Size {
+  require safe <= stretches.size and safe < count
+
   spec before = old stretches
+  proved require query.all_beat(before[..safe], depths_of(stretch))
+  claim safe <= result
   proved require query.count == count > 0 and query.is_shortlist(before)
   proved require query.admits(stretch) and queries.avoid(before, depths_of(stretch))
   claim query.is_inserted(stretch, result, before, stretches)
@@ -370,8 +364,8 @@ inline fn insert(
   }
 
   var at = stretches.size - 1
-  while at > 0 and is_better(stretch, stretches[at - 1]) {
-    invariant 0 <= at < stretches.size and stretches.size == min(before.size + 1, count)
+  while at > safe and is_better(stretch, stretches[at - 1]) {
+    invariant safe <= at < stretches.size and stretches.size == min(before.size + 1, count)
     invariant every i, one in stretches {
       i == at or one == before[if i < at { i } else { i - 1 }]
     }

@@ -184,14 +184,17 @@ inline fn add_rise<P: Point>(points: [P], start: Int, end: Int, edit spans: List
     lower: i16(spans.size - 1),
   }
 
-  while span.lower >= 0 {
+  // Each span links to one above it, so the links run out before this count does.
+  above = spans.size
+  for links in 0..above {
+    invariant span.lower < above - links
     invariant span.is_valid(profile) and span.end == end and span.is_linked(spans, profile)
     invariant are_in_order(spans, profile) and spans.size <= start
     invariant every other in spans { other.depths().to < span.depths().from }
     invariant every i in 0..spans.size { is_settled(spans, i, profile) }
     invariant have_climbs(spans, profile, span.depths().from)
-    decreases span.lower + 1
 
+    if span.lower < 0 { break }
     prove is_settled(spans, span.lower, profile)
     other = copy spans[span.lower]
     if span.low.beats(other.low) {

@@ -26,6 +26,8 @@ internal spec fn End.is_stored(self, points: [P]) -> Bool {
 }
 
 internal inline fn End.stored(points: [P], position: Position) -> End<P> {
+  proved require position < points.size
+
   End { position, point: points[position] }
 }
 
