@@ -2,7 +2,7 @@
 // needn't know where core is missing, or what's inside a step down.
 
 import ../corestretch
-import ../rules { Core, Interval }
+import ../rules { Core, Interval, shared_length }
 import ./profile as profiles { Profile }
 import ./solid { is_solid }
 import ./trail { can_follow, is_poor_step, is_rich, total_at, traces }
@@ -43,7 +43,39 @@ spec fn fallen(profile: Profile, core: Core, depth: Int) -> Int {
 
 pub proof fn score_is_a_difference(core: Core, part: Interval) {
   require 0 <= part.from <= part.to
+  decreases core.samples.size
   claim core.score(part) == total_at(core, part.to) - total_at(core, part.from)
+
+  // The prover can find this induction by itself, but only after a long search, which an importer's
+  // `stet prove` may give up on.
+  if core.samples.last() is some(last) {
+    score_is_a_difference(Core { ..core, samples: core.samples[..core.samples.size - 1] }, part)
+    spec (upper, both) = (Interval { from: 0, to: part.from }, Interval { from: 0, to: part.to })
+    last_sample_adds(core, part)
+    last_sample_adds(core, upper)
+    last_sample_adds(core, both)
+    prove shared_length(last, both) == shared_length(last, upper) + shared_length(last, part)
+    products_add(
+      shared_length(last, upper),
+      shared_length(last, part),
+      shared_length(last, both),
+      last.grade - core.cutoff,
+    )
+  }
+}
+
+proof fn products_add(one: Int, other: Int, sum: Int, factor: Int) {
+  require sum == one + other
+  claim sum * factor == one * factor + other * factor
+}
+
+proof fn last_sample_adds(core: Core, part: Interval) {
+  require core.samples.size > 0
+
+  spec last = core.samples[core.samples.size - 1]
+  spec rest = Core { ..core, samples: core.samples[..core.samples.size - 1] }
+  claim core.score(part)
+    == rest.score(part) + shared_length(last, part) * (last.grade - core.cutoff)
 }
 
 proof fn step_up_is_rich(profile: Profile, core: Core, i: Int, depth: Int) {

@@ -55,76 +55,6 @@ pub spec fn Query.is_answered(self, stretches: [Stretch]) -> Bool {
   }
 }
 
-pub spec fn avoid(stretches: [Stretch], part: Interval) -> Bool {
-  every stretch in stretches { depths_of(stretch).is_apart(part) }
-}
-
-// Whether a shortlist has only taken in stretches of one part of the range, and accounts for them
-// all.
-pub spec fn Query.took_in(self, whole: Interval, before: [Stretch], after: [Stretch]) -> Bool {
-  @is_shortlist(after)
-    and (every stretch in after { whole.contains(depths_of(stretch)) or before.has(stretch) })
-    and every part: Interval {
-      if @accounts_for(before, part) or (@has_stretch(part) and whole.contains(part)) {
-        @accounts_for(after, part)
-      }
-    }
-}
-
-// Whether the first stretches on the list beat all of those in one part of the range.
-pub spec fn Query.are_safe(self, stretches: [Stretch], safe: Int, whole: Interval) -> Bool {
-  0 <= safe <= stretches.size and every part: Interval {
-    if @has_stretch(part) and whole.contains(part) { @all_beat(stretches[..safe], part) }
-  }
-}
-
-// Whether a stretch was put in at this place, and any that no longer fits was dropped.
-pub spec fn Query.is_inserted(
-  self,
-  stretch: Stretch,
-  at: Int,
-  before: [Stretch],
-  after: [Stretch],
-) -> Bool {
-  0 <= at <= before.size
-    and after.size == min(before.size + 1, @count)
-    and (every i, one in before {
-      (i < at) == is_better(@profile, depths_of(one), depths_of(stretch))
-    })
-    and every i, one in after {
-      one == if i < at { before[i] } else if i == at { stretch } else { before[i - 1] }
-    }
-}
-
-pub proof fn insertion_keeps_order(
-  query: Query,
-  stretch: Stretch,
-  at: Int,
-  before: [Stretch],
-  after: [Stretch],
-) {
-  require query.is_shortlist(before), query.admits(stretch), avoid(before, depths_of(stretch))
-  require query.is_inserted(stretch, at, before, after)
-  claim query.is_shortlist(after)
-  claim every one in after { one == stretch or before.has(one) }
-  claim query.accounts_for(after, depths_of(stretch))
-  claim every part: Interval {
-    if query.accounts_for(before, part) { query.accounts_for(after, part) }
-  }
-
-  prove every i, one in before {
-    if i < at {
-      after[i] == one
-    } else if i + 1 < after.size {
-      after[i + 1] == one
-    } else {
-      query.all_beat(after, depths_of(one))
-    }
-  }
-
-  prove at >= after.size or after[at] == stretch
-}
-
 // Whether the stretch is a solid part of the range.
 pub spec fn Query.could_lead(self, stretch: Stretch) -> Bool {
   is_measured(stretch, @profile, @cutoff)

@@ -6,14 +6,15 @@ import ../proofs/mirror
 import ../proofs/packing
 import ../proofs/profile as profiles { Profile }
 import ../proofs/query as queries { Query }
+import ../proofs/shortlist
 import ../proofs/solid { is_solid }
-import ./ranking { Entry, Ranking }
-import ./report
 import ../rules { Core, Interval, depths_of }
 import ./cut
 import ./few
 import ./pack
 import ./point { Point }
+import ./ranking { Ranking }
+import ./report
 import ./tree { Tree }
 import ./walk { Part, Range }
 
@@ -135,7 +136,7 @@ spec fn Cuts.are_waiting(self, from: Int, query: Query, stretches: [Stretch]) ->
   @count <= 2
     and (@count < 2 or @depths(0, query.profile).is_apart(@depths(1, query.profile)))
     and every i in from..@count {
-      @is_cut(i, query) and queries.avoid(stretches, @depths(i, query.profile))
+      @is_cut(i, query) and shortlist.avoid(stretches, @depths(i, query.profile))
     }
 }
 
@@ -253,7 +254,7 @@ inline fn add_inside(
 // Whether a ranked stretch is separate from all that came before it, and worse than those listed.
 spec fn is_new(whole: Interval, stretches: [Stretch], cuts: Cuts, query: Query) -> Bool {
   query.all_beat(stretches, whole)
-    and queries.avoid(stretches, whole)
+    and shortlist.avoid(stretches, whole)
     and (cuts.count < 1 or cuts.depths(0, query.profile).is_apart(whole))
     and (cuts.count < 2 or cuts.depths(1, query.profile).is_apart(whole))
 }
@@ -269,10 +270,7 @@ spec fn Search.can_add(
 ) -> Bool {
   query == @query(query.range.from, query.range.to, count)
     and safe < count <= max_shortlist
-    and query.is_shortlist(stretches)
-    and solid.is_closed(query.profile, query.range, whole)
-    and queries.avoid(stretches, whole)
-    and query.are_safe(stretches, safe, whole)
+    and shortlist.is_ready_for(query, stretches, safe, whole)
 }
 
 // Adds those of a part's stretches that are among the best `count` so far.
@@ -286,7 +284,7 @@ inline fn Search.add_part(
 ) {
   proved require part.is_valid(@tree.points)
     and @can_add(part.whole.depths(), count, stretches, query, safe)
-  claim query.took_in(part.whole.depths(), old stretches, stretches)
+  claim shortlist.took_in(query, part.whole.depths(), old stretches, stretches)
   claim safe <= stretches.size and stretches[..safe] == (old stretches)[..safe]
 
   // Each level adds a stretch further down the list.
@@ -296,28 +294,44 @@ inline fn Search.add_part(
   proof solid.best_splits(query.profile, query.range, whole.depths(), best.depths())
   stretch = @to_stretch(best)
   at = insert(stretch, safe, count, edit stretches, query)
-  proof queries.insertion_keeps_order(query, stretch, at, old stretches, stretches)
-  prove query.all_beat(stretches[..min(at, count)], best.depths())
+  spec inserted = stretches
+  proof shortlist.best_is_inserted(query, whole.depths(), stretch, at, old stretches, inserted)
   if at >= count - 1 { return }
 
+  // The step on each side of the best stretch is a step down, so it takes two to hold another.
   above = Range { first: whole.first, last: best.first }
   below = Range { first: best.last, last: whole.last }
   proof {
     walk.sides_are_ranges(part, @tree.points)
     walk.sides_start_down(part, @tree.points)
-    prove query.are_safe(stretches, at + 1, above.depths())
-    prove query.are_safe(stretches, at + 1, below.depths())
+    shortlist.nothing_to_take(query, above.depths(), stretches)
   }
 
-  // The step on each side of the best stretch is a step down, so it takes two to hold another.
-  spec inserted = stretches
   if above.steps() > 1 { @add_range(above, count, edit stretches, query, at + 1) }
-
-  prove query.took_in(above.depths(), inserted, stretches)
   spec halfway = stretches
-  if below.steps() > 1 { @add_range(below, count, edit stretches, query, at + 1) }
+  proof {
+    shortlist.other_side_still_waits(
+      query,
+      above.depths(),
+      below.depths(),
+      at + 1,
+      inserted,
+      halfway,
+    )
+    shortlist.nothing_to_take(query, below.depths(), stretches)
+  }
 
-  prove query.took_in(below.depths(), halfway, stretches)
+  if below.steps() > 1 { @add_range(below, count, edit stretches, query, at + 1) }
+  proof shortlist.both_sides_are_taken(
+    query,
+    whole.depths(),
+    stretch,
+    at,
+    old stretches,
+    inserted,
+    halfway,
+    stretches,
+  )
 }
 
 fn Search.add_range(
@@ -330,7 +344,7 @@ fn Search.add_range(
 ) {
   proved require whole.is_valid(@tree.points)
     and @can_add(whole.depths(), count, stretches, query, safe)
-  claim query.took_in(whole.depths(), old stretches, stretches)
+  claim shortlist.took_in(query, whole.depths(), old stretches, stretches)
   claim safe <= stretches.size and stretches[..safe] == (old stretches)[..safe]
   decreases 2 * (max_shortlist - safe) + 1
 
@@ -351,11 +365,11 @@ inline fn insert(
   require safe <= stretches.size and safe < count
 
   spec before = old stretches
-  proved require query.all_beat(before[..safe], depths_of(stretch))
+  proved require query.count == count and query.is_shortlist(before)
+  proved require query.admits(stretch) and query.all_beat(before[..safe], depths_of(stretch))
+  proved require shortlist.avoid(before, depths_of(stretch))
   claim safe <= result
-  proved require query.count == count > 0 and query.is_shortlist(before)
-  proved require query.admits(stretch) and queries.avoid(before, depths_of(stretch))
-  claim query.is_inserted(stretch, result, before, stretches)
+  claim shortlist.is_inserted(query, stretch, result, before, stretches)
 
   if stretches.size < count {
     stretches.push(stretch)

@@ -176,6 +176,12 @@ spec fn Walk.seen(self, profile: Profile) -> Interval {
 
 internal spec fn Walk.leader(self, profile: Profile) -> Interval { @between(profile, @start, @end) }
 
+spec fn Walk.leads_with(self, part: Interval, profile: Profile) -> Bool {
+  profile.mark_above(@top) <= @start <= @end
+    and @leader(profile) == part
+    and @gain.mark() == Mark { depth: part.length(), total: profile.rise(part) }
+}
+
 // This much is true even of a walk over the nodes that mean nothing.
 internal spec fn Walk.is_safe(self, points: [P]) -> Bool {
   are_packed(points)
@@ -189,9 +195,9 @@ internal spec fn Walk.is_right(self, points: [P]) -> Bool {
   first = profile.mark_above(@top)
   leader = @leader(profile)
   0 <= first <= @trough.position <= @reached < points.size
-    and first <= @start <= @end <= @reached
+    and @end <= @reached
     and @trough.depth() == max(profile.depth(@trough.position), @top)
-    and @gain.mark() == Mark { depth: leader.length(), total: profile.rise(leader) }
+    and @leads_with(leader, profile)
     and is_trough(profile, @seen(profile), @trough.depth())
     and is_best(profile, @seen(profile), leader)
 }
@@ -235,8 +241,23 @@ internal inline fn Walk.skip(edit self, points: [P], node: Node) {
   claim if is_next { @is_right(points) }
 
   proof if is_next { node_follows(self, points, node) }
+  spec across = Interval { from: @trough.depth(), to: profile.depth(node.peak) }
+  spec first = best.better_of(profile, @leader(profile), across)
+  spec winner = best.better_of(profile, first, node.middle(profile))
+
+  // Without these steps the proof takes a long search, which every importer would have to repeat.
+  prove if is_next {
+    @top <= profile.depth(@reached + 1) and @reached < node.start <= node.end <= node.run.to
+  }
+
   @offer(@trough, End.stored(points, node.peak))
+
+  // The best so far, or the one from the trough to the node's peak.
+  prove if is_next { @leads_with(first, profile) and @end <= node.run.to }
   @offer(End.stored(points, node.start), End.stored(points, node.end))
+
+  // That, or the node's best middle.
+  prove if is_next { @leads_with(winner, profile) and @end <= node.run.to }
   @trough.lower_to(End.stored(points, node.trough))
   @reached = proof_only(node.run.to)
 }
