@@ -101,11 +101,6 @@ pub fn ask_both_ways(hole: Hole, from: Depth, to: Depth, count: Size) -> (Stretc
 
   (one, few) = (hole.best(from, to), hole.best_few(to, from, count))
   proof if one is some(a) and few.size > 0 {
-    spec range = rules.between(from, to)
-    prove hole.core.is_best(few[0], range, few[..0])
-    prove hole.core.offers(depths_of(a), range, few[..0])
-      and hole.core.offers(depths_of(few[0]), range, [])
-    prove depths_of(a) == depths_of(few[0])
     average_is_unique(
       a.average_grade,
       few[0].average_grade,
@@ -151,7 +146,6 @@ proof fn nothing_rich_is_left(core: Core, range: Interval, taken: [Stretch]) {
     spec unit = Interval { from: depth, to: depth + 1 }
     trail.unit_in_sample(core, i, depth)
     mirror.score_is_a_difference(core, unit)
-    prove not core.offers(unit, range, taken)
   }
 }
 

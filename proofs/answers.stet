@@ -23,19 +23,6 @@ pub proof fn samples_fill_unbroken_core(core: Core, part: Interval) {
   if part.from == part.to { return }
   spec shorter = Interval { ..part, to: part.to - 1 }
   samples_fill_unbroken_core(core, shorter)
-  prove core.has_rock_at(shorter.to)
-  prove every i, last in core.samples {
-    if last.from <= shorter.to < last.to {
-      length_in(core.samples, part) == length_in(core.samples, shorter) + 1
-    }
-  } by {
-    sum_differs_at(
-      core.samples,
-      i,
-      one => shared_length(one, part),
-      one => shared_length(one, shorter),
-    )
-  }
 }
 
 pub proof fn metal_is_score_plus_cutoff(core: Core, part: Interval) {
@@ -54,10 +41,7 @@ proof fn stretch_is_real(query: Query, core: Core, stretch: Stretch) {
   require is_about(query, core), query.could_lead(stretch)
   claim core.agrees_with(stretch) and core.covers(depths_of(stretch)) and stretch.score > 0
 
-  prove core.covers(depths_of(stretch))
-
   samples_fill_unbroken_core(core, depths_of(stretch))
-  metal_is_score_plus_cutoff(core, depths_of(stretch))
 }
 
 pub proof fn winner_is_best(query: Query, core: Core, winner: Stretch?) {
@@ -69,25 +53,6 @@ pub proof fn winner_is_best(query: Query, core: Core, winner: Stretch?) {
   }
 
   if winner is some(stretch) { stretch_is_real(query, core, stretch) }
-  prove every rival: Interval {
-    if core.offers(rival, query.range, []) {
-      winner is some(stretch)
-        and not outranks(rival, core.score(rival), depths_of(stretch), stretch.score)
-    }
-  } by {
-    prove mirror.has_solid_part(query.profile, rival, core.score(rival))
-    prove every part: Interval {
-      is_solid(query.profile, part) or not query.would_lead(part, winner)
-    }
-
-    prove every part: Interval {
-      if rival.contains(part) and is_solid(query.profile, part) {
-        winner is some(stretch) and not is_better(query.profile, part, depths_of(stretch))
-      }
-    } by {
-      prove not query.would_lead(part, winner)
-    }
-  }
 }
 
 // A rival to the stretch at this place is no better than one of its solid parts. That's inside a
@@ -100,7 +65,6 @@ proof fn rival_loses(query: Query, core: Core, stretches: [Stretch], at: Int, ri
   claim at < stretches.size
     and not outranks(rival, core.score(rival), depths_of(stretches[at]), stretches[at].score)
 
-  prove mirror.has_solid_part(query.profile, rival, core.score(rival))
   prove every part: Interval {
     if rival.contains(part) and is_solid(query.profile, part) {
       at < stretches.size and not is_better(query.profile, part, depths_of(stretches[at]))
@@ -111,10 +75,6 @@ proof fn rival_loses(query: Query, core: Core, stretches: [Stretch], at: Int, ri
       if whole.contains(part) and query.has_stretch(whole) {
         at < stretches.size and not is_better(query.profile, part, depths_of(stretches[at]))
       }
-    } by {
-      solid.part_is_worse_than_whole(query.profile, whole, part)
-      prove every i in 0..at { depths_of(stretches[..at][i]) != whole }
-      prove at < stretches.size and not is_better(query.profile, whole, depths_of(stretches[at]))
     }
   }
 }
@@ -140,13 +100,6 @@ pub proof fn each_is_best_of_the_rest(query: Query, core: Core, stretches: [Stre
 
   prove every i, stretch in stretches { core.is_best(stretch, query.range, stretches[..i]) } by {
     stretch_is_real(query, core, stretch)
-    prove every rival: Interval {
-      if core.offers(rival, query.range, stretches[..i]) {
-        not outranks(rival, core.score(rival), depths_of(stretch), stretch.score)
-      }
-    } by {
-      rival_loses(query, core, stretches, i, rival)
-    }
   }
 
   if stretches.size < query.count {

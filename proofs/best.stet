@@ -44,11 +44,6 @@ pub spec fn both(upper: Interval, lower: Interval) -> Interval {
   Interval { from: upper.from, to: lower.to }
 }
 
-pub proof fn spot_is_its_own_best(profile: Profile, depth: Int) {
-  claim is_best(profile, spot(depth), spot(depth))
-  claim is_trough(profile, spot(depth), depth) and is_peak(profile, spot(depth), depth)
-}
-
 pub proof fn one_step_makes_neighbors(profile: Profile, i: Int, upper: Interval, lower: Interval) {
   require profile.is_valid(), 0 <= i < profile.marks.size - 1
   require profile.depth(i) <= upper.to < lower.from <= profile.depth(i + 1)
@@ -116,9 +111,6 @@ pub proof fn bests_combine(
     }
 
     spec moved = Interval { from, to }
-    if from <= to and profile.rise(other) > 0 {
-      prove not is_better(profile, other, moved)
-      prove not is_better(profile, moved, winner)
-    }
+    if from <= to and profile.rise(other) > 0 { prove not is_better(profile, other, moved) }
   }
 }

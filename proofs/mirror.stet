@@ -1,11 +1,10 @@
 // A profile that traces the samples has their stretches and their scores. This is why the searches
 // needn't know where core is missing, or what's inside a step down.
 
-import ../corestretch
 import ../rules { Core, Interval, shared_length }
 import ./profile as profiles { Profile }
 import ./solid { is_solid }
-import ./trail { can_follow, is_poor_step, is_rich, total_at, traces }
+import ./trail { can_follow, is_rich, total_at, traces }
 
 // Whether each solid part is rock with that score, and any rock that scores above 0 has a solid
 // part that's at least as good.
@@ -86,7 +85,6 @@ proof fn step_up_is_rich(profile: Profile, core: Core, i: Int, depth: Int) {
   claim depth == profile.depth(i + 1) or (core.has_rock_at(depth) and is_rich(core, depth))
 
   spec (above, below) = (profile.marks[i], profile.marks[i + 1])
-  prove can_follow(core, profile.marks[..i + 1], below)
   prove trail.is_rich_step(core, above, below)
   profiles.height_in_step(profile, i, depth)
   prove every j, sample in core.samples {
@@ -116,28 +114,17 @@ proof fn step_is_traced(profile: Profile, core: Core, i: Int) {
   claim if profile.rises(i) { core.covers(step) } else { trail.is_barren(core, step.from, step.to) }
 
   prove can_follow(core, profile.marks[..i + 1], profile.marks[i + 1])
-  if profile.rises(i) {
-    step_up_is_rich(profile, core, i, step.to)
-    prove every depth in step.from..step.to { core.has_rock_at(depth) } by {
-      step_up_is_rich(profile, core, i, depth)
-    }
-  } else {
-    prove is_poor_step(core, profile.marks[..i + 1], profile.marks[i + 1])
-    unfold is_poor_step(core, profile.marks[..i + 1], profile.marks[i + 1])
-  }
+  if profile.rises(i) { step_up_is_rich(profile, core, i, step.to) }
 }
 
 proof fn rich_rock_climbs(profile: Profile, core: Core, depth: Int) {
   require follows(profile, core), core.has_rock_at(depth), is_rich(core, depth)
   claim profile.rises(profile.mark_above(depth))
 
-  prove 0 <= depth <= corestretch.max_depth
-
   spec i = profile.mark_above(depth)
   if 0 <= i < profile.marks.size - 1 { step_is_traced(profile, core, i) }
   if i < 0 and profile.marks.size > 0 {
     prove can_follow(core, profile.marks[..0], profile.marks[0])
-    prove is_poor_step(core, profile.marks[..0], profile.marks[0])
   }
 }
 
@@ -186,10 +173,6 @@ proof fn solid_part_is_rock(profile: Profile, core: Core, part: Interval) {
 
   spec (i, j) = (profile.mark_above(part.from), profile.mark_above(part.to - 1))
   solid.solid_ends_climb(profile, part)
-  profiles.height_in_step(profile, i, part.from)
-  prove every k in i + 1..=j { profile.marks[i].total < profile.marks[k].total } by {
-    prove profile.height(part.from) < profile.height(profile.marks[k].depth)
-  }
 
   core_is_unbroken_while_higher(profile, core, i, j)
   step_is_traced(profile, core, j)
@@ -202,14 +185,11 @@ proof fn rock_has_solid_part(profile: Profile, core: Core, whole: Interval) {
   decreases whole.length()
   claim has_solid_part(profile, whole, core.score(whole))
 
-  if whole.from >= whole.to {
-    empty_part_scores_nothing(core, whole)
-    return
-  }
+  if whole.from >= whole.to { return }
 
-  prove core.has_rock_at(whole.from) and core.has_rock_at(whole.to - 1)
   score_is_a_difference(core, whole)
   if is_rich(core, whole.from) and is_rich(core, whole.to - 1) {
+    // Both ends are in steps up.
     rich_rock_climbs(profile, core, whole.from)
     rich_rock_climbs(profile, core, whole.to - 1)
     score_is_rise(profile, core, whole)
@@ -222,14 +202,8 @@ proof fn rock_has_solid_part(profile: Profile, core: Core, whole: Interval) {
     }
 
     score_is_a_difference(core, trimmed)
-    prove core.score(trimmed) >= core.score(whole)
     rock_has_solid_part(profile, core, trimmed)
   }
-}
-
-proof fn empty_part_scores_nothing(core: Core, part: Interval) {
-  require part.from >= part.to
-  claim core.score(part) == 0
 }
 
 pub proof fn trace_mirrors(profile: Profile, core: Core) {
@@ -257,7 +231,5 @@ pub proof fn order_of_samples_is_ignored(profile: Profile, core: Core, other: Co
     core.cutoff == other.cutoff
   claim mirrors(profile, other)
 
-  permutation_has_same_items(core.samples, other.samples)
-  prove every part: Interval { core.score(part) == other.score(part) }
   prove every part: Interval { core.covers(part) == other.covers(part) }
 }

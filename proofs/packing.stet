@@ -2,10 +2,10 @@
 // here to follow the samples.
 
 import ../corestretch { Sample, max_depth, max_grade }
-import ../rules { Core, Interval }
+import ../rules { Core }
 import ../tree/point { Mark }
-import ./profile { Profile, is_even_climb, slope }
-import ./trail { can_follow, end_high, is_barren, is_poor_step, is_rich_step, is_trail, total_at }
+import ./profile { Profile, is_even_climb }
+import ./trail { can_follow, end_high, is_poor_step, is_rich_step, is_trail }
 
 // Whether the first samples each have some length, and end before the next one begins.
 pub spec fn are_in_order(samples: [Sample], count: Int) -> Bool {
@@ -104,7 +104,6 @@ pub proof fn totals_stay_in_reach(core: Core, count: Int) {
     totals_stay_in_reach(core, count - 1)
     spec above = end_above(core.samples, count - 1)
     prove above <= top_of(core.samples, count - 1) <= depth
-    prove is_in_reach(core, score_of(core, count - 1), depth - above)
   }
 }
 
@@ -133,8 +132,6 @@ pub proof fn ordered_samples_are_sound(core: Core) {
 
   prove every j, lower in core.samples {
     every i in 0..j { core.samples[i].to <= lower.from }
-  } by {
-    ends_deepen(core.samples, i + 1, j)
   }
 }
 
@@ -151,17 +148,11 @@ spec fn is_on_track(core: Core, marks: [Mark], next: Mark, is_rich: Bool) -> Boo
     }
 }
 
-proof fn step_down_starts(core: Core, marks: [Mark], last: Mark) {
-  claim is_poor_step(core, marks + [last], last)
-}
-
 proof fn step_down_passes_poor_sample(core: Core, i: Int, marks: [Mark], above: Mark, below: Mark) {
   require rules.are_sound(core.samples), 0 <= i < core.samples.size, score_of(core, i) <= 0
   require above.depth == core.samples[i].from, below.depth == core.samples[i].to
   require below.total == above.total + score_of(core, i), is_poor_step(core, marks, above)
   claim is_poor_step(core, marks, below)
-
-  prove above.depth < below.depth and core.samples[i].grade <= core.cutoff
 
   trail.total_in_sample(core, i, below.depth)
   prove every depth in above.depth..below.depth {
@@ -169,9 +160,6 @@ proof fn step_down_passes_poor_sample(core: Core, i: Int, marks: [Mark], above: 
   } by {
     trail.unit_in_sample(core, i, depth)
   }
-
-  unfold is_poor_step(core, marks, above)
-  unfold is_poor_step(core, marks, below)
 }
 
 proof fn step_down_passes_gap(core: Core, i: Int, marks: [Mark], above: Mark, below: Mark) {
@@ -187,22 +175,9 @@ proof fn step_down_passes_gap(core: Core, i: Int, marks: [Mark], above: Mark, be
     if j < i { ends_deepen(core.samples, j + 1, i) } else { ends_deepen(core.samples, i, j) }
   }
 
-  prove every depth in above.depth..below.depth { not trail.is_rich(core, depth) } by {
-    trail.unit_is_missing(core, depth)
-  }
+  prove every depth in above.depth..below.depth { not trail.is_rich(core, depth) }
 
   trail.unit_is_missing(core, above.depth)
-  unfold is_poor_step(core, marks, above)
-  unfold is_poor_step(core, marks, below)
-}
-
-proof fn rich_sample_follows(core: Core, i: Int, marks: [Mark], above: Mark, below: Mark) {
-  require 0 <= i < core.samples.size, score_of(core, i) > 0
-  require above.depth == core.samples[i].from, below.depth == core.samples[i].to
-  require above.depth < below.depth, below.total == above.total + score_of(core, i)
-  claim can_follow(core, marks + [above], below)
-
-  prove is_rich_step(core, above, below)
 }
 
 proof fn packing_stays_on_track(core: Core, count: Int) {
@@ -217,37 +192,19 @@ proof fn packing_stays_on_track(core: Core, count: Int) {
   spec i = count - 1
   packing_stays_on_track(core, i)
   ordered_samples_are_sound(core)
-  prove is_in_order_at(core.samples, i)
 
   // First the end of the sample above, then any missing core, and then this sample.
   spec before = packing_after(core, i)
   spec above = mark_after(core, i)
   spec upper = if score_of(core, i - 1) > 0 { before.marks + [above] } else { before.marks }
-  if score_of(core, i - 1) > 0 {
-    trail.trail_grows(core, before.marks, above)
-    step_down_starts(core, before.marks, above)
-  }
 
   prove is_trail(core, upper) and end_high(upper) and is_poor_step(core, upper, above)
   prove state == if is_turn(core, i) { after_turn(core, i, before) } else { before }
-  prove sum_above(core, count) == sum_above(core, i) + score_of(core, i)
   spec top = Mark { depth: core.samples[i].from, total: sum_above(core, i) - state.fallen }
   if above.depth < top.depth { step_down_passes_gap(core, i, upper, above, top) }
-  prove is_poor_step(core, upper, top)
 
   spec below = mark_after(core, count)
-  if score_of(core, i) <= 0 {
-    prove state.marks == upper
-    step_down_passes_poor_sample(core, i, upper, top, below)
-  } else if score_of(core, i - 1) > 0 and above.depth == top.depth {
-    prove state.marks == upper
-    rich_sample_follows(core, i, before.marks, above, below)
-  } else {
-    prove state.marks == upper + [top]
-    prove can_follow(core, upper, top)
-    trail.trail_grows(core, upper, top)
-    rich_sample_follows(core, i, upper, top, below)
-  }
+  if score_of(core, i) <= 0 { step_down_passes_poor_sample(core, i, upper, top, below) }
 }
 
 // One empty sample past the last closes the trail.
@@ -260,17 +217,9 @@ pub proof fn packing_traces_samples(core: Core) {
   claim trail.traces(packed(core), core)
 
   spec count = core.samples.size
-  spec before = packing_after(core, count)
   spec end = mark_after(core, count)
-  spec marks = packed(core).marks
   packing_stays_on_track(core, count)
-  prove marks == if score_of(core, count - 1) > 0 { before.marks + [end] } else { before.marks }
-  if score_of(core, count - 1) > 0 {
-    trail.trail_grows(core, before.marks, end)
-    step_down_starts(core, before.marks, end)
-  }
 
-  prove is_trail(core, marks) and end_high(marks) and is_poor_step(core, marks, end)
   prove every i, sample in core.samples { sample.to <= end.depth } by {
     ends_deepen(core.samples, i + 1, count)
   }
@@ -294,15 +243,6 @@ proof fn marks_stay_in_reach(core: Core, count: Int) {
   }
 }
 
-proof fn trail_deepens(core: Core, marks: [Mark], i: Int, j: Int) {
-  require is_trail(core, marks), 0 <= i < j < marks.size
-  claim marks[i].depth < marks[j].depth
-
-  prove can_follow(core, marks[..j], marks[j])
-
-  if i < j - 1 { trail_deepens(core, marks, i, j - 1) }
-}
-
 proof fn rich_step_climbs_evenly(core: Core, above: Mark, below: Mark) {
   require 0 <= core.cutoff, is_rich_step(core, above, below), above.depth < below.depth
   claim is_even_climb(above, below)
@@ -318,13 +258,10 @@ pub proof fn packing_is_valid(core: Core) {
   prove is_trail(core, marks) and end_high(marks)
   prove every j in 0..marks.size {
     every i in 0..j { marks[i].depth < marks[j].depth }
-  } by {
-    trail_deepens(core, marks, i, j)
   }
 
   prove every i in 0..marks.size { packed(core).has_good_step(i) } by {
     if i + 1 < marks.size {
-      prove can_follow(core, marks[..i + 1], marks[i + 1])
       if packed(core).rises(i) { rich_step_climbs_evenly(core, marks[i], marks[i + 1]) }
     }
   }

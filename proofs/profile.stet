@@ -129,8 +129,6 @@ pub proof fn height_at_mark(profile: Profile, i: Int) {
   about profile.is_valid(), profile.marks[i]
   claim is_possible(profile.marks[i])
   claim profile.height(profile.marks[i].depth) == profile.marks[i].total
-
-  prove profile.mark_above(profile.marks[i].depth) == i
 }
 
 // Depths are whole and rise, so there's no room for more marks than there are depths.
@@ -155,9 +153,6 @@ pub proof fn height_in_step(profile: Profile, i: Int, depth: Int) {
   }
 
   claim min(above.total, below.total) <= profile.height(depth) <= max(above.total, below.total)
-
-  prove profile.has_good_step(i)
-  prove if depth < below.depth { profile.mark_above(depth) == i }
 }
 
 pub proof fn step_goes_one_way(profile: Profile, i: Int) {
@@ -170,7 +165,6 @@ pub proof fn step_goes_one_way(profile: Profile, i: Int) {
     every y in x + 1..=step.to { (profile.height(x) < profile.height(y)) == profile.rises(i) }
   } by {
     height_in_step(profile, i, x)
-    height_in_step(profile, i, y)
   }
 }
 
@@ -181,12 +175,6 @@ pub proof fn unit_climbs(profile: Profile, depth: Int) {
   spec rise = profile.height(depth + 1) - profile.height(depth)
   claim (rise > 0) == profile.rises(profile.mark_above(depth))
   claim rise <= max_grade
-
-  spec i = profile.mark_above(depth)
-  if 0 <= i < profile.marks.size - 1 {
-    height_in_step(profile, i, depth)
-    height_in_step(profile, i, depth + 1)
-  }
 }
 
 pub proof fn rise_is_limited(profile: Profile, from: Int, to: Int) {
@@ -194,21 +182,13 @@ pub proof fn rise_is_limited(profile: Profile, from: Int, to: Int) {
   decreases to - from
   claim profile.height(to) - profile.height(from) <= max_grade * (to - from)
 
-  if from < to {
-    rise_is_limited(profile, from, to - 1)
-    unit_climbs(profile, to - 1)
-  }
+  if from < to { rise_is_limited(profile, from, to - 1) }
 }
 
 // No gain can overflow.
 pub proof fn heights_are_close(profile: Profile, one: Int, other: Int) {
   require profile.is_valid()
   claim -max_score <= profile.height(one) - profile.height(other) <= max_score
-
-  spec i = profile.mark_above(one)
-  spec j = profile.mark_above(other)
-  if 0 <= i < profile.marks.size - 1 { height_in_step(profile, i, one) }
-  if 0 <= j < profile.marks.size - 1 { height_in_step(profile, j, other) }
 }
 
 pub proof fn stored_point_lies_on<P: Point>(points: [P], i: Int) {
@@ -217,8 +197,6 @@ pub proof fn stored_point_lies_on<P: Point>(points: [P], i: Int) {
   about are_packed(points), points[i]
   claim lies_on(points[i], points) and points[i].mark() == profile_of(points).marks[i]
   claim i <= points[i].mark().depth <= max_depth
-
-  position_is_at_most_depth(profile_of(points), i)
 }
 
 pub proof fn points_can_be_subtracted<P: Point>(profile: Profile, one: P, other: P) {

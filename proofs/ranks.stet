@@ -52,9 +52,6 @@ proof fn ties_are_copies(gains: [Mark], i: Int, count: Int) {
 
   if count > 0 {
     ties_are_copies(gains, i, count - 1)
-    ties_have_room(gains, gains[i], gains[count - 1])
-    ties_have_room(gains, gains[count - 1], gains[i])
-    copies_grow(gains, i, gains.size)
     copies_grow(gains, count - 1, gains.size)
   }
 }
@@ -64,8 +61,6 @@ proof fn rank_fits(gains: [Mark], i: Int) {
   claim 0 <= rank_of(gains, i) < gains.size
 
   ties_are_copies(gains, i, i)
-  copies_grow(gains, i, gains.size)
-  ties_have_room(gains, gains[i], gains[i])
 }
 
 pub spec fn comes_first(gains: [Mark], i: Int, j: Int) -> Bool {
@@ -79,7 +74,6 @@ proof fn first_ranks_higher(gains: [Mark], i: Int, j: Int) {
   claim rank_of(gains, i) < rank_of(gains, j)
 
   ties_are_copies(gains, i, i)
-  ties_are_copies(gains, j, j)
   ties_have_room(gains, gains[i], gains[j])
   copies_grow(gains, i, if gains[i] == gains[j] { j } else { gains.size })
 }

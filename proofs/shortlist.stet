@@ -63,16 +63,6 @@ proof fn insertion_keeps_order(
     if query.accounts_for(before, part) { query.accounts_for(after, part) }
   }
 
-  prove every i, one in before {
-    if i < at {
-      after[i] == one
-    } else if i + 1 < after.size {
-      after[i + 1] == one
-    } else {
-      query.all_beat(after, depths_of(one))
-    }
-  }
-
   prove at >= after.size or after[at] == stretch
 }
 
@@ -119,7 +109,6 @@ pub proof fn best_is_inserted(
   claim if at < query.count - 1 { is_ready_for(query, after, at + 1, above(whole, winner)) }
   claim if at < query.count - 1 { is_ready_for(query, after, at + 1, below(whole, winner)) }
 
-  solid.best_splits(query.profile, query.range, whole, winner)
   insertion_keeps_order(query, stretch, at, before, after)
 
   // Each of those down to it beats whatever it beats.
@@ -161,6 +150,5 @@ pub proof fn both_sides_are_taken(
   require took_in(query, below(whole, depths_of(stretch)), halfway, after)
   claim took_in(query, whole, before, after)
 
-  solid.best_splits(query.profile, query.range, whole, depths_of(stretch))
   insertion_keeps_order(query, stretch, at, before, inserted)
 }

@@ -148,7 +148,6 @@ pub proof fn maximal_part_exists(profile: Profile, range: Interval, part: Interv
     }
   } by {
     spec joined = Interval { from: min(part.from, other.from), to: max(part.to, other.to) }
-    prove is_solid(profile, joined)
     maximal_part_exists(profile, range, joined)
   }
 }

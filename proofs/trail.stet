@@ -72,13 +72,6 @@ pub spec fn traces(profile: Profile, core: Core) -> Bool {
   }
 }
 
-pub proof fn trail_grows(core: Core, marks: [Mark], next: Mark) {
-  require is_trail(core, marks), can_follow(core, marks, next)
-  claim is_trail(core, marks + [next])
-
-  prove every i in 0..=marks.size { (marks + [next])[..i] == marks[..i] }
-}
-
 // Inside one sample, the total changes by that sample's grade less the cutoff at each unit.
 pub proof fn total_in_sample(core: Core, i: Int, depth: Int) {
   require rules.are_sound(core.samples), 0 <= i < core.samples.size
@@ -89,14 +82,6 @@ pub proof fn total_in_sample(core: Core, i: Int, depth: Int) {
 
   claim total_at(core, depth) - total_at(core, sample.from)
     == (depth - sample.from) * (sample.grade - core.cutoff)
-
-  sum_differs_at(
-    core.samples,
-    i,
-    one => rules.shared_length(one, Interval { from: 0, to: depth }) * (one.grade - core.cutoff),
-    one => rules.shared_length(one, Interval { from: 0, to: sample.from })
-      * (one.grade - core.cutoff),
-  )
 }
 
 pub proof fn unit_in_sample(core: Core, i: Int, depth: Int) {
@@ -109,20 +94,7 @@ pub proof fn unit_in_sample(core: Core, i: Int, depth: Int) {
   total_in_sample(core, i, depth + 1)
 }
 
-pub proof fn missing_core_scores_nothing(core: Core, from: Int, to: Int) {
-  require from <= to, every sample in core.samples { sample.to <= from or to <= sample.from }
-  claim total_at(core, from) == total_at(core, to)
-
-  sum_same(
-    core.samples,
-    one => rules.shared_length(one, Interval { from: 0, to: from }) * (one.grade - core.cutoff),
-    one => rules.shared_length(one, Interval { from: 0, to }) * (one.grade - core.cutoff),
-  )
-}
-
 pub proof fn unit_is_missing(core: Core, depth: Int) {
   require every sample in core.samples { sample.to <= depth or depth < sample.from }
   claim not core.has_rock_at(depth) and not is_rich(core, depth)
-
-  missing_core_scores_nothing(core, depth, depth + 1)
 }

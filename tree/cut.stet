@@ -3,7 +3,7 @@
 // A stretch starts at its lowest point and ends at its highest. So if only its bottom is cut off,
 // the best of the rest is its best beginning, and if only its top is, its best ending.
 
-import ../proofs/best { is_best, is_peak, is_trough, spot }
+import ../proofs/best { is_peak, is_trough, spot }
 import ../proofs/profile as profiles { Profile }
 import ../proofs/solid { is_solid }
 import ../rules { Interval }
@@ -70,7 +70,6 @@ inline fn beginning<P: Point>(
   var peak = first, position = first.position + 1
   while tree.points[position].depth() < bottom {
     invariant first.position <= peak.position < position <= end and peak.is_stored(tree.points)
-    invariant profile.depth(position - 1) < bottom
     invariant is_peak(profile, profile.between(first.position, position - 1), peak.depth())
     decreases tree.points.size - position
 
@@ -102,7 +101,6 @@ inline fn ending<P: Point>(
   var trough = last, position = last.position - 1
   while tree.points[position].depth() > top {
     invariant start <= position < trough.position <= last.position and trough.is_stored(tree.points)
-    invariant top < profile.depth(position + 1)
     invariant is_trough(profile, profile.between(position + 1, last.position), trough.depth())
     decreases position
 
@@ -129,7 +127,6 @@ proof fn peak_goes_on(profile: Profile, top: Int, position: Int, depth: Int, pea
   claim is_peak(profile, Interval { from: top, to: depth }, higher)
 
   best.one_step_makes_neighbors(profile, position - 1, seen, spot(depth))
-  best.peaks_combine(profile, seen, spot(depth), peak, depth)
 }
 
 // Takes a trough back from the point below a position to a depth in the step above.
@@ -143,5 +140,4 @@ proof fn trough_goes_back(profile: Profile, depth: Int, position: Int, bottom: I
   claim is_trough(profile, Interval { from: depth, to: bottom }, lower)
 
   best.one_step_makes_neighbors(profile, position, spot(depth), seen)
-  best.troughs_combine(profile, spot(depth), seen, depth, trough)
 }

@@ -2,12 +2,11 @@
 
 import ../corestretch { Depth, Grade, Stretch }
 import ../proofs/best { is_better }
-import ../proofs/profile { profile_of }
 import ../proofs/query { Query, lists }
 import ../proofs/solid
-import ./report
 import ../rules { Interval, depths_of }
 import ./point { Mark, Point }
+import ./report
 import ./tree { Tree }
 import ./walk { Part, Range }
 
@@ -68,6 +67,8 @@ internal fn add_best<P: Point>(
   add_remainder(tree, range, edit remainders, proof_only(stretches), proof_only(query))
   while stretches.size < count {
     invariant query.is_shortlist(stretches)
+
+    // So the first in the heap has the best stretch that's left.
     invariant are_waiting(remainders.items(), stretches, query, tree.points)
     invariant every part: Interval {
       if query.has_stretch(part) and not lists(stretches, part) {

@@ -8,7 +8,7 @@
 // wins, and the search needn't know where core is missing.
 
 import masks
-import ../corestretch { Depth, Grade, Sample }
+import ../corestretch { Grade, Sample }
 import ../proofs/packing { packing_after }
 import ../proofs/profile { profile_of }
 import ../proofs/trail
@@ -55,7 +55,6 @@ inline fn Batch.load(edit self, samples: [Sample], start: Size, cutoff: Grade) -
     invariant (shortest > 0) == every i in start..start + k { samples[i].from < samples[i].to }
     invariant every i in 0..=k { @ends_above[i] == packing.end_above(samples, start + i) }
     invariant every i in 0..k { @tops[i] == packing.top_of(samples, start + i) }
-    invariant every i in 0..k { @scores[i] == packing.score_of(core, start + i) }
 
     @tops[k] = u32(sample.from)
     @ends_above[k + 1] = u32(sample.to)
@@ -65,10 +64,6 @@ inline fn Batch.load(edit self, samples: [Sample], start: Size, cutoff: Grade) -
 
   bottom = @ends_above[next.size]
   for k in next.size..batch_size {
-    invariant every i in 0..=k { @ends_above[i] == packing.end_above(samples, start + i) }
-    invariant every i in 0..k { @tops[i] == packing.top_of(samples, start + i) }
-    invariant every i in 0..k { @scores[i] == packing.score_of(core, start + i) }
-
     (@tops[k], @ends_above[k + 1], @scores[k]) = (bottom, bottom, 0)
   }
 

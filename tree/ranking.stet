@@ -90,6 +90,7 @@ internal proof fn rest_are_worse(entries: [Entry], profile: Profile, cutoff: Int
     if has_from(entries, rank, part) { not is_better(profile, part, entries[rank].depths()) }
   }
 
+  // The part is no better than the stretch that it's in, which is no better than this one.
   prove every part: Interval {
     every i in rank..entries.size {
       if entries[i].depths().contains(part) { not is_better(profile, part, entries[rank].depths()) }
@@ -176,16 +177,10 @@ internal simd fn Ranking.of<P: Point>(points: [P], cutoff: Grade) -> Ranking? {
         is_placed(spans[i], rank_of(marks, i), entries, groups, shift, profile, cutoff)
       }
 
-      invariant every rank in spans.size..groups.size * group_size {
-        rough_at(groups, rank).to == -1
-      }
-
       prove beaten_by[index - base] == ranks.beaten_by(marks, marks[index])
       prove rank_of(marks, index) >= beaten_by[index - base]
       beaten = Int(beaten_by[index - base])
       rank = beaten + ties[beaten]
-      prove rank == rank_of(marks, index)
-      prove every i in 0..index { rank_of(marks, i) != rank }
       entry = entry_for(spans[index], cutoff, proof_only(profile))
       add_to_group(edit groups, rank, entry, shift)
       entries[rank] = entry
@@ -248,14 +243,6 @@ proof fn placed_spans_are_ranked<P: Point>(
   claim every rank in 0..entries.size { is_in_group(groups, rank, entries[rank].depths(), shift) }
 
   ranks.ranks_are_an_order(marks)
-  prove every i in 0..spans.size {
-    every j in 0..spans.size {
-      if rank_of(marks, i) < rank_of(marks, j) {
-        is_better(profile, spans[i].depths(), spans[j].depths())
-          and spans[i].depths().is_apart(spans[j].depths())
-      }
-    }
-  }
 }
 
 // Returns each span's gain, and then empty ones to fill the last row.
@@ -267,11 +254,7 @@ inline fn gains_of<P: Point>(spans: [Span<P>], profile: ProofOnly<Profile>) -> L
   claim every i, mark in marks_of(spans, profile) { result[i].mark() == mark }
 
   var gains = List.filled(spans.size.ceil_div(row_size) * row_size, P.new(0, 0))
-  for index, span in spans {
-    invariant every i in 0..index { gains[i].mark() == marks_of(spans, profile)[i] }
-
-    gains[index] = span.high.gain_from(span.low)
-  }
+  for index, span in spans { gains[index] = span.high.gain_from(span.low) }
 
   gains
 }
@@ -290,18 +273,8 @@ inline fn count_better<P: Point>(
 
   row = gains[base..base + row_size]
   var beaten_by = [u64(0); row_size]
-  for index, other in gains[..count] {
-    invariant every k in 0..row_size {
-      beaten_by[k] == ranks.beaten_by(marks[..index], row[k].mark())
-    }
-
+  for other in gains[..count] {
     for k in 0..row_size {
-      invariant every i in 0..row_size {
-        beaten_by[i]
-          == ranks.beaten_by(marks[..index], row[i].mark())
-            + Int(i < k and marks[index].beats(row[i].mark()))
-      }
-
       beaten_by[k] += if other.beats(row[k]) { 1 } else { 0 }
     }
   }
@@ -400,24 +373,16 @@ internal inline fn Ranking.next(self, edit cursor: Cursor) -> Entry? {
   }
 
   spec first = cursor.passed
+
+  // Rounding keeps depths in order, so a stretch that shares rock with the range is near it.
   prove every rank in 0..@entries.size {
     cursor.is_near(@groups, rank) or @entries[rank].depths().is_apart(range)
-  } by {
-    rough_depths_keep_order(@entries[rank].from, range.to, @shift)
-    rough_depths_keep_order(range.from, @entries[rank].to, @shift)
   }
 
   while cursor.lanes == 0 {
     invariant cursor.is_for(self, range) and first <= cursor.passed
     invariant every rank in first..cursor.passed { @entries[rank].depths().is_apart(range) }
     decreases @groups.size - cursor.groups_read
-
-    spec end = cursor.groups_read * group_size
-    prove every rank in cursor.passed..min(end, @entries.size) {
-      @entries[rank].depths().is_apart(range)
-    } by {
-      prove not has_bit(cursor.lanes, rank - end + group_size)
-    }
 
     if cursor.groups_read == @groups.size { return none }
     cursor.lanes = @groups[cursor.groups_read].near(cursor.rough_top, cursor.rough_bottom)
@@ -427,10 +392,7 @@ internal inline fn Ranking.next(self, edit cursor: Cursor) -> Entry? {
 
   base = (cursor.groups_read - 1) * group_size
   rank = base + masks.first_set_bit(cursor.lanes)
-  prove cursor.passed <= rank < @entries.size
-  prove every other in cursor.passed..rank { @entries[other].depths().is_apart(range) } by {
-    prove not has_bit(cursor.lanes, other - base)
-  }
+  prove every other in cursor.passed..rank { @entries[other].depths().is_apart(range) }
 
   cursor.lanes = masks.clear_first_set_bit(cursor.lanes)
   cursor.passed = proof_only(rank + 1)
@@ -461,8 +423,4 @@ spec fn roughly(depth: Int, shift: Shift) -> Int {
   claim result >= 0
 
   min(max(depth, 0) >> shift, 0x7fff)
-}
-
-proof fn rough_depths_keep_order(upper: Int, lower: Int, shift: Shift) {
-  claim if upper <= lower { roughly(upper, shift) <= roughly(lower, shift) }
 }

@@ -4,7 +4,7 @@ import ../corestretch { Grade, Stretch, max_depth, max_grade }
 import ../proofs/profile as profiles { Profile }
 import ../proofs/query
 import ../rules { Interval }
-import ./point { Point, fits, max_score }
+import ./point { Point }
 
 internal inline fn stretch_between<P: Point>(
   first: P,
@@ -18,10 +18,7 @@ internal inline fn stretch_between<P: Point>(
   claim rules.depths_of(result) == part and query.is_measured(result, profile, cutoff)
   claim 0 <= result.average_grade <= 2 * max_grade
 
-  proof {
-    profiles.heights_are_close(profile, part.from, part.to)
-    profiles.rise_is_limited(profile, part.from, part.to)
-  }
+  proof profiles.rise_is_limited(profile, part.from, part.to)
 
   (from, to) = (first.depth(), last.depth())
   score = last.gain_from(first).total()

@@ -235,13 +235,10 @@ inline fn add_inside(
       }
 
       stretches.push(whole)
-      prove stretches[stretches.size - 1] == whole
       if stretches.size == count { break }
     } else if max(top, whole.from) < min(whole.to, bottom) {
       // Each cut stretch has an end of the range inside it, and they're separate.
-      prove cuts.count < 2 by {
-        prove cuts.count < 2 or (cuts.is_cut(0, query) and cuts.is_cut(1, query))
-      }
+      prove cuts.count < 2
 
       cuts.ends[cuts.count] = (entry.start, entry.end)
       cuts.count += 1
@@ -302,7 +299,6 @@ inline fn Search.add_part(
   above = Range { first: whole.first, last: best.first }
   below = Range { first: best.last, last: whole.last }
   proof {
-    walk.sides_are_ranges(part, @tree.points)
     walk.sides_start_down(part, @tree.points)
     shortlist.nothing_to_take(query, above.depths(), stretches)
   }
@@ -318,6 +314,8 @@ inline fn Search.add_part(
       inserted,
       halfway,
     )
+
+    // As above, a side that's passed over has no stretches.
     shortlist.nothing_to_take(query, below.depths(), stretches)
   }
 

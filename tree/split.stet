@@ -109,18 +109,11 @@ internal inline fn spans_of<P: Point>(points: [P]) -> List<Span<P>> {
       invariant are_listed(spans, profile, start) and is_rising(profile, start, base + passed)
 
       end = base + masks.first_set_bit(falls)
-      prove every i in base + passed..end { profile.rises(i) } by {
-        prove not has_bit(falls, i - base)
-      }
 
       falls = masks.clear_first_set_bit(falls)
       add_rise(points, start, end, edit spans)
       start = end + 1
       spec passed = start - base
-    }
-
-    prove every i in base + passed..min(base + 64, points.size - 1) { profile.rises(i) } by {
-      prove not has_bit(falls, i - base)
     }
   }
 
@@ -171,7 +164,6 @@ inline fn add_rise<P: Point>(points: [P], start: Int, end: Int, edit spans: List
   claim are_listed(spans, profile, end + 1)
 
   proof {
-    prove profile.has_good_step(end)
     run_climbs(profile, start, end)
     if start > 0 { profiles.step_goes_one_way(profile, start - 1) }
   }
@@ -195,11 +187,9 @@ inline fn add_rise<P: Point>(points: [P], start: Int, end: Int, edit spans: List
     invariant have_climbs(spans, profile, span.depths().from)
 
     if span.lower < 0 { break }
-    prove is_settled(spans, span.lower, profile)
     other = copy spans[span.lower]
     if span.low.beats(other.low) {
       if other.high.beats(span.high) { break }
-      proof first_spans_stay(spans, profile, span.lower, span.depths().from)
       spans.truncate(span.lower)
       (span.start, span.low) = (other.start, other.low)
     }
@@ -207,7 +197,6 @@ inline fn add_rise<P: Point>(points: [P], start: Int, end: Int, edit spans: List
     span.lower = other.lower
   }
 
-  proof one_more_span(spans, profile, span)
   spans.push(span)
 }
 
@@ -218,33 +207,6 @@ proof fn run_climbs(profile: Profile, start: Int, end: Int) {
 
   profiles.step_goes_one_way(profile, end - 1)
   if start < end - 1 { run_climbs(profile, start, end - 1) }
-}
-
-proof fn first_spans_stay<P: Point>(spans: [Span<P>], profile: Profile, count: Int, bottom: Int) {
-  require 0 <= count < spans.size, are_in_order(spans, profile)
-  require every i in 0..spans.size { is_settled(spans, i, profile) }
-  require have_climbs(spans, profile, bottom), spans[count].depths().from <= bottom
-  claim every i in 0..count { is_settled(spans[..count], i, profile) } by {
-    prove is_settled(spans, i, profile)
-  }
-
-  claim have_climbs(spans[..count], profile, spans[count].depths().from)
-}
-
-proof fn one_more_span<P: Point>(spans: [Span<P>], profile: Profile, span: Span<P>) {
-  require every i in 0..spans.size { is_settled(spans, i, profile) }
-  require have_climbs(spans, profile, span.depths().from), span.is_linked(spans, profile)
-  require span.lower < 0 or span.high.mark().total <= spans[span.lower].high.mark().total
-
-  spec all = spans + [span]
-  claim every i in 0..all.size { is_settled(all, i, profile) } by {
-    if i < spans.size { prove is_settled(spans, i, profile) }
-  }
-
-  claim have_climbs(all, profile, span.depths().to)
-
-  prove all[spans.size] == span
-  prove every i in 0..spans.size { all[i] == spans[i] }
 }
 
 // Its last unit climbs and so is in a span, and nothing that ends there can start above that span.

@@ -4,10 +4,9 @@
 // and 2i + 1. Node 0 is spare. Unless n is a power of two, a few nodes pair the deepest blocks with
 // the shallowest. They mean nothing, and no search reads them.
 
-import ../proofs/best { is_best }
 import ../proofs/profile as profiles { Profile, are_packed, lies_on, profile_of }
 import ../rules { Interval }
-import ./point { Mark, Point }
+import ./point { Point }
 import ./walk { End, Node, Position, Range, Walk }
 
 const block_size = 32
@@ -51,19 +50,15 @@ internal fn Tree.new(take points: List<P>) -> Tree<P> {
   claim identical(result.points, points)
 
   spec profile = profile_of(points)
-  proof if points.size > 0 { profiles.stored_point_lies_on(points, points.size - 1) }
   leaf_count = points.size / block_size
   var nodes = List.filled(2 * leaf_count, Node { peak: 0, trough: 0, start: 0, end: 0 })
   for block in 0..leaf_count {
-    invariant every i in leaf_count..leaf_count + block { is_built(nodes, i, profile) }
-
     nodes[leaf_count + block] = walk.leaf(points, block * block_size, (block + 1) * block_size)
   }
 
   for i in reverse 1..leaf_count {
     invariant every j in max(i, 1)..2 * leaf_count { is_built(nodes, j, profile) }
 
-    prove is_built(nodes, 2 * i, profile) and is_built(nodes, 2 * i + 1, profile)
     nodes[i] = walk.join(points, nodes[2 * i], nodes[2 * i + 1])
   }
 
@@ -87,11 +82,7 @@ proof fn node_covers_its_leaves(nodes: [Node], profile: Profile, i: Int, height:
   claim 1 <= i < nodes.size
   claim covers_blocks(nodes[i], leaf - leaf_count, leaf + (1 << height) - leaf_count, profile)
 
-  prove 1 <= i <= leaf
-  prove is_built(nodes, i, profile)
   if height > 0 {
-    prove 1 << height == 2 * (1 << (height - 1))
-    prove 2 * (i + 1) <= (i + 1) * (1 << height)
     node_covers_its_leaves(nodes, profile, 2 * i, height - 1, leaf)
     node_covers_its_leaves(nodes, profile, 2 * i + 1, height - 1, leaf + (1 << (height - 1)))
   }
@@ -118,7 +109,6 @@ internal fn Tree.best(self, range: Range<P>) -> Range<P>? {
   claim walk.is_found(result, range, @points)
 
   var walker = Walk.new(range.first), start = range.first.position + 1
-  proof best.spot_is_its_own_best(@profile(), range.first.depth())
   end = range.last.position
 
   // The points strictly between a long range's ends are a few loose ones, whole blocks, and a few
@@ -252,7 +242,6 @@ internal inline fn Tree.point_at(self, position: Position, depth: Int) -> P {
 
   // In a rich sample this is exactly its grade less the cutoff. A step down is level until its end.
   slope = max(step.total(), 0) / step.depth()
-  prove slope == profiles.slope(above.mark(), below.mark())
   between = P.new(depth, above.total() + slope * (depth - above.depth()))
   if depth == below.depth() { below } else { between }
 }

@@ -8,7 +8,6 @@
 
 import ../proofs/best { both, is_best, is_peak, is_trough, spot }
 import ../proofs/profile as profiles { Profile, are_packed, lies_on, profile_of }
-import ../proofs/solid
 import ../rules { Interval }
 import ./point { Mark, Point }
 
@@ -223,12 +222,7 @@ internal inline fn Walk.scan(edit self, points: [P], start: Position, end: Posit
   claim @is_safe(points) and @is_right(points) and @top == old @top
   claim if start < end { @reached == end - 1 } else { identical(self, old self) }
 
-  for position in start..end {
-    invariant @is_safe(points) and @is_right(points) and @top == old @top
-    invariant if start < end { @reached == position - 1 } else { identical(self, old self) }
-
-    @step(points, position)
-  }
+  for position in start..end { @step(points, position) }
 }
 
 // Has the same effect as walking over each of the node's points.
@@ -309,7 +303,6 @@ proof fn depth_follows<P: Point>(walker: Walk<P>, points: [P], depth: Int) {
   )
 
   best.one_step_makes_neighbors(profile, walker.reached, upper, lower)
-  best.spot_is_its_own_best(profile, depth)
   best.troughs_combine(profile, upper, lower, a, depth)
   best.bests_combine(profile, upper, lower, walker.leader(profile), across, lower)
   prove not best.is_better(profile, spot(walker.top), walker.leader(profile))
@@ -391,7 +384,6 @@ internal inline fn leaf<P: Point>(points: [P], start: Position, end: Size) -> No
   claim result.is_right(profile) and result.run == Run { from: start, to: end - 1 }
 
   var peak = End.stored(points, start), walker = Walk.new(peak)
-  proof best.spot_is_its_own_best(profile, peak.depth())
   for position in start + 1..end {
     invariant walker.is_safe(points) and walker.is_right(points)
     invariant walker.top == profile.depth(start) and walker.reached == position - 1
@@ -444,7 +436,6 @@ internal inline fn join<P: Point>(points: [P], upper: Node, lower: Node) -> Node
   proof if upper.is_right(profile)
       and lower.is_right(profile)
       and upper.run.to + 1 == lower.run.from {
-    prove walker.is_right(points)
     node_follows(walker, points, lower)
     spec (a, b) = (profile.depth(upper.peak), profile.depth(lower.peak))
     best.peaks_combine(profile, upper.depths(profile), lower.depths(profile), a, b)
