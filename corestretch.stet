@@ -47,12 +47,23 @@ BadSample is Shown {
   }
 }
 
+// Whether it names samples from the list, and they have that fault.
+spec fn BadSample.is_in(self, samples: [Sample]) -> Bool {
+  match self {
+    :no_length(sample) => samples.has(sample) and sample.from >= sample.to
+    :overlap(upper, lower) => samples.has(upper)
+      and samples.has(lower)
+      and upper.from <= lower.from < min(upper.to, lower.to)
+  }
+}
+
 fn depths_of(sample: Sample) -> Text { "from {sample.from} to {sample.to}" }
 
 // One hole's samples, scored against one cutoff. It doesn't change once it's built.
 pub type Hole {
   pub readonly cutoff: Grade,
   packed: Packed,
+  // What it was built from, for claims to speak of. This takes no memory.
   internal readonly core: ProofOnly<Core>,
 }
   claim @core.cutoff == @cutoff and @packed.is_of(@core)
@@ -61,6 +72,7 @@ pub type Hole {
 pub fn Hole.new(samples: [Sample], cutoff: Grade) -> Hole fails BadSample {
   spec core = Core { samples, cutoff }
   claim succeeds == rules.are_sound(samples)
+  claim if fails problem { problem.is_in(samples) }
   claim if succeeds { result.core == core and result.cutoff == cutoff }
 
   if Packed.of(samples, cutoff) is some(packed) {
@@ -116,6 +128,7 @@ pub fn Hole.best_few(self, from: Depth, to: Depth, count: Size) -> List<Stretch>
 fn check_sorted(samples: [Sample]) fails BadSample {
   proved require every i in 1..samples.size { samples[i - 1].from <= samples[i].from }
   claim succeeds == rules.are_sound(samples)
+  claim if fails problem { problem.is_in(samples) }
   claim if succeeds { packing.are_in_order(samples, samples.size) }
 
   for index, sample in samples {

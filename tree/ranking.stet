@@ -9,10 +9,10 @@ import ../proofs/best { is_better }
 import ../proofs/profile as profiles { Profile, profile_of }
 import ../proofs/ranks { rank_of }
 import ../proofs/solid { is_solid }
-import ./report
 import ../rules { Interval }
-import ./split { Span }
 import ./point { Mark, Point }
+import ./report
+import ./split { Span }
 
 // Ranking compares every pair of stretches, and a query may read them all. So a hole with more
 // points or stretches than these is left to the tree alone.
