@@ -13,3 +13,4 @@
 4. An average grade is weighted by length, and counts the poor rock inside the stretch.
 5. No rock is reported twice: the stretches of one query never overlap.
 6. Samples that overlap or have no length are refused, and never quietly mended.
+7. No depths or grades within the limits can make a call overflow, panic or hang.

@@ -48,7 +48,7 @@ The hole is stored as the running total of the scores at each end of each sample
 - tree/point.stet puts a point in 8 bytes. It takes 16 in a hole whose depths reach 2^24 or whose totals reach 2^38.
 - tree/tree.stet keeps a tree over blocks of 32 points in one list, with no links.
 - tree/walk.stet has its node, which is just four positions: where the best beginning ends, where the best ending starts, and both ends of the best middle.
-- ranking.stet keeps the whole hole's stretches, best first, if it has at most 4,096 points and 512 stretches. A query (search.stet) takes those that are inside its range as they are, and only searches the one or two that its ends cut. The tree alone answers for a larger hole, or when you ask for more than 32 stretches.
+- tree/ranking.stet keeps the whole hole's stretches, best first, if it has at most 4,096 points and 512 stretches. A query (tree/search.stet) takes those that are inside its range as they are, and only searches the one or two that its ends cut. The tree alone answers for a larger hole, or when you ask for more than 32 stretches.
 
 Building takes linear time, and each stretch that's reported takes logarithmic time.
 
@@ -68,11 +68,28 @@ bench/main.stet times random ranges of single holes, in millimeters:
 | 100,000, all above the cutoff | 17.2 | 1.1 ms | 0.4 µs | 2.1 µs | 120 µs |
 
 ## What's proved, and what's tested
-**Proved,** for calls that return:
-- `Hole.new` refuses its samples exactly when two overlap or one doesn't end below its start.
-- `best_few` returns no more stretches than you asked for.
-- Given a stretch's score and length, its average is rounded as described above. Finding that score and length is only tested.
+**Proved,** for every hole, range and count, with either size of point and with or without the ranking:
+- `Hole.new` refuses its samples exactly when two overlap or one doesn't end below its start, and names samples that have that fault.
+- No rock in the range scores more than the stretch that `best` returns, unless it crosses missing core. A tie goes to the shorter, and then to the shallower. There's no stretch only if nothing there scores above 0.
+- `best_few` begins with that same stretch, and each later one is the best in what the earlier ones left. It returns no more than you asked for, and fewer only when no rock above the cutoff is left.
+- A stretch stays in the range, and never crosses missing core. No two of one query overlap, or even touch.
+- A stretch's length, score and rounded average are those of your samples between its two depths, in whatever order you gave them.
+- No call panics or runs forever. So no total overflows, and no index is out of range.
 
-**Only tested:** the packing, the tree, the ranking and the search. That includes that the first stretch is the best, how ties are settled, and that stretches stay in the range, never overlap and never cross missing core (laws.stet). The tests compare the package with a plain version that goes one unit of depth at a time (tests/plain.tests), and with a scan on holes of up to 4.7 million samples (test/large.stet). They also compare a ranked hole's answers with the tree's alone.
+The claims are on `Hole.new`, `best` and `best_few` in corestretch.stet, in the words of rules.stet. laws.stet adds what must never go wrong, in other words, and that the two queries agree. Those three files are all that you need to read to judge them. The rest are steps on the way:
 
-**Checked at run time:** the ranges of depths and grades, and the indexes and sums that the compiler couldn't show to be safe. A bug there would panic, and wouldn't wrap around.
+| File in proofs/ | What it shows |
+|-|-|
+| packing, trail | The points follow the samples, and their totals can't overflow. |
+| profile, best | The running total at every depth, and how the bests of two neighbors combine. |
+| solid, query | What a range's stretches are, and what each search promises of them. |
+| ranks, shortlist | Counting puts each stretch in its own rank, and a query's list stays the best so far. |
+| mirror, answers | The best rises in the total are the best stretches of real rock. |
+
+**Where the proofs stop:** they say nothing of time or memory, including running out of it. They take the compiler and the claims of Stet's standard library, such as its sort's and its heap's, on trust.
+
+**Only tested:** the wording of a refusal, that holes up to the limits above are ranked, and that `byte_size` reports at most 8 bytes a sample for two large holes. Nothing checks that figure against the real heap, and the times are only measured by hand. The tests also run the compiled code against a plain version that goes one unit of depth at a time (tests/plain.tests), and against a scan on holes of up to 4.7 million samples (test/large.stet). That would show a slip in rules.stet too.
+
+**Checked at run time:** that the depths, grades and counts that you pass are in their ranges. A build also keeps some guards that the proofs show can never fail.
+
+The first `stet prove` of a program that imports the package repeats many of these proofs, which adds about half a minute on four cores.
