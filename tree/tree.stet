@@ -95,6 +95,9 @@ inline fn tallest_from(leaf: Size, end_leaf: Size) -> Int {
   claim leaf + (1 << result) <= end_leaf
   claim leaf == (leaf >> result) * (1 << result)
 
+  // A smaller node would give the same answers, but a search would then take linear time.
+  claim (leaf >> result) % 2 == 1 or leaf + 2 * (1 << result) > end_leaf
+
   min(u64(leaf).trailing_zeros(), u64(end_leaf - leaf).bit_width() - 1)
 }
 
