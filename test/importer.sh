@@ -10,6 +10,41 @@ cd "$project"
 stet new . tool empty > /dev/null
 stet add "$package" geo/corestretch
 
+# This makes every call, on numbers that the prover can't know.
+cat > every_call.txt <<'END'
+import geo/corestretch { Depth, Grade, Hole, Sample }
+
+fn main() {
+  numbers = Env.args().filter_map(arg => arg.to_int())
+  [a, b, c, d] = numbers else return
+  from = Depth.of(a) else return
+  to = Depth.of(b) else return
+  grade = Grade.of(c) else return
+  count = Size.of(d) else return
+  hole = Hole.new([Sample { from, to, grade }], grade / 2) catch problem {
+    Console.print("{problem}")
+    return
+  }
+
+  if hole.best(from, to) is some(stretch) { Console.print("{stretch}") }
+  Console.print("{hole.best_few(from, to, count)}")
+  Console.print("{hole.cutoff} {hole.byte_size()}")
+}
+END
+
+# A program that claims nothing has nothing to prove. It would if a `proved require` in the package
+# named code that runs, in place of a spec function.
+cp every_call.txt src/main.stet
+stet prove > proved.txt 2>&1 || { cat proved.txt; exit 1; }
+if grep -E '^(Proved|Assumed)' proved.txt; then
+  echo "an importer has to repeat some of the package's proofs"
+  exit 1
+fi
+
+# The package's promises hold in a program that asks for them.
+printf 'must not panic\nmust terminate\n\n' | cat - every_call.txt > src/main.stet
+stet prove
+
 # The README's example is accepted in a program that mustn't panic.
 printf 'must not panic\n\n' > src/main.stet
 sed -n '/^```stet$/,/^```$/p' "$package/README.md" | grep -v '^```' >> src/main.stet
