@@ -92,4 +92,4 @@ The claims are on `Hole.new`, `best` and `best_few` in corestretch.stet, in the 
 
 **Checked at run time:** that the depths, grades and counts that you pass are in their ranges. A build also keeps some guards that the proofs show can never fail.
 
-The first `stet prove` of a program that imports the package repeats many of these proofs, which adds about half a minute on four cores.
+A program that imports the package can say `must not panic` and `must terminate` itself, as test/importer.sh checks. The first time on a machine, `stet add` takes about 40 s on four cores, and the program's `stet prove` about 10 s.

@@ -32,12 +32,12 @@ fn main() {
 }
 END
 
-# A program that claims nothing has nothing to prove. It would if a `proved require` in the package
-# named code that runs, in place of a spec function.
+# None of the package's claims is left for its importer to prove or assume. Some would be if a
+# `proved require` named code that runs, in place of a spec function.
 cp every_call.txt src/main.stet
 stet prove > proved.txt 2>&1 || { cat proved.txt; exit 1; }
 if grep -E '^(Proved|Assumed)' proved.txt; then
-  echo "an importer has to repeat some of the package's proofs"
+  echo "some of the package's claims are left for an importer to prove"
   exit 1
 fi
 

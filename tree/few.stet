@@ -29,7 +29,7 @@ spec fn are_waiting<P: Point>(
   query: Query,
   points: [P],
 ) -> Bool {
-  is_heap(remainders, has_better)
+  is_heap(remainders, comes_first)
     and (every one in remainders {
       one.is_valid(query, points) and query.all_beat(found, one.winner())
     })
@@ -203,11 +203,20 @@ fn add_remainder<P: Point>(
   prove remainders.items().has(all[before.size])
 }
 
+// The heap's order, for proofs. If a `proved require` named has_better, which runs, an importer
+// would have to repeat the proofs, and couldn't use them to show that no call panics.
+spec fn comes_first<P: Point>(a: Remainder<P>, b: Remainder<P>) -> Bool {
+  a.gain.mark().beats(b.gain.mark())
+    or (a.gain.mark() == b.gain.mark() and a.winner().from < b.winner().from)
+}
+
 fn has_better<P: Point>(a: Remainder<P>, b: Remainder<P>) -> Bool {
+  claim result == comes_first(a, b)
+
   if b.gain.beats(a.gain) { return false }
   a.gain.beats(b.gain) or a.part.best.first.point.depth() < b.part.best.first.point.depth()
 }
 
 proof fn gains_are_ordered<P: Point>(remainders: [Remainder<P>]) {
-  claim is_strict_weak_order(remainders, has_better)
+  claim is_strict_weak_order(remainders, comes_first)
 }
