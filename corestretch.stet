@@ -47,13 +47,15 @@ BadSample is Shown {
   }
 }
 
-// Whether it names samples from the list, and they have that fault.
+// Whether it names samples from the list, and they have that fault. A sample only overlaps itself
+// if it's listed twice.
 spec fn BadSample.is_in(self, samples: [Sample]) -> Bool {
   match self {
     :no_length(sample) => samples.has(sample) and sample.from >= sample.to
     :overlap(upper, lower) => samples.has(upper)
       and samples.has(lower)
       and upper.from <= lower.from < min(upper.to, lower.to)
+      and (upper != lower or samples.count(sample => sample == upper) > 1)
   }
 }
 
