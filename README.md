@@ -32,7 +32,7 @@ demo/main.stet goes a little further. Build and run it with `stet build demo/mai
 | `Hole.new(samples, cutoff)` | Builds a hole from samples in any order. It fails with `BadSample` if two overlap, or one doesn't end below its start. For another cutoff, build another. |
 | `hole.best(from, to)` | Returns the stretch with the highest score, or none if no rock there is above the cutoff. A tie goes to the shorter, and then to the shallower. |
 | `hole.best_few(from, to, count)` | Returns up to `count` separate stretches, best first. Each is the best in what the earlier ones left. |
-| `hole.byte_size()` | Says how much heap the hole holds. |
+| `hole.byte_size()` | Says how much heap the hole holds. That leaves out the `Hole` itself, of about 150 bytes, and the allocator's rounding, which can add about a fifth to a small hole. |
 
 A `Stretch` has `from`, `to`, `length`, `average_grade` and `score`.
 
@@ -88,7 +88,7 @@ The claims are on `Hole.new`, `best` and `best_few` in corestretch.stet, in the 
 
 **Where the proofs stop:** they say nothing of time or memory, including running out of it. They take the compiler and the claims of Stet's standard library, such as its sort's and its heap's, on trust.
 
-**Only tested:** the wording of a refusal, that holes up to the limits above are ranked, and that `byte_size` reports at most 8 bytes a sample for two large holes. Nothing checks that figure against the real heap, and the times are only measured by hand. The tests also run the compiled code against a plain version that goes one unit of depth at a time (tests/plain.tests), and against a scan on holes of up to 4.7 million samples (test/large.stet). That would show a slip in rules.stet too.
+**Only tested:** the wording of a refusal, that holes up to the limits above are ranked, and that `byte_size` is close to Stet's own estimate of a hole, and at most 8 bytes a sample for two large ones. Real memory and the times are only measured by hand. The tests also run the compiled code against a plain version that goes one unit of depth at a time (tests/plain.tests), and against a scan on holes of up to 4.7 million samples (test/large.stet). That would show a slip in rules.stet too.
 
 **Checked at run time:** that the depths, grades and counts that you pass are in their ranges. A build also keeps some guards that the proofs show can never fail.
 
