@@ -50,7 +50,7 @@ The hole is stored as the running total of the scores at each end of each sample
 - tree/walk.stet has its node, which is just four positions: where the best beginning ends, where the best ending starts, and both ends of the best middle.
 - tree/ranking.stet keeps the whole hole's stretches, best first, if it has at most 4,096 points and 512 stretches. A query (tree/search.stet) takes those that are inside its range as they are, and only searches the one or two that its ends cut. The tree alone answers for a larger hole, or when you ask for more than 32 stretches.
 
-Building takes linear time, and each stretch that's reported takes logarithmic time.
+Building takes linear time, after a sort if the samples are out of order. By the tree alone, each stretch that's reported takes logarithmic time. A ranked hole is usually faster than that, but if a range cuts one long stretch into many, `best_few` may search every piece. The worst hole that we've made takes about 0.1 ms for 32 stretches.
 
 ## Speed and size
 All times are for one core of a shared Xeon server, and drift by about a quarter with its load.
