@@ -1,16 +1,27 @@
 # Notes
 
 ## Open questions about the spec
-- **What if a range begins or ends inside a sample?** The spec says "between any two depths", so the sample is cut there, and its grade is taken to be even along its length. The other reading is that only whole samples count.
-- **What if nothing in the range is above the cutoff?** Then no stretch is reported, since reporting no rock scores 0 and is shorter than any stretch. So rock that is exactly at the cutoff isn't reported by itself. The other reading is to report the least poor rock.
-- **Which stretches come after the first?** The spec only says that they are separate. Each is the best one in what the earlier ones left, by the same rule for ties. So a stretch is never split to raise the sum of the few.
-- **Must every answer come from the tree?** The spec's method is taken to allow keeping answers beside it. Every hole has the tree, but one of ordinary size also keeps its own stretches ranked, and a query reads most of its answer from those. The answers are the same without the ranking, which takes about 30% of the memory and makes a whole deposit's queries about three times as fast.
+- **May `Stretch` gain a field for its uncut average?** Every stretch has to give one, and programs that use the package have to keep working unchanged. A new field would stop any program that builds a `Stretch` or takes one apart, as bench/load.stet does. So the uncut average is read by `hole.uncut_average(stretch)`. The other reading is to add the field, and have those programs mended.
 
 ## Rules that must always hold
-1. No stretch in my range scores more than the first one that I'm given.
+1. Every stretch that I'm given meets my rules, and no stretch in my range that meets them scores more than the first.
 2. Of stretches with the same score, I get the shorter, and then the shallower.
-3. A stretch never crosses missing core, and never leaves my range.
+3. A stretch never crosses missing core, and never leaves my range, even to reach the least length.
 4. An average grade is weighted by length, and counts the poor rock inside the stretch.
-5. No rock is reported twice: the stretches of one query never overlap.
+5. No rock is reported twice: the stretches of one query never overlap, even to reach the least length.
 6. Samples that overlap or have no length are refused, and never quietly mended.
-7. No depths or grades within the limits can make a call overflow, panic or hang.
+7. No depths, grades or rules within the limits can make a call overflow, panic or hang.
+8. A hole with no rules pays nothing for them: it gives the same stretches, as fast and in as little memory.
+
+## Other rules
+- A range that begins or ends inside a sample cuts it there, and its grade is taken to be even along its length.
+- A range takes no negative depth.
+- A stretch scores above 0. So a range with nothing above the cutoff gives no stretch.
+- Each later stretch is the best that meets the rules in what the earlier ones left. So a stretch is never split or moved to raise the sum of the few.
+- A ranking may be kept beside the tree, so long as the answers are the same.
+- To reach the least length, a stretch may begin or end at any whole depth, in poor rock or inside a sample.
+- Waste is rock below the cutoff, and not at it. Neighboring waste samples make one run, and only the part inside the stretch counts, in its middle or at an end. A run of exactly the limit is allowed.
+- A grade above the top cut counts as the top cut, in the score and the average. The uncut average is of the real grades, and is weighted and rounded in the same way.
+- A top cut that isn't above the cutoff is refused. That's the reason given even if a sample is bad too.
+- Two stretches touch only where joining them would hold too much waste.
+- With or without rules, a query's time hardly grows with the samples in its range, and never with the unit of depth. The contrived slow hole in README.md is accepted.
