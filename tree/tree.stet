@@ -89,7 +89,7 @@ proof fn node_covers_its_leaves(nodes: [Node], profile: Profile, i: Int, height:
 }
 
 // Returns the height of the largest node that begins at this leaf and doesn't pass the end.
-inline fn tallest_from(leaf: Size, end_leaf: Size) -> Int {
+pub inline fn tallest_from(leaf: Size, end_leaf: Size) -> Int {
   require leaf < end_leaf
   claim 0 <= result < 57
   claim leaf + (1 << result) <= end_leaf

@@ -1,0 +1,24 @@
+// A stretch as the searches pass it around.
+
+import ../corestretch { Depth }
+
+internal data Pick { from: u32, to: u32, score: Int }
+
+// Picking no rock scores 0 and is shorter than any stretch, so only one that scores above 0 beats
+// it.
+internal const nothing = Pick { from: 0, to: 0, score: 0 }
+
+internal inline fn Pick.length(self) -> Int { Int(@to) - @from }
+
+internal inline fn Pick.is_between(self, top: Depth, bottom: Depth) -> Bool {
+  top <= @from and @to <= bottom
+}
+
+internal inline fn Pick.beats(self, other: Pick) -> Bool {
+  if @score != other.score { return @score > other.score }
+  (@length(), @from) < (other.length(), other.from)
+}
+
+internal inline fn better(one: Pick, other: Pick) -> Pick {
+  if other.beats(one) { other } else { one }
+}
