@@ -12,6 +12,7 @@ must be proved
 
 import ./proofs/answers
 import ./proofs/packing
+import ./ruled/ruled { Ruled }
 import ./rules { Core }
 import ./tree/packed as packs { Packed }
 
@@ -34,6 +35,14 @@ pub data Stretch {
   average_grade: Int,
   // The sum of each sample's length times its grade above the cutoff. It's always above 0.
   score: Int,
+}
+
+// What a company asks of the stretches that it reports. Each rule may be left out.
+pub data Rules {
+  // No stretch is shorter than this. To reach it, one may begin or end at any depth.
+  least_length: Depth = 0,
+  // No stretch holds a longer unbroken run of rock that's below the cutoff, even at an end.
+  most_waste: Depth? = none,
 }
 
 pub type BadSample = no_length(Sample) | overlap(Sample, Sample)
@@ -81,12 +90,18 @@ pub fn Hole.new(samples: [Sample], cutoff: Grade) -> Hole fails BadSample {
     return Hole { cutoff, packed, core: proof_only(core) }
   }
 
-  var sorted = copy samples
-  sorted.sort_by_int(sample => sample.from)
-  check_sorted(sorted)
+  sorted = in_order(samples)
   packed = Packed.of(sorted, cutoff) else never
   proof packs.order_is_ignored(packed, Core { samples: sorted, cutoff }, core)
   Hole { cutoff, packed, core: proof_only(core) }
+}
+
+// Builds a hole whose queries only report stretches that meet the rules.
+pub fn Hole.with_rules(samples: [Sample], cutoff: Grade, rules: Rules) -> Hole fails BadSample {
+  if rules == Rules {} { return Hole.new(samples, cutoff) }
+
+  packed = Packed.ruled(Ruled.new(in_order(samples), cutoff, rules))
+  Hole { cutoff, packed, core: proof_only(Core { samples, cutoff }) }
 }
 
 // Returns how many bytes of heap the hole holds.
@@ -125,6 +140,19 @@ pub fn Hole.best_few(self, from: Depth, to: Depth, count: Size) -> List<Stretch>
   stretches = @packed.best_few(min(from, to), max(from, to), count)
   proof answers.each_is_best_of_the_rest(@packed.query(range, count), @core, stretches)
   stretches
+}
+
+fn in_order(samples: [Sample]) -> List<Sample> fails BadSample {
+  claim succeeds == rules.are_sound(samples)
+  claim if fails problem { problem.is_in(samples) }
+  claim if succeeds {
+    is_permutation(result, samples) and packing.are_in_order(result, result.size)
+  }
+
+  var sorted = copy samples
+  sorted.sort_by_int(sample => sample.from)
+  check_sorted(sorted)
+  sorted
 }
 
 fn check_sorted(samples: [Sample]) fails BadSample {

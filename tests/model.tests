@@ -1,5 +1,5 @@
 import random
-import ../corestretch { Hole, Sample, Stretch, max_depth, max_grade }
+import ../corestretch { Hole, Rules, Sample, Stretch, max_depth, max_grade }
 import ./plain
 
 // With so few lengths and grades, ties are common.
@@ -165,5 +165,47 @@ test "very long holes agree with the plain version" {
     to = from + rng.below(1 << rng.below(16))
     expect hole.best(from, to) == plain.best_in_one_pass(grades, ground.cutoff, from, to)
     expect hole.best_few(from, to, 5) == plain.best_few(grades, ground.cutoff, from, to, 5)
+  }
+}
+
+test "every range of a short hole with rules agrees with the plain version" (
+  pieces: Pieces,
+  cutoff: Small,
+  lengths: (Small, Small),
+  most_waste: Small?,
+) {
+  rules = Rules { least_length: lengths.0 + lengths.1, most_waste }
+  samples = samples_of(pieces)
+  hole = Hole.with_rules(samples, cutoff, rules)
+  grades = plain.unit_grades(samples)
+  for from in 0..=grades.size {
+    for to in from..=grades.size + 1 {
+      expected = plain.best_few(grades, cutoff, from, to, 9, rules)
+      expect hole.best(from, to) == expected.first()
+      expect hole.best_few(from, to, 9) == expected
+    }
+  }
+}
+
+fn any_rules(edit rng: random.Rng) -> Rules {
+  Rules {
+    least_length: rng.below(1 << rng.below(8)),
+    most_waste: if rng.chance(0.7) { rng.below(1 << rng.below(5)) } else { none },
+  }
+}
+
+test "long holes with rules agree with the plain version" (seed: u32, ground: Ground) {
+  var rng = random.new(seed)
+  var samples = long_hole(ground, rng.below(250), edit rng)
+  rng.shuffle(edit samples)
+  rules = any_rules(edit rng)
+  hole = Hole.with_rules(samples, ground.cutoff, rules)
+  grades = plain.unit_grades(samples)
+  for _ in 0..6 {
+    to = rng.below(grades.size + 3)
+    (from, count) = (rng.below(to + 1), rng.below(1 << rng.below(7)))
+    expected = plain.best_few(grades, ground.cutoff, from, to, count + 1, rules)
+    expect hole.best(to, from) == expected.first()
+    expect hole.best_few(to, from, count) == expected.first_items(count)
   }
 }

@@ -1,6 +1,6 @@
 // A slow version of the package, written from the spec. It shares no code with the real one.
 
-import ../corestretch { Sample, Stretch }
+import ../corestretch { Rules, Sample, Stretch }
 
 // Returns the grade of each unit of depth, which is none where core is missing.
 pub fn unit_grades(samples: [Sample]) -> List<Int?> {
@@ -14,15 +14,18 @@ pub fn unit_grades(samples: [Sample]) -> List<Int?> {
 }
 
 // Tries every pair of depths in the range.
-pub fn best(grades: [Int?], cutoff: Int, from: Int, to: Int) -> Stretch? {
+pub fn best(grades: [Int?], cutoff: Int, from: Int, to: Int, rules: Rules = Rules {}) -> Stretch? {
   var winner: Stretch? = none
   for top in from..min(to, grades.size) {
-    var metal = 0
+    var metal = 0, waste = 0
     for bottom in top + 1..=min(to, grades.size) {
-      metal += grades[bottom - 1] else break
+      grade = grades[bottom - 1] else break
+      waste = if grade < cutoff { waste + 1 } else { 0 }
+      if rules.most_waste is some(most) and waste > most { break }
+      metal += grade
       length = bottom - top
       score = metal - cutoff * length
-      if score > 0 and beats(score, length, top, winner) {
+      if score > 0 and length >= rules.least_length and beats(score, length, top, winner) {
         average_grade = (2 * metal + length) / (2 * length)
         winner = Stretch { from: top, to: bottom, length, average_grade, score }
       }
@@ -57,10 +60,17 @@ pub fn best_few(
   from: Int,
   to: Int,
   count: Int,
+  rules: Rules = Rules {},
 ) -> List<Stretch> {
   var stretches = List<Stretch>()
   for _ in 0..count {
-    stretch = best_in_one_pass(grades, cutoff, from, to) else break
+    found = if rules == Rules {} {
+      best_in_one_pass(grades, cutoff, from, to)
+    } else {
+      best(grades, cutoff, from, to, rules)
+    }
+
+    stretch = found else break
     for depth in stretch.from..stretch.to { grades[depth] = none }
     stretches.push(stretch)
   }

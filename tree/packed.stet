@@ -4,18 +4,22 @@
 import ../corestretch { Depth, Grade, Sample, Stretch }
 import ../proofs/mirror
 import ../proofs/packing
+import ../proofs/profile { Profile }
 import ../proofs/query { Query }
+import ../ruled/ruled { Ruled }
 import ../rules { Core, Interval }
 import ./point { Narrow, Wide }
 import ./search { Search }
 
-// Narrow points take half the memory and less time, and have room for nearly any real hole.
-pub type Packed = narrow(Search<Narrow>) | wide(Search<Wide>)
+// Narrow points take half the memory and less time, and have room for nearly any real hole. A hole
+// with rules is a case here too, since a second variant around this one would enlarge every Hole.
+pub type Packed = narrow(Search<Narrow>) | wide(Search<Wide>) | ruled(Ruled)
 
 pub spec fn Packed.is_of(self, core: Core) -> Bool {
   match self {
     :narrow(narrow) => narrow.is_of(core)
     :wide(wide) => wide.is_of(core)
+    :ruled(_) => false
   }
 }
 
@@ -23,6 +27,7 @@ pub spec fn Packed.query(self, range: Interval, count: Int) -> Query {
   match self {
     :narrow(narrow) => narrow.query(range.from, range.to, count)
     :wide(wide) => wide.query(range.from, range.to, count)
+    :ruled(_) => Query { profile: Profile { marks: [] }, cutoff: 0, range, count }
   }
 }
 
@@ -52,6 +57,7 @@ pub inline fn Packed.byte_size(self) -> Int {
   match self {
     :narrow(narrow) => narrow.byte_size()
     :wide(wide) => wide.byte_size()
+    :ruled(ruled) => ruled.byte_size()
   }
 }
 
@@ -61,6 +67,7 @@ pub inline fn Packed.best(self, top: Depth, bottom: Depth) -> Stretch? {
   match self {
     :narrow(narrow) => narrow.best(top, bottom)
     :wide(wide) => wide.best(top, bottom)
+    :ruled(ruled) => ruled.best(top, bottom)
   }
 }
 
@@ -70,5 +77,6 @@ pub inline fn Packed.best_few(self, top: Depth, bottom: Depth, count: Size) -> L
   match self {
     :narrow(narrow) => narrow.best_few(top, bottom, count)
     :wide(wide) => wide.best_few(top, bottom, count)
+    :ruled(ruled) => ruled.best_few(top, bottom, count)
   }
 }

@@ -25,7 +25,7 @@ internal inline fn stretch_between<P: Point>(
   Stretch { from, to, length: to - from, average_grade: average(score, to - from, cutoff), score }
 }
 
-fn average(score: Int, length: Int, cutoff: Grade) -> Int {
+pub fn average(score: Int, length: Int, cutoff: Grade) -> Int {
   require score > 0, length > 0
   proved require length <= max_depth and score <= max_grade * length
 

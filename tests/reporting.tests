@@ -1,0 +1,79 @@
+// Worked examples of the reporting rules.
+
+import ../corestretch { Hole, Rules, Sample, max_depth }
+
+// Each row is a sample's two depths and its grade.
+fn hole_of(rows: [(Int, Int, Int)], rules: Rules, cutoff: Int = 500) -> Hole {
+  Hole.with_rules(rows.map(((from, to, grade)) => Sample { from, to, grade }), cutoff, rules)
+}
+
+// Returns the two depths, the average and the score of each of the best five.
+fn report(hole: Hole, from: Int = 0, to: Int = 5000) -> List<(Int, Int, Int, Int)> {
+  hole.best_few(from, to, 5).map(one => (one.from, one.to, one.average_grade, one.score))
+}
+
+const thin_vein = [(0, 300, 100), (300, 340, 9000), (340, 700, 300)]
+
+test "a thin vein takes in the best rock beside it to reach the least length" {
+  rules = Rules { least_length: 200 }
+  expect report(hole_of(thin_vein, rules)) == [(300, 500, 2040, 308_000)]
+  expect report(hole_of(thin_vein, rules), to: 400) == [(200, 400, 1940, 288_000)]
+  expect report(hole_of([(0, 300, 100), (300, 340, 9000), (340, 700, 100)], rules))
+    == [(140, 340, 1880, 276_000)]
+  expect report(hole_of([(0, 300, 100), (300, 340, 1300), (340, 700, 300)], rules)) == []
+}
+
+test "waste at a stretch's ends is limited too" {
+  for (most_waste, expected) in [
+    (100, (240, 440, 1980, 296_000)),
+    (80, (220, 420, 1960, 292_000)),
+  ] {
+    expect report(hole_of(thin_vein, Rules { least_length: 200, most_waste })) == [expected]
+  }
+
+  expect report(hole_of(thin_vein, Rules { least_length: 200, most_waste: 79 })) == []
+}
+
+test "neighboring waste samples make one run, which may be exactly the limit" {
+  rows = [(0, 100, 5000), (100, 250, 100), (250, 400, 200), (400, 500, 4000)]
+  expect report(hole_of(rows, Rules { most_waste: 300 })) == [(0, 500, 1890, 695_000)]
+  expect report(hole_of(rows, Rules { most_waste: 299 }))
+    == [(0, 100, 5000, 450_000), (400, 500, 4000, 350_000)]
+}
+
+test "rock exactly at the cutoff isn't waste" {
+  rows = [(0, 100, 5000), (100, 250, 100), (250, 260, 500), (260, 400, 200), (400, 500, 4000)]
+  expect report(hole_of(rows, Rules { most_waste: 150 })) == [(0, 500, 1896, 698_000)]
+}
+
+test "no stretch crosses missing core or leaves the range to reach the least length" {
+  hole = hole_of([(0, 200, 0), (200, 300, 6000), (301, 600, 400)], Rules { least_length: 200 })
+  expect report(hole) == [(100, 300, 3000, 500_000)]
+  expect report(hole, from: 150) == []
+}
+
+test "stretches may touch in a long run of waste, but never overlap" {
+  rows = [(0, 50, 9000), (50, 350, 100), (350, 400, 8000)]
+  expect report(hole_of(rows, Rules { least_length: 200, most_waste: 200 }))
+    == [(0, 200, 2325, 365_000), (200, 400, 2075, 315_000)]
+  expect report(hole_of(rows, Rules { least_length: 210, most_waste: 200 }))
+    == [(0, 210, 2219, 361_000)]
+}
+
+test "a hole whose rules are all left out is the one that Hole.new builds" {
+  samples = thin_vein.map(((from, to, grade)) => Sample { from, to, grade })
+  (usual, unruled) = (Hole.new(samples, 500), hole_of(thin_vein, Rules { least_length: 0 }))
+  expect report(unruled) == report(usual) and unruled.byte_size() == usual.byte_size()
+}
+
+test "bad samples are refused under rules too" {
+  rules = Rules { least_length: 2 }
+  expect hole_of([(0, 2, 5), (2, 2, 5)], rules) fails :no_length(Sample { from: 2, .. })
+  expect hole_of([(4, 5, 1), (0, 9, 1)], rules) fails :overlap(_, _)
+}
+
+test "a hole that's empty, or shorter than the least length, has no stretch" {
+  expect report(hole_of([], Rules { most_waste: 0 }), to: max_depth) == []
+  expect report(hole_of(thin_vein, Rules { least_length: each(701, max_depth) }), to: max_depth)
+    == []
+}
