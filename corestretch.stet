@@ -26,6 +26,7 @@ pub type Grade = Int where 0 <= it <= max_grade
 // A piece of core whose grade was measured. Any depth that no sample covers is missing core.
 pub data Sample { from: Depth, to: Depth, grade: Grade }
 
+// Under a top cut, its average and score are of the cut grades. `Hole.uncut_average` has the other.
 pub data Stretch {
   from: Depth,
   to: Depth,
@@ -43,6 +44,17 @@ pub data Rules {
   least_length: Depth = 0,
   // No stretch holds a longer unbroken run of rock that's below the cutoff, even at an end.
   most_waste: Depth? = none,
+  // A grade above this counts as this, in the score and the average.
+  top_cut: Grade? = none,
+}
+
+// A top cut that isn't above the cutoff, and so would let no rock score.
+pub data BadTopCut { top_cut: Grade, cutoff: Grade }
+
+BadTopCut is Shown {
+  fn text(self) -> Text {
+    "the top cut of {@top_cut} isn't above the cutoff of {@cutoff}"
+  }
 }
 
 pub type BadSample = no_length(Sample) | overlap(Sample, Sample)
@@ -97,10 +109,12 @@ pub fn Hole.new(samples: [Sample], cutoff: Grade) -> Hole fails BadSample {
 }
 
 // Builds a hole whose queries only report stretches that meet the rules.
-pub fn Hole.with_rules(samples: [Sample], cutoff: Grade, rules: Rules) -> Hole fails BadSample {
+pub fn Hole.with_rules(samples: [Sample], cutoff: Grade, rules: Rules) -> Hole
+    fails BadSample | BadTopCut {
+  if rules.top_cut is some(top_cut) and top_cut <= cutoff { fail BadTopCut { top_cut, cutoff } }
   if rules == Rules {} { return Hole.new(samples, cutoff) }
 
-  packed = Packed.ruled(Ruled.new(in_order(samples), cutoff, rules))
+  packed = Packed.ruled(Box.of(Ruled.new(in_order(samples), cutoff, rules)))
   Hole { cutoff, packed, core: proof_only(Core { samples, cutoff }) }
 }
 
@@ -140,6 +154,12 @@ pub fn Hole.best_few(self, from: Depth, to: Depth, count: Size) -> List<Stretch>
   stretches = @packed.best_few(min(from, to), max(from, to), count)
   proof answers.each_is_best_of_the_rest(@packed.query(range, count), @core, stretches)
   stretches
+}
+
+// Returns the average of the real grades in one of this hole's stretches, weighted and rounded as
+// its `average_grade` is. They only differ if the stretch has a grade above the top cut.
+pub fn Hole.uncut_average(self, stretch: Stretch) -> Int {
+  if @packed is :ruled(ruled) { ruled.uncut_average(stretch) } else { stretch.average_grade }
 }
 
 fn in_order(samples: [Sample]) -> List<Sample> fails BadSample {

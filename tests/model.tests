@@ -173,8 +173,10 @@ test "every range of a short hole with rules agrees with the plain version" (
   cutoff: Small,
   lengths: (Small, Small),
   most_waste: Small?,
+  headroom: Small?,
 ) {
-  rules = Rules { least_length: lengths.0 + lengths.1, most_waste }
+  top_cut = headroom.map(extra => cutoff + 1 + extra)
+  rules = Rules { least_length: lengths.0 + lengths.1, most_waste, top_cut }
   samples = samples_of(pieces)
   hole = Hole.with_rules(samples, cutoff, rules)
   grades = plain.unit_grades(samples)
@@ -187,10 +189,12 @@ test "every range of a short hole with rules agrees with the plain version" (
   }
 }
 
-fn any_rules(edit rng: random.Rng) -> Rules {
+fn any_rules(ground: Ground, edit rng: random.Rng) -> Rules {
+  richest = ground.grades[ground.grades.size - 1]
   Rules {
     least_length: rng.below(1 << rng.below(8)),
     most_waste: if rng.chance(0.7) { rng.below(1 << rng.below(5)) } else { none },
+    top_cut: if rng.chance(0.7) { richest - rng.below(richest - ground.cutoff) } else { none },
   }
 }
 
@@ -198,7 +202,7 @@ test "long holes with rules agree with the plain version" (seed: u32, ground: Gr
   var rng = random.new(seed)
   var samples = long_hole(ground, rng.below(250), edit rng)
   rng.shuffle(edit samples)
-  rules = any_rules(edit rng)
+  rules = any_rules(ground, edit rng)
   hole = Hole.with_rules(samples, ground.cutoff, rules)
   grades = plain.unit_grades(samples)
   for _ in 0..6 {
@@ -207,5 +211,8 @@ test "long holes with rules agree with the plain version" (seed: u32, ground: Gr
     expected = plain.best_few(grades, ground.cutoff, from, to, count + 1, rules)
     expect hole.best(to, from) == expected.first()
     expect hole.best_few(to, from, count) == expected.first_items(count)
+    for one in expected {
+      expect hole.uncut_average(one) == plain.uncut_average(grades, one)
+    }
   }
 }

@@ -22,7 +22,7 @@ pub fn best(grades: [Int?], cutoff: Int, from: Int, to: Int, rules: Rules = Rule
       grade = grades[bottom - 1] else break
       waste = if grade < cutoff { waste + 1 } else { 0 }
       if rules.most_waste is some(most) and waste > most { break }
-      metal += grade
+      metal += if rules.top_cut is some(top_cut) and grade > top_cut { top_cut } else { grade }
       length = bottom - top
       score = metal - cutoff * length
       if score > 0 and length >= rules.least_length and beats(score, length, top, winner) {
@@ -76,6 +76,11 @@ pub fn best_few(
   }
 
   stretches
+}
+
+pub fn uncut_average(grades: [Int?], stretch: Stretch) -> Int {
+  metal = grades[stretch.from..stretch.to].sum(grade => grade else panic("the core is missing"))
+  (2 * metal + stretch.length) / (2 * stretch.length)
 }
 
 fn beats(score: Int, length: Int, top: Int, winner: Stretch?) -> Bool {

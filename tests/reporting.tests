@@ -1,6 +1,6 @@
 // Worked examples of the reporting rules.
 
-import ../corestretch { Hole, Rules, Sample, max_depth }
+import ../corestretch { BadTopCut, Hole, Rules, Sample, max_depth, max_grade }
 
 // Each row is a sample's two depths and its grade.
 fn hole_of(rows: [(Int, Int, Int)], rules: Rules, cutoff: Int = 500) -> Hole {
@@ -10,6 +10,10 @@ fn hole_of(rows: [(Int, Int, Int)], rules: Rules, cutoff: Int = 500) -> Hole {
 // Returns the two depths, the average and the score of each of the best five.
 fn report(hole: Hole, from: Int = 0, to: Int = 5000) -> List<(Int, Int, Int, Int)> {
   hole.best_few(from, to, 5).map(one => (one.from, one.to, one.average_grade, one.score))
+}
+
+fn uncut_averages(hole: Hole, to: Int = 5000) -> List<Int> {
+  hole.best_few(0, to, 5).map(one => hole.uncut_average(one))
 }
 
 const thin_vein = [(0, 300, 100), (300, 340, 9000), (340, 700, 300)]
@@ -76,4 +80,48 @@ test "a hole that's empty, or shorter than the least length, has no stretch" {
   expect report(hole_of([], Rules { most_waste: 0 }), to: max_depth) == []
   expect report(hole_of(thin_vein, Rules { least_length: each(701, max_depth) }), to: max_depth)
     == []
+}
+
+test "one nugget can't carry a stretch past a top cut" {
+  hole = hole_of([(0, 50, 90_000), (50, 150, 1000), (200, 600, 5000)], Rules { top_cut: 30_000 })
+  expect report(hole) == [(200, 600, 5000, 1_800_000), (0, 150, 10_667, 1_525_000)]
+  expect uncut_averages(hole) == [5000, 30_667]
+}
+
+test "with no top cut, the uncut average is the average" {
+  expect uncut_averages(hole_of(thin_vein, Rules {})) == [9000]
+  expect uncut_averages(hole_of(thin_vein, Rules { least_length: 200 })) == [2040]
+}
+
+test "a top cut has to be above the cutoff" {
+  expect hole_of(thin_vein, Rules { top_cut: 500 }) fails BadTopCut { top_cut: 500, cutoff: 500 }
+  expect hole_of([(2, 2, 5)], Rules { top_cut: 0 }) fails BadTopCut { top_cut: 0, cutoff: 500 }
+  expect report(hole_of(thin_vein, Rules { top_cut: 501 })) == [(300, 340, 501, 40)]
+  expect "{BadTopCut { top_cut: 30, cutoff: 500 }}"
+    == "the top cut of 30 isn't above the cutoff of 500"
+}
+
+test "all three rules at once" {
+  rows = [
+    (1000, 1100, 200),
+    (1100, 1130, 120_000),
+    (1130, 1400, 50),
+    (1400, 1500, 2500),
+    (1500, 1850, 150),
+    (1850, 1900, 7000),
+    (1900, 2100, 400),
+    (2150, 2250, 9000),
+  ]
+
+  hole = hole_of(rows, Rules { least_length: 200, most_waste: 300, top_cut: 30_000 })
+  expect report(hole) == [(1100, 1500, 2909, 963_500), (1850, 2050, 2050, 310_000)]
+  expect uncut_averages(hole) == [9659, 2050]
+}
+
+test "the largest depths, grades and rules don't overflow" {
+  (top_cut, score) = each((1, 4_294_967_295), (max_grade, 9_223_372_030_412_324_865))
+  rules = Rules { least_length: max_depth, most_waste: 0, top_cut }
+  hole = hole_of([(0, max_depth, max_grade)], rules, cutoff: 0)
+  expect report(hole, to: max_depth) == [(0, max_depth, top_cut, score)]
+  expect uncut_averages(hole, to: max_depth) == [max_grade]
 }

@@ -12,8 +12,8 @@ import ./point { Narrow, Wide }
 import ./search { Search }
 
 // Narrow points take half the memory and less time, and have room for nearly any real hole. A hole
-// with rules is a case here too, since a second variant around this one would enlarge every Hole.
-pub type Packed = narrow(Search<Narrow>) | wide(Search<Wide>) | ruled(Ruled)
+// with rules is a boxed case here, so that it doesn't make every other Hole larger.
+pub type Packed = narrow(Search<Narrow>) | wide(Search<Wide>) | ruled(Box<Ruled>)
 
 pub spec fn Packed.is_of(self, core: Core) -> Bool {
   match self {
@@ -57,7 +57,7 @@ pub inline fn Packed.byte_size(self) -> Int {
   match self {
     :narrow(narrow) => narrow.byte_size()
     :wide(wide) => wide.byte_size()
-    :ruled(ruled) => ruled.byte_size()
+    :ruled(ruled) => ruled.value.byte_size()
   }
 }
 
@@ -67,7 +67,7 @@ pub inline fn Packed.best(self, top: Depth, bottom: Depth) -> Stretch? {
   match self {
     :narrow(narrow) => narrow.best(top, bottom)
     :wide(wide) => wide.best(top, bottom)
-    :ruled(ruled) => ruled.best(top, bottom)
+    :ruled(ruled) => ruled.value.best(top, bottom)
   }
 }
 
@@ -77,6 +77,6 @@ pub inline fn Packed.best_few(self, top: Depth, bottom: Depth, count: Size) -> L
   match self {
     :narrow(narrow) => narrow.best_few(top, bottom, count)
     :wide(wide) => wide.best_few(top, bottom, count)
-    :ruled(ruled) => ruled.best_few(top, bottom, count)
+    :ruled(ruled) => ruled.value.best_few(top, bottom, count)
   }
 }
