@@ -1,9 +1,12 @@
 // Made-up holes of any size, and the scan that one would write without this package.
 
-import corestretch { Sample }
+import corestretch { Rules, Sample }
 import random
 
 pub const cutoff = 500
+
+// At least 2 m long, at most 3 m of waste in a row, and about one gold sample in 70 cut.
+pub const rules = Rules { least_length: 2000, most_waste: 3000, top_cut: 4500 }
 
 // Returns samples of 0.3 to 1.5 m, in millimeters, with gold in parts per billion. Most of the rock
 // is poor, with rich zones of about ten samples, and one sample in 200 follows missing core.
