@@ -1,12 +1,24 @@
 // A stretch as the searches pass it around.
 
 import ../corestretch { Depth }
+import ../rules { Core, Interval, outranks }
+import ./totals { rise }
 
 internal data Pick { from: u32, to: u32, score: Int }
 
 // Picking no rock scores 0 and is shorter than any stretch, so only one that scores above 0 beats
 // it.
 internal const nothing = Pick { from: 0, to: 0, score: 0 }
+
+internal spec fn Pick.depths(self) -> Interval { Interval { from: @from, to: @to } }
+
+internal spec fn Pick.is_better(self, other: Pick) -> Bool {
+  outranks(@depths(), @score, other.depths(), other.score)
+}
+
+internal spec fn Pick.loses_to(self, part: Interval, core: Core) -> Bool {
+  outranks(part, rise(core, part), @depths(), @score)
+}
 
 internal inline fn Pick.length(self) -> Int { Int(@to) - @from }
 
@@ -15,11 +27,15 @@ internal inline fn Pick.is_between(self, top: Depth, bottom: Depth) -> Bool {
 }
 
 internal inline fn Pick.beats(self, other: Pick) -> Bool {
+  claim result == @is_better(other)
+
   // This has no branches, since a scan couldn't predict them.
   wins_tie = @length() < other.length() + Int(@from < other.from)
   (@score > other.score) | ((@score == other.score) & wins_tie)
 }
 
 internal inline fn better(one: Pick, other: Pick) -> Pick {
+  claim result == if other.is_better(one) { other } else { one }
+
   if other.beats(one) { other } else { one }
 }

@@ -1,5 +1,3 @@
-import ../corestretch { max_grade }
-
 test "the total follows poor rock as well as rich, and is level where core is missing" {
   samples = [
     Sample { from: 1, to: 3, grade: 15 },
