@@ -68,6 +68,25 @@ pub spec fn Core.covers(self, part: Interval) -> Bool {
   every depth in part.from..part.to { @has_rock_at(depth) }
 }
 
+// Whether the unit of rock just below this depth is below the cutoff.
+pub spec fn Core.has_waste_at(self, depth: Int) -> Bool {
+  opaque
+  any sample in @samples { sample.from <= depth < sample.to and sample.grade < @cutoff }
+}
+
+pub spec fn Core.is_all_waste(self, run: Interval) -> Bool {
+  opaque
+  every depth in run.from..run.to { @has_waste_at(depth) }
+}
+
+// Whether no unbroken run of waste inside the part is longer than the limit.
+pub spec fn Core.limits_waste(self, part: Interval, limit: Int) -> Bool {
+  opaque
+  every run: Interval {
+    if part.contains(run) and @is_all_waste(run) { run.length() <= limit }
+  }
+}
+
 pub spec fn depths_of(stretch: Stretch) -> Interval {
   Interval { from: stretch.from, to: stretch.to }
 }
