@@ -10,10 +10,9 @@ must not panic
 must terminate
 must be proved
 
-import ./proofs/answers
 import ./proofs/packing
 import ./ruled/ruled { Ruled }
-import ./rules { Core }
+import ./rules { Core, Source, are_sound }
 import ./tree/packed as packs { Packed }
 
 // These limits are what lets any length times any grade fit in an Int.
@@ -87,35 +86,45 @@ pub type Hole {
   pub readonly cutoff: Grade,
   packed: Packed,
   // What it was built from, for claims to speak of. This takes no memory.
-  internal readonly core: ProofOnly<Core>,
+  internal readonly source: ProofOnly<Source>,
 }
-  claim @core.cutoff == @cutoff and @packed.is_of(@core)
+  claim @source.cutoff == @cutoff and @packed.is_of(@source)
 
 // The samples may be in any order, but are only copied if they aren't in order of depth.
 pub fn Hole.new(samples: [Sample], cutoff: Grade) -> Hole fails BadSample {
-  spec core = Core { samples, cutoff }
-  claim succeeds == rules.are_sound(samples)
+  spec source = Source { samples, cutoff, rules: Rules {} }
+  claim succeeds == are_sound(samples)
   claim if fails problem { problem.is_in(samples) }
-  claim if succeeds { result.core == core and result.cutoff == cutoff }
+  claim if succeeds { result.source == source and result.cutoff == cutoff }
 
   if Packed.of(samples, cutoff) is some(packed) {
-    return Hole { cutoff, packed, core: proof_only(core) }
+    return Hole { cutoff, packed, source: proof_only(source) }
   }
 
   sorted = in_order(samples)
   packed = Packed.of(sorted, cutoff) else never
-  proof packs.order_is_ignored(packed, Core { samples: sorted, cutoff }, core)
-  Hole { cutoff, packed, core: proof_only(core) }
+  proof packs.order_is_ignored(packed, Core { samples: sorted, cutoff }, source.uncut())
+  Hole { cutoff, packed, source: proof_only(source) }
 }
 
 // Builds a hole whose queries only report stretches that meet the rules.
 pub fn Hole.with_rules(samples: [Sample], cutoff: Grade, rules: Rules) -> Hole
     fails BadSample | BadTopCut {
+  spec source = Source { samples, cutoff, rules }
+  spec is_cut_too_low = rules.top_cut is some(grade) and grade <= cutoff
+  claim succeeds == (are_sound(samples) and not is_cut_too_low)
+  claim if fails BadSample(problem) { problem.is_in(samples) }
+  claim if fails BadTopCut(problem) {
+    is_cut_too_low and problem.top_cut == rules.top_cut and problem.cutoff == cutoff
+  }
+
+  claim if succeeds { result.source == source and result.cutoff == cutoff }
+
   if rules.top_cut is some(top_cut) and top_cut <= cutoff { fail BadTopCut { top_cut, cutoff } }
   if rules == Rules {} { return Hole.new(samples, cutoff) }
 
-  packed = Packed.ruled(Box.of(Ruled.new(in_order(samples), cutoff, rules)))
-  Hole { cutoff, packed, core: proof_only(Core { samples, cutoff }) }
+  ruled = Ruled.new(in_order(samples), cutoff, rules, proof_only(source))
+  Hole { cutoff, packed: :ruled(Box.of(ruled)), source: proof_only(source) }
 }
 
 // Returns how many bytes of heap the hole holds.
@@ -123,47 +132,49 @@ pub fn Hole.byte_size(self) -> Int { @packed.byte_size() }
 
 // Returns the stretch with the highest score between two depths, which may be in either order. A
 // tie goes to the shorter stretch, and then to the shallower. A sample that's partly in the range
-// counts for that part. Returns none if no rock in the range is above the cutoff.
+// counts for that part. Only stretches that meet the hole's rules count, and it returns none if
+// none of those scores above 0.
 pub fn Hole.best(self, from: Depth, to: Depth) -> Stretch? {
   spec range = rules.between(from, to)
   claim if result is some(stretch) {
-    @core.is_best(stretch, range, [])
+    @source.is_best(stretch, range, [])
   } else {
-    @core.offers_nothing(range, [])
+    @source.offers_nothing(range, [])
   }
 
-  winner = @packed.best(min(from, to), max(from, to))
-  proof answers.winner_is_best(@packed.query(range, 1), @core, winner)
-  winner
+  @packed.best(min(from, to), max(from, to), @source)
 }
 
 // Returns up to `count` separate stretches between two depths, best first. The first is the one
 // that `best` returns, and each of the others is the best in what the earlier ones left. There are
-// fewer only if no rock above the cutoff is left.
+// fewer only if nothing that's left meets the rules and scores above 0.
 pub fn Hole.best_few(self, from: Depth, to: Depth, count: Size) -> List<Stretch> {
   spec range = rules.between(from, to)
   claim result.size <= count
-  claim every i, stretch in result { @core.is_best(stretch, range, result[..i]) }
-  claim result.size == count or @core.offers_nothing(range, result)
+  claim every i, stretch in result { @source.is_best(stretch, range, result[..i]) }
+  claim result.size == count or @source.offers_nothing(range, result)
 
-  // No two stretches even touch.
+  // No two stretches even touch, unless joining them would hold too much waste.
   claim every i, one in result {
-    every other in result[..i] { one.to < other.from or other.to < one.from }
+    every other in result[..i] { @source.separates(one, other) }
   }
 
-  stretches = @packed.best_few(min(from, to), max(from, to), count)
-  proof answers.each_is_best_of_the_rest(@packed.query(range, count), @core, stretches)
-  stretches
+  @packed.best_few(min(from, to), max(from, to), count, @source)
 }
 
 // Returns the average of the real grades in one of this hole's stretches, weighted and rounded as
 // its `average_grade` is. They only differ if the stretch has a grade above the top cut.
 pub fn Hole.uncut_average(self, stretch: Stretch) -> Int {
+  spec part = rules.depths_of(stretch)
+  claim if @source.allows(part) and @source.cut().agrees_with(stretch) {
+    rules.is_average(result, @source.uncut().metal(part), part.length())
+  }
+
   if @packed is :ruled(ruled) { ruled.uncut_average(stretch) } else { stretch.average_grade }
 }
 
 fn in_order(samples: [Sample]) -> List<Sample> fails BadSample {
-  claim succeeds == rules.are_sound(samples)
+  claim succeeds == are_sound(samples)
   claim if fails problem { problem.is_in(samples) }
   claim if succeeds {
     is_permutation(result, samples) and packing.are_in_order(result, result.size)
@@ -177,7 +188,7 @@ fn in_order(samples: [Sample]) -> List<Sample> fails BadSample {
 
 fn check_sorted(samples: [Sample]) fails BadSample {
   proved require every i in 1..samples.size { samples[i - 1].from <= samples[i].from }
-  claim succeeds == rules.are_sound(samples)
+  claim succeeds == are_sound(samples)
   claim if fails problem { problem.is_in(samples) }
   claim if succeeds { packing.are_in_order(samples, samples.size) }
 

@@ -2,11 +2,12 @@
 // words of rules.stet, so a slip there can't hide one. This file has no "pub module" line, so the
 // package's users can't import it.
 
-import ./corestretch { Depth, Grade, Hole, Sample, Stretch }
+import ./corestretch { Depth, Grade, Hole, Rules, Sample, Stretch }
 import ./proofs/answers
+import ./proofs/cutting
 import ./proofs/mirror
 import ./proofs/trail
-import ./rules { Core, Interval, depths_of }
+import ./rules { Core, Interval, Source, depths_of }
 
 pub fn build_and_query(
   samples: [Sample],
@@ -71,13 +72,13 @@ pub fn build_and_query(
 
   stretches = Hole.new(samples, cutoff).best_few(from, to, count)
   proof {
-    spec (core, range) = (Core { samples, cutoff }, rules.between(from, to))
-    prove every i, one in stretches { is_accurate(core, one) } by {
-      best_is_accurate(core, range, stretches[..i], one)
+    spec (source, range) = (Source { samples, cutoff, rules: Rules {} }, rules.between(from, to))
+    prove every i, one in stretches { is_accurate(source.cut(), one) } by {
+      best_is_accurate(source, range, stretches[..i], one)
     }
 
     prove every i, one in stretches {
-      every j in 0..i { core.offers(depths_of(one), range, stretches[..j]) }
+      every j in 0..i { source.offers(depths_of(one), range, stretches[..j]) }
     }
 
     prove if stretches.size < count {
@@ -87,7 +88,7 @@ pub fn build_and_query(
         }
       }
     } by {
-      nothing_rich_is_left(core, range, stretches)
+      nothing_rich_is_left(source, range, stretches)
     }
   }
 
@@ -104,7 +105,7 @@ pub fn ask_both_ways(hole: Hole, from: Depth, to: Depth, count: Size) -> (Stretc
     average_is_unique(
       a.average_grade,
       few[0].average_grade,
-      hole.core.metal(depths_of(a)),
+      hole.source.cut().metal(depths_of(a)),
       a.length,
     )
   }
@@ -127,17 +128,26 @@ spec fn is_accurate(core: Core, one: Stretch) -> Bool {
     and one.score == metal_in(core.samples, one) - core.cutoff * one.length
 }
 
-proof fn best_is_accurate(core: Core, range: Interval, taken: [Stretch], one: Stretch) {
-  require rules.are_sound(core.samples), core.is_best(one, range, taken)
+proof fn best_is_accurate(source: Source, range: Interval, taken: [Stretch], one: Stretch) {
+  spec core = source.cut()
+
+  require rules.are_sound(source.samples), source.is_best(one, range, taken)
+
   claim is_accurate(core, one)
 
+  cutting.rock_is_unchanged(source)
   answers.samples_fill_unbroken_core(core, depths_of(one))
   answers.metal_is_score_plus_cutoff(core, depths_of(one))
   prove core.metal(depths_of(one)) == metal_in(core.samples, one)
 }
 
-proof fn nothing_rich_is_left(core: Core, range: Interval, taken: [Stretch]) {
-  require rules.are_sound(core.samples), core.offers_nothing(range, taken)
+proof fn nothing_rich_is_left(source: Source, range: Interval, taken: [Stretch]) {
+  spec core = source.uncut()
+
+  require rules.are_sound(core.samples),
+    source.rules == Rules {},
+    source.offers_nothing(range, taken)
+
   claim every i, sample in core.samples {
     every depth in max(sample.from, range.from)..min(sample.to, range.to) {
       sample.grade <= core.cutoff or any one in taken { one.from <= depth < one.to }

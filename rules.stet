@@ -1,7 +1,7 @@
 // The spec's words, for claims to use. They speak only of samples and depths, and share nothing
 // with the code.
 
-import ./corestretch { Sample, Stretch }
+import ./corestretch { Grade, Rules, Sample, Stretch }
 
 // The rock between two depths.
 pub spec data Interval { from: Int, to: Int }
@@ -31,7 +31,7 @@ pub spec fn outranks(one: Interval, one_score: Int, other: Interval, other_score
   one.from < other.from
 }
 
-// What a hole was built from.
+// Some samples, and the cutoff that they're scored against.
 pub spec data Core { samples: [Sample], cutoff: Int }
 
 // Whether each sample has some length, and no two share any depth.
@@ -104,22 +104,58 @@ pub spec fn Core.agrees_with(self, stretch: Stretch) -> Bool {
     and is_average(stretch.average_grade, @metal(depths_of(stretch)), stretch.length)
 }
 
-// Whether a part could be reported next. It has to be in the range, cross no missing core, score
-// above 0, and share no rock with the stretches that were already taken.
-pub spec fn Core.offers(self, part: Interval, range: Interval, taken: [Stretch]) -> Bool {
+// What a hole was built from.
+pub spec data Source { samples: [Sample], cutoff: Int, rules: Rules }
+
+pub spec fn Source.uncut(self) -> Core { Core { samples: @samples, cutoff: @cutoff } }
+
+// A grade above the top cut counts as the top cut.
+pub spec fn Source.cut(self) -> Core {
+  top_cut = @rules.top_cut else return @uncut()
+  Core { samples: cut_to(@samples, top_cut), cutoff: @cutoff }
+}
+
+pub spec fn cut_to(samples: [Sample], top_cut: Grade) -> [Sample] {
+  samples.map(sample => Sample { ..sample, grade: min(sample.grade, top_cut) })
+}
+
+pub spec fn Source.has_too_much_waste(self, part: Interval) -> Bool {
+  @rules.most_waste is some(limit) and not @uncut().limits_waste(part, limit)
+}
+
+// Whether a part crosses no missing core, scores above 0, and meets the rules.
+pub spec fn Source.allows(self, part: Interval) -> Bool {
+  @uncut().covers(part)
+    and @cut().score(part) > 0
+    and part.length() >= @rules.least_length
+    and not @has_too_much_waste(part)
+}
+
+// Whether a part could be reported next. It also has to be in the range, and share no rock with the
+// stretches that were already taken.
+pub spec fn Source.offers(self, part: Interval, range: Interval, taken: [Stretch]) -> Bool {
   range.contains(part)
-    and @covers(part)
-    and @score(part) > 0
+    and @allows(part)
     and every stretch in taken { depths_of(stretch).is_apart(part) }
 }
 
-pub spec fn Core.is_best(self, stretch: Stretch, range: Interval, taken: [Stretch]) -> Bool {
-  chosen = depths_of(stretch)
-  @agrees_with(stretch) and @offers(chosen, range, taken) and every part: Interval {
-    if @offers(part, range, taken) { not outranks(part, @score(part), chosen, @score(chosen)) }
+pub spec fn Source.is_best(self, stretch: Stretch, range: Interval, taken: [Stretch]) -> Bool {
+  (core, chosen) = (@cut(), depths_of(stretch))
+  core.agrees_with(stretch) and @offers(chosen, range, taken) and every part: Interval {
+    if @offers(part, range, taken) {
+      not outranks(part, core.score(part), chosen, core.score(chosen))
+    }
   }
 }
 
-pub spec fn Core.offers_nothing(self, range: Interval, taken: [Stretch]) -> Bool {
+pub spec fn Source.offers_nothing(self, range: Interval, taken: [Stretch]) -> Bool {
   every part: Interval { not @offers(part, range, taken) }
+}
+
+// Whether two stretches don't even touch, unless joining them would hold too much waste.
+pub spec fn Source.separates(self, one: Stretch, other: Stretch) -> Bool {
+  joined = Interval { from: min(one.from, other.from), to: max(one.to, other.to) }
+  one.to < other.from
+    or other.to < one.from
+    or (depths_of(one).is_apart(depths_of(other)) and @has_too_much_waste(joined))
 }

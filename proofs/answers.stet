@@ -1,14 +1,33 @@
 // Turns what the searches promise about the profile into what the spec asks about the samples.
 
-import ../corestretch { Sample, Stretch }
-import ../rules { Core, Interval, depths_of, outranks, shared_length }
+import ../corestretch { Rules, Sample, Stretch }
+import ../rules { Core, Interval, Source, depths_of, outranks, shared_length }
 import ./best { is_better }
 import ./mirror { mirrors }
 import ./query as queries { Query }
 import ./solid { is_solid }
 
-pub spec fn is_about(query: Query, core: Core) -> Bool {
-  rules.are_sound(core.samples) and query.cutoff == core.cutoff and mirrors(query.profile, core)
+pub spec fn is_about(query: Query, source: Source) -> Bool {
+  core = source.uncut()
+  source.rules == Rules {}
+    and rules.are_sound(core.samples)
+    and query.cutoff == core.cutoff
+    and mirrors(query.profile, core)
+}
+
+// All that `Hole.best_few` claims.
+pub spec fn are_best_few(
+  stretches: [Stretch],
+  source: Source,
+  range: Interval,
+  count: Int,
+) -> Bool {
+  stretches.size <= count
+    and (every i, stretch in stretches { source.is_best(stretch, range, stretches[..i]) })
+    and (stretches.size == count or source.offers_nothing(range, stretches))
+    and every i, one in stretches {
+      every other in stretches[..i] { source.separates(one, other) }
+    }
 }
 
 pub spec fn length_in(samples: [Sample], part: Interval) -> Int {
@@ -37,33 +56,42 @@ pub proof fn metal_is_score_plus_cutoff(core: Core, part: Interval) {
   }
 }
 
-proof fn stretch_is_real(query: Query, core: Core, stretch: Stretch) {
-  require is_about(query, core), query.could_lead(stretch)
-  claim core.agrees_with(stretch) and core.covers(depths_of(stretch)) and stretch.score > 0
+proof fn stretch_is_real(query: Query, source: Source, stretch: Stretch) {
+  require is_about(query, source), query.could_lead(stretch)
+  claim source.cut().agrees_with(stretch)
+    and source.uncut().covers(depths_of(stretch))
+    and stretch.score > 0
 
-  samples_fill_unbroken_core(core, depths_of(stretch))
+  samples_fill_unbroken_core(source.uncut(), depths_of(stretch))
+  metal_is_score_plus_cutoff(source.uncut(), depths_of(stretch))
+  prove source.cut() == source.uncut()
 }
 
-pub proof fn winner_is_best(query: Query, core: Core, winner: Stretch?) {
-  require is_about(query, core), query.is_won_by(winner)
+pub proof fn winner_is_best(query: Query, source: Source, winner: Stretch?) {
+  require is_about(query, source), query.is_won_by(winner)
   claim if winner is some(stretch) {
-    core.is_best(stretch, query.range, [])
+    source.is_best(stretch, query.range, [])
   } else {
-    core.offers_nothing(query.range, [])
+    source.offers_nothing(query.range, [])
   }
 
-  if winner is some(stretch) { stretch_is_real(query, core, stretch) }
+  if winner is some(stretch) { stretch_is_real(query, source, stretch) }
 }
 
 // A rival to the stretch at this place is no better than one of its solid parts. That's inside a
 // stretch of the range, which can't be an earlier one since the rival shares rock with it.
-proof fn rival_loses(query: Query, core: Core, stretches: [Stretch], at: Int, rival: Interval) {
-  require is_about(query, core), query.is_answered(stretches)
+proof fn rival_loses(query: Query, source: Source, stretches: [Stretch], at: Int, rival: Interval) {
+  require is_about(query, source), query.is_answered(stretches)
   require 0 <= at <= stretches.size,
     at < query.count,
-    core.offers(rival, query.range, stretches[..at])
+    source.offers(rival, query.range, stretches[..at])
   claim at < stretches.size
-    and not outranks(rival, core.score(rival), depths_of(stretches[at]), stretches[at].score)
+    and not outranks(
+      rival,
+      source.cut().score(rival),
+      depths_of(stretches[at]),
+      stretches[at].score,
+    )
 
   prove every part: Interval {
     if rival.contains(part) and is_solid(query.profile, part) {
@@ -79,10 +107,10 @@ proof fn rival_loses(query: Query, core: Core, stretches: [Stretch], at: Int, ri
   }
 }
 
-pub proof fn each_is_best_of_the_rest(query: Query, core: Core, stretches: [Stretch]) {
-  require is_about(query, core), query.is_answered(stretches)
-  claim every i, stretch in stretches { core.is_best(stretch, query.range, stretches[..i]) }
-  claim stretches.size == query.count or core.offers_nothing(query.range, stretches)
+pub proof fn each_is_best_of_the_rest(query: Query, source: Source, stretches: [Stretch]) {
+  require is_about(query, source), query.is_answered(stretches)
+  claim every i, stretch in stretches { source.is_best(stretch, query.range, stretches[..i]) }
+  claim stretches.size == query.count or source.offers_nothing(query.range, stretches)
   claim every i, one in stretches {
     every other in stretches[..i] { one.to < other.from or other.to < one.from }
   }
@@ -98,15 +126,15 @@ pub proof fn each_is_best_of_the_rest(query: Query, core: Core, stretches: [Stre
     )
   }
 
-  prove every i, stretch in stretches { core.is_best(stretch, query.range, stretches[..i]) } by {
-    stretch_is_real(query, core, stretch)
+  prove every i, stretch in stretches { source.is_best(stretch, query.range, stretches[..i]) } by {
+    stretch_is_real(query, source, stretch)
   }
 
   if stretches.size < query.count {
     prove every rival: Interval {
-      if core.offers(rival, query.range, stretches) { false }
+      if source.offers(rival, query.range, stretches) { false }
     } by {
-      rival_loses(query, core, stretches, stretches.size, rival)
+      rival_loses(query, source, stretches, stretches.size, rival)
     }
   }
 }

@@ -1,71 +1,195 @@
 // The way into this folder, which answers the queries of a hole that has rules.
 
+part few
+
 import ../corestretch { Depth, Grade, Rules, Sample, Stretch, max_depth, max_grade }
+import ../proofs/answers
+import ../proofs/cutting
+import ../proofs/mirror
+import ../proofs/packing
+import ../rules { Core, Interval, Source, are_sound, cut_to, depths_of, is_average, outranks }
 import ../tree/report
-import ./finder { Finder }
+import ./finder { Finder, Terms }
 import ./pick { Pick }
-import ./totals { Totals }
+import ./totals { Totals, are_laid_out, rise }
+import ./zones { is_clean }
 
 pub type Ruled {
   cutoff: Grade,
   finder: Finder,
   // The metal that the top cut takes away, which is what the samples above it score against it.
   excess: Totals,
+  pub readonly source: ProofOnly<Source>,
+}
+  claim @cutoff == @source.cutoff == @finder.terms.core.cutoff and are_sound(@source.samples)
+  claim every part: Interval { agree_on(part, @source, @finder.terms, @excess.core) }
+
+// Whether what's stored says the same of this part as the source does.
+spec fn agree_on(part: Interval, source: Source, terms: Terms, excess: Core) -> Bool {
+  opaque
+  terms.allow(part) == source.allows(part)
+    and if 0 <= part.from <= part.to {
+      rise(excess, part) >= 0
+        and source.cut().score(part) == rise(terms.core, part)
+        and source.uncut().score(part) == rise(terms.core, part) + rise(excess, part)
+    } else {
+      true
+    }
 }
 
-// The samples have to be sound, and in order.
-pub fn Ruled.new(take samples: List<Sample>, cutoff: Grade, rules: Rules) -> Ruled {
+pub fn Ruled.new(
+  take samples: List<Sample>,
+  cutoff: Grade,
+  rules: Rules,
+  source: ProofOnly<Source>,
+) -> Ruled {
+  proved require packing.are_in_order(samples, samples.size)
+    and is_permutation(samples, source.samples)
+  proved require are_sound(source.samples) and source.cutoff == cutoff and source.rules == rules
+  proved require cutoff <= (rules.top_cut else max_grade)
+
   // A rule that's left out becomes a limit that every stretch meets.
   (least, most_waste) = (max(rules.least_length, 1), rules.most_waste else max_depth)
   top_cut = rules.top_cut else max_grade
 
+  spec sorted = samples
+  proof ordered_samples_are_laid_out(sorted, top_cut)
   excess = Totals.of(samples.filter(sample => sample.grade > top_cut), top_cut)
   for edit sample in samples { sample.grade = min(sample.grade, top_cut) }
-  Ruled { cutoff, finder: Finder.new(samples, cutoff, least, most_waste), excess }
+  prove samples == cut_to(sorted, top_cut)
+  finder = Finder.new(samples, cutoff, least, most_waste)
+  prove every part: Interval { agree_on(part, source, finder.terms, excess.core) } by {
+    terms_agree(part, source, finder.terms, sorted)
+  }
+
+  Ruled { cutoff, finder, excess, source }
 }
 
 // A Ruled takes 160 bytes itself, in the box that a hole keeps it in.
 pub fn Ruled.byte_size(self) -> Int { 160 + @finder.byte_size() + @excess.byte_size() }
 
 pub fn Ruled.best(self, top: Depth, bottom: Depth) -> Stretch? {
-  best = @finder.best(top, bottom)
+  spec range = Interval { from: top, to: bottom }
+  claim if result is some(stretch) {
+    @source.is_best(stretch, range, [])
+  } else {
+    @source.offers_nothing(range, [])
+  }
+
+  best = @find(top, bottom)
   if best.score > 0 { @to_stretch(best) } else { none }
 }
 
-// A part of the range in which nothing has been reported yet, and its best stretch.
-type Remainder { top: Depth, bottom: Depth, best: Pick }
+// Whether the pick is the best part of the range that's allowed.
+spec fn wins(best: Pick, range: Interval, source: Source) -> Bool {
+  opaque
+  range.contains(best.depths()) and is_real(best, source) and every part: Interval {
+    if range.contains(part) and source.allows(part) {
+      not outranks(part, source.cut().score(part), best.depths(), best.score)
+    }
+  }
+}
 
-pub fn Ruled.best_few(self, top: Depth, bottom: Depth, count: Size) -> List<Stretch> {
-  var stretches = List<Stretch>(), remainders = Heap<Remainder>()
-  @add_remainder(top, bottom, edit remainders)
-  while stretches.size < count {
-    first = remainders.pop(has_better) else break
-    stretches.push(@to_stretch(first.best))
-    if stretches.size == count { break }
-    @add_remainder(first.top, first.best.from, edit remainders)
-    @add_remainder(first.best.to, first.bottom, edit remainders)
+spec fn is_real(best: Pick, source: Source) -> Bool {
+  best.from < best.to
+    and source.allows(best.depths())
+    and best.score == source.cut().score(best.depths())
+}
+
+inline fn Ruled.find(self, top: Depth, bottom: Depth) -> Pick {
+  spec range = Interval { from: top, to: bottom }
+  claim if result.score > 0 {
+    wins(result, range, @source)
+  } else {
+    @source.offers_nothing(range, [])
   }
 
-  stretches
+  @finder.best(top, bottom)
 }
-
-fn Ruled.add_remainder(self, top: Depth, bottom: Depth, edit remainders: Heap<Remainder>) {
-  best = @finder.best(top, bottom)
-  if best.score > 0 { remainders.push(Remainder { top, bottom, best }, has_better) }
-}
-
-fn has_better(one: Remainder, other: Remainder) -> Bool { one.best.beats(other.best) }
 
 pub fn Ruled.uncut_average(self, stretch: Stretch) -> Int {
+  spec part = depths_of(stretch)
+  claim if @source.allows(part) and @source.cut().agrees_with(stretch) {
+    is_average(result, @source.uncut().metal(part), part.length())
+  }
+
+  proof if @source.allows(part) { metal_follows_score(@source, part) }
+  prove agree_on(part, @source, @finder.terms, @excess.core)
   Stretch { from, to, .. } = stretch
   excess = @excess.score(from, to)
-  if excess <= 0 { return stretch.average_grade }
+  if from >= to or excess <= 0 { return stretch.average_grade }
+
+  proof {
+    totals.rise_is_in_reach(@finder.terms.core, part)
+    totals.rise_is_in_reach(@source.uncut(), part)
+    mirror.score_is_a_difference(@source.uncut(), part)
+  }
 
   metal = @finder.lengths.totals.score(from, to) + @cutoff * (to - from) + excess
   report.average(metal, to - from, cutoff: 0)
 }
 
 fn Ruled.to_stretch(self, best: Pick) -> Stretch {
+  proved require is_real(best, @source)
+  claim depths_of(result) == best.depths() and @source.cut().agrees_with(result)
+
+  proof {
+    prove agree_on(best.depths(), @source, @finder.terms, @excess.core)
+    totals.rise_is_in_reach(@finder.terms.core, best.depths())
+    metal_follows_score(@source, best.depths())
+  }
+
   average_grade = report.average(best.score, best.length(), @cutoff)
   Stretch { from: best.from, to: best.to, length: best.length(), average_grade, score: best.score }
+}
+
+proof fn ordered_samples_are_laid_out(samples: [Sample], top_cut: Grade) {
+  require packing.are_in_order(samples, samples.size)
+  claim are_laid_out(cut_to(samples, top_cut))
+  claim are_laid_out(cutting.excess_of(samples, top_cut).samples)
+
+  prove every j, deeper in samples {
+    every i in 0..j { samples[i].to <= deeper.from }
+  } by {
+    packing.ends_deepen(samples, i + 1, j)
+  }
+}
+
+proof fn terms_agree(part: Interval, source: Source, terms: Terms, sorted: [Sample]) {
+  spec top_cut = source.rules.top_cut else max_grade
+  spec excess = cutting.excess_of(sorted, top_cut)
+
+  require cutting.is_cut_from(terms.core, sorted, source)
+  require terms.least == max(source.rules.least_length, 1)
+  require terms.most_waste == (source.rules.most_waste else max_depth)
+
+  claim agree_on(part, source, terms, excess)
+
+  cutting.waste_is_unchanged(terms.core, sorted, source, part, terms.most_waste)
+  cutting.score_is_unchanged(terms.core, sorted, source, part)
+  if source.allows(part) { cutting.allowed_part_is_in_limits(source, part) }
+  if 0 <= part.from <= part.to {
+    spec uncut = Core { samples: sorted, cutoff: source.cutoff }
+    prove uncut.score(part) == source.uncut().score(part)
+    prove part.length() > terms.most_waste or terms.core.limits_waste(part, terms.most_waste)
+    cutting.excess_is_what_was_cut(uncut, top_cut, part)
+    mirror.score_is_a_difference(terms.core, part)
+    mirror.score_is_a_difference(excess, part)
+    prove is_clean(terms.core, part, terms.most_waste)
+      == (terms.core.covers(part) and terms.core.limits_waste(part, terms.most_waste))
+  }
+}
+
+proof fn metal_follows_score(source: Source, part: Interval) {
+  require are_sound(source.samples), source.allows(part)
+  claim 0 <= part.from < part.to
+  claim source.cut().metal(part) == source.cut().score(part) + source.cutoff * part.length()
+  claim source.uncut().metal(part) == source.uncut().score(part) + source.cutoff * part.length()
+
+  cutting.allowed_part_is_in_limits(source, part)
+  cutting.rock_is_unchanged(source)
+  answers.samples_fill_unbroken_core(source.cut(), part)
+  answers.metal_is_score_plus_cutoff(source.cut(), part)
+  answers.samples_fill_unbroken_core(source.uncut(), part)
+  answers.metal_is_score_plus_cutoff(source.uncut(), part)
 }

@@ -1,0 +1,215 @@
+// Finds the best few stretches under rules, by searching what's left on each side of each one.
+
+part of ruled
+
+// A part of the range in which nothing has been reported yet, and its best stretch.
+type Remainder { top: Depth, bottom: Depth, best: Pick }
+
+spec fn Remainder.whole(self) -> Interval { Interval { from: @top, to: @bottom } }
+
+// Whether the remainders are separate parts of the range, which have none of the stretches found.
+spec fn are_waiting(
+  remainders: [Remainder],
+  found: [Stretch],
+  range: Interval,
+  source: Source,
+) -> Bool {
+  (every one in remainders {
+    wins(one.best, one.whole(), source)
+      and range.contains(one.whole())
+      and every stretch in found { depths_of(stretch).is_apart(one.whole()) }
+  })
+    and every i, one in remainders {
+      every j, other in remainders { i == j or one.whole().is_apart(other.whole()) }
+    }
+}
+
+spec fn is_in_one_of(remainders: [Remainder], part: Interval) -> Bool {
+  any one in remainders { one.whole().contains(part) }
+}
+
+spec fn have_the_rest(
+  remainders: [Remainder],
+  found: [Stretch],
+  range: Interval,
+  source: Source,
+) -> Bool {
+  every part: Interval {
+    if source.offers(part, range, found) { is_in_one_of(remainders, part) }
+  }
+}
+
+spec fn are_best(found: [Stretch], range: Interval, source: Source) -> Bool {
+  opaque
+  every i, stretch in found { source.is_best(stretch, range, found[..i]) }
+}
+
+pub fn Ruled.best_few(self, top: Depth, bottom: Depth, count: Size) -> List<Stretch> {
+  spec range = Interval { from: top, to: bottom }
+  proved require top <= bottom
+  claim answers.are_best_few(result, @source, range, count)
+
+  var stretches = List<Stretch>(), remainders = Heap<Remainder>()
+  @add_remainder(top, bottom, edit remainders, proof_only(stretches), proof_only(range))
+  while stretches.size < count {
+    invariant stretches.size <= count and are_best(stretches, range, @source)
+    invariant is_heap(remainders.items(), comes_first)
+    invariant are_waiting(remainders.items(), stretches, range, @source)
+    invariant have_the_rest(remainders.items(), stretches, range, @source)
+    decreases count - stretches.size
+
+    spec (waiting, found) = (remainders.items(), stretches)
+    proof remainders_are_ordered(waiting)
+    first = remainders.pop(has_better) else break
+    stretch = @to_stretch(first.best)
+    proof first_is_next(first, stretch, waiting, remainders.items(), found, range, @source)
+    stretches.push(stretch)
+    if stretches.size == count { break }
+    @add_remainder(
+      first.top,
+      stretch.from,
+      edit remainders,
+      proof_only(stretches),
+      proof_only(range),
+    )
+    @add_remainder(
+      stretch.to,
+      first.bottom,
+      edit remainders,
+      proof_only(stretches),
+      proof_only(range),
+    )
+  }
+
+  proof list_is_complete(stretches, range, @source, count)
+  stretches
+}
+
+fn Ruled.add_remainder(
+  self,
+  top: Depth,
+  bottom: Depth,
+  edit remainders: Heap<Remainder>,
+  found: ProofOnly<[Stretch]>,
+  range: ProofOnly<Interval>,
+) {
+  spec before = (old remainders).items()
+  spec whole = Interval { from: top, to: bottom }
+  proved require is_heap(before, comes_first) and are_waiting(before, found, range, @source)
+  proved require range.contains(whole) and every one in before { one.whole().is_apart(whole) }
+  proved require every stretch in found { depths_of(stretch).is_apart(whole) }
+  claim is_heap(remainders.items(), comes_first)
+    and are_waiting(remainders.items(), found, range, @source)
+  claim every one in remainders.items() { before.has(one) or one.whole() == whole }
+  claim every part: Interval {
+    if is_in_one_of(before, part) or @source.offers(part, whole, []) {
+      is_in_one_of(remainders.items(), part)
+    }
+  }
+
+  best = @find(top, bottom)
+  if best.score <= 0 { return }
+  remainder = Remainder { top, bottom, best }
+  spec all = before + [remainder]
+  proof remainders_are_ordered(all)
+  prove are_waiting(all, found, range, @source)
+  remainders.push(remainder, has_better)
+  prove every one in all { remainders.items().has(one) }
+  prove remainders.items().has(all[before.size])
+}
+
+// As in tree/few.stet, a `proved require` can't name has_better, or importers would repeat the
+// proofs.
+spec fn comes_first(one: Remainder, other: Remainder) -> Bool { one.best.is_better(other.best) }
+
+fn has_better(one: Remainder, other: Remainder) -> Bool {
+  claim result == comes_first(one, other)
+
+  one.best.beats(other.best)
+}
+
+proof fn remainders_are_ordered(remainders: [Remainder]) {
+  claim is_strict_weak_order(remainders, comes_first)
+}
+
+proof fn first_is_next(
+  first: Remainder,
+  stretch: Stretch,
+  before: [Remainder],
+  after: [Remainder],
+  found: [Stretch],
+  range: Interval,
+  source: Source,
+) {
+  require are_best(found, range, source), are_waiting(before, found, range, source)
+  require have_the_rest(before, found, range, source)
+  require is_permutation(after + [first], before),
+    every one in before { not comes_first(one, first) }
+  require depths_of(stretch) == first.best.depths(), source.cut().agrees_with(stretch)
+  claim are_best(found + [stretch], range, source)
+  claim are_waiting(after, found + [stretch], range, source)
+  claim every one in after { one.whole().is_apart(first.whole()) }
+  claim range.contains(first.whole()) and first.whole().contains(depths_of(stretch))
+  claim every other in found { depths_of(other).is_apart(first.whole()) }
+  claim every part: Interval {
+    if source.offers(part, range, found + [stretch]) {
+      is_in_one_of(after, part)
+        or (first.whole().contains(part) and depths_of(stretch).is_apart(part))
+    }
+  }
+
+  spec all = after + [first]
+  prove are_waiting(all, found, range, source)
+  prove all[after.size] == first and wins(first.best, first.whole(), source)
+  prove every i, one in after {
+    all[i] == one and one.whole().is_apart(all[after.size].whole())
+  }
+
+  prove every one in before { one == first or after.has(one) }
+  prove every part: Interval {
+    every one in before {
+      if one.whole().contains(part) and source.allows(part) {
+        not outranks(part, source.cut().score(part), first.best.depths(), first.best.score)
+      }
+    }
+  }
+
+  prove source.is_best(stretch, range, found)
+}
+
+// If the two could be joined, that would have outscored the earlier one.
+proof fn touching_means_waste(
+  earlier: Stretch,
+  later: Stretch,
+  taken: [Stretch],
+  range: Interval,
+  source: Source,
+) {
+  require source.is_best(earlier, range, taken), source.offers(depths_of(later), range, taken)
+  require depths_of(earlier).is_apart(depths_of(later))
+  require every stretch in taken { stretch.from < stretch.to }
+  claim source.separates(later, earlier)
+
+  spec joined = Interval { from: min(later.from, earlier.from), to: max(later.to, earlier.to) }
+  mirror.score_is_a_difference(source.cut(), depths_of(earlier))
+  mirror.score_is_a_difference(source.cut(), depths_of(later))
+  mirror.score_is_a_difference(source.cut(), joined)
+  prove source.separates(later, earlier) or source.offers(joined, range, taken)
+}
+
+proof fn list_is_complete(stretches: [Stretch], range: Interval, source: Source, count: Int) {
+  require are_best(stretches, range, source), stretches.size <= count
+  require stretches.size == count or have_the_rest([], stretches, range, source)
+  claim answers.are_best_few(stretches, source, range, count)
+
+  prove every i, one in stretches { one.from < one.to } by {
+    prove source.is_best(one, range, stretches[..i])
+    cutting.allowed_part_is_in_limits(source, depths_of(one))
+  }
+
+  prove every i, one in stretches {
+    every j in 0..i { source.separates(one, stretches[j]) }
+  } by {
+    touching_means_waste(stretches[j], one, stretches[..j], range, source)
+  }
+}
