@@ -2,7 +2,7 @@
 // words of rules.stet, so a slip there can't hide one. This file has no "pub module" line, so the
 // package's users can't import it.
 
-import ./corestretch { Depth, Grade, Hole, Rules, Sample, Stretch }
+import ./corestretch { Depth, Grade, Hole, Rules, Sample, Stretch, max_grade }
 import ./proofs/answers
 import ./proofs/cutting
 import ./proofs/mirror
@@ -95,6 +95,71 @@ pub fn build_and_query(
   stretches
 }
 
+// What would embarrass a company that published a stretch under its rules. Returns the stretch at
+// one place in the list, and its uncut average.
+pub fn publish(
+  samples: [Sample],
+  cutoff: Grade,
+  rules: Rules,
+  from: Depth,
+  to: Depth,
+  count: Size,
+  place: Size,
+) -> (Stretch, Int)? {
+  // It's in the range, is long enough, and crosses no missing core.
+  claim if succeeds and result is some((one, _)) {
+    min(from, to) <= one.from < one.to <= max(from, to)
+      and samples.sum(sample => shared_length(sample, one))
+        == one.to - one.from
+        >= rules.least_length
+  }
+
+  // Wherever you start in it, you reach rock that isn't waste before you pass the limit.
+  claim if succeeds and result is some((one, _)) and rules.most_waste is some(limit) {
+    every depth in one.from..one.to - limit { has_ore(samples, cutoff, depth, depth + limit) }
+  }
+
+  // It pays even when its nuggets are cut, and its average is that of the cut grades.
+  claim if succeeds and result is some((one, _)) {
+    is_paid_by(one, cut_metal_in(samples, one, rules.top_cut else max_grade), cutoff)
+  }
+
+  // Its uncut average is within a half of the real one.
+  claim if succeeds and result is some((one, uncut)) {
+    2 * (metal_in(samples, one) - uncut * one.length).abs() <= one.length
+  }
+
+  hole = Hole.with_rules(samples, cutoff, rules)
+  stretches = hole.best_few(from, to, count)
+  stretch = try stretches.get(place)
+  proof {
+    spec range = Interval { from: min(from, to), to: max(from, to) }
+    best_is_accurate(hole.source, range, stretches[..place], stretch)
+    metals_are_sums(hole.source, stretch)
+    if rules.most_waste is some(limit) { ore_is_never_far(hole.source.uncut(), stretch, limit) }
+  }
+
+  (stretch, hole.uncut_average(stretch))
+}
+
+// Under any rules, no rock is reported twice, and a higher score never comes after a lower one.
+pub fn list_in_order(hole: Hole, from: Depth, to: Depth, count: Size) -> List<Stretch> {
+  claim every i, one in result {
+    every other in result[..i] {
+      (one.to <= other.from or other.to <= one.from) and other.score >= one.score
+    }
+  }
+
+  stretches = hole.best_few(from, to, count)
+  prove every i, one in stretches {
+    every j in 0..i {
+      hole.source.offers(depths_of(one), rules.between(from, to), stretches[..j])
+    }
+  }
+
+  stretches
+}
+
 // The two queries never disagree, though they take different paths.
 pub fn ask_both_ways(hole: Hole, from: Depth, to: Depth, count: Size) -> (Stretch?, List<Stretch>) {
   require count > 0
@@ -121,6 +186,23 @@ spec fn metal_in(samples: [Sample], stretch: Stretch) -> Int {
   samples.sum(sample => shared_length(sample, stretch) * sample.grade)
 }
 
+spec fn cut_metal_in(samples: [Sample], stretch: Stretch, top_cut: Int) -> Int {
+  samples.sum(sample => shared_length(sample, stretch) * min(sample.grade, top_cut))
+}
+
+spec fn is_paid_by(one: Stretch, metal: Int, cutoff: Int) -> Bool {
+  one.length == one.to - one.from
+    and one.score == metal - cutoff * one.length > 0
+    and 2 * (metal - one.average_grade * one.length).abs() <= one.length
+}
+
+// Whether a sample that isn't below the cutoff has any of the units from `first` to `last`.
+spec fn has_ore(samples: [Sample], cutoff: Int, first: Int, last: Int) -> Bool {
+  any sample in samples {
+    sample.grade >= cutoff and sample.from <= last and first < sample.to
+  }
+}
+
 spec fn is_accurate(core: Core, one: Stretch) -> Bool {
   one.from < one.to
     and core.samples.sum(sample => shared_length(sample, one)) == one.to - one.from
@@ -139,6 +221,21 @@ proof fn best_is_accurate(source: Source, range: Interval, taken: [Stretch], one
   answers.samples_fill_unbroken_core(core, depths_of(one))
   answers.metal_is_score_plus_cutoff(core, depths_of(one))
   prove core.metal(depths_of(one)) == metal_in(core.samples, one)
+}
+
+proof fn metals_are_sums(source: Source, one: Stretch) {
+  claim source.uncut().metal(depths_of(one)) == metal_in(source.samples, one)
+  claim metal_in(source.cut().samples, one)
+    == cut_metal_in(source.samples, one, source.rules.top_cut else max_grade)
+}
+
+proof fn ore_is_never_far(core: Core, one: Stretch, limit: Int) {
+  require 0 <= limit, core.covers(depths_of(one)), core.limits_waste(depths_of(one), limit)
+  claim every depth in one.from..one.to - limit {
+    has_ore(core.samples, core.cutoff, depth, depth + limit)
+  } by {
+    prove not core.is_all_waste(Interval { from: depth, to: depth + limit + 1 })
+  }
 }
 
 proof fn nothing_rich_is_left(source: Source, range: Interval, taken: [Stretch]) {

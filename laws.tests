@@ -1,12 +1,7 @@
 import ./tests/plain
 
 // Generated samples nearly always overlap, so these are laid end to end, with some core missing.
-test "samples of any grade agree with the plain version" (
-  pieces: List<(u8, Grade, Bool)>,
-  cutoff: Grade,
-  from: u8,
-  to: u16,
-) {
+fn samples_of(pieces: [(u8, Grade, Bool)]) -> List<Sample> {
   var samples = List<Sample>(), depth = 0
   for (extra, grade, follows_gap) in pieces {
     depth += Int(follows_gap)
@@ -14,8 +9,42 @@ test "samples of any grade agree with the plain version" (
     depth += 1 + extra
   }
 
+  samples
+}
+
+test "samples of any grade agree with the plain version" (
+  pieces: List<(u8, Grade, Bool)>,
+  cutoff: Grade,
+  from: u8,
+  to: u16,
+) {
+  samples = samples_of(pieces)
   (top, bottom) = (min(Int(from), to), max(Int(from), to))
   expected = plain.best_few(plain.unit_grades(samples), cutoff, top, bottom, 5)
   expect build_and_query(samples, cutoff, from, to, 5) == expected
   expect ask_both_ways(Hole.new(samples, cutoff), from, to, 5) == (expected.first(), expected)
+}
+
+test "any grades under any top cut agree with the plain version" (
+  pieces: List<(u8, Grade, Bool)>,
+  cutoff: Grade,
+  least_length: u8,
+  most_waste: u8?,
+  top_cut: Grade?,
+  from: u8,
+) {
+  samples = samples_of(pieces)
+  limits = Rules { least_length, most_waste: most_waste.map(most => Int(most)), top_cut }
+  if top_cut is some(grade) and grade <= cutoff {
+    expect Hole.with_rules(samples, cutoff, limits) fails corestretch.BadTopCut { .. }
+    return
+  }
+
+  grades = plain.unit_grades(samples)
+  expected = plain.best_few(grades, cutoff, from, 900, 3, limits)
+  expect list_in_order(Hole.with_rules(samples, cutoff, limits), from, 900, 3) == expected
+  for place, one in expected {
+    expect publish(samples, cutoff, limits, from, 900, 3, place)
+      == (one, plain.uncut_average(grades, one))
+  }
 }
