@@ -12,7 +12,21 @@ stet add "$package" geo/corestretch
 
 # This makes every call, on numbers that the prover can't know.
 cat > every_call.txt <<'END'
-import geo/corestretch { Depth, Grade, Hole, Sample }
+import geo/corestretch { BadSample, Depth, Grade, Hole, Rules, Sample, Stretch }
+
+// These were written before there were rules. A new failure, case or field would stop them.
+fn build(samples: [Sample], cutoff: Grade) -> Hole fails BadSample { Hole.new(samples, cutoff) }
+
+fn culprit(problem: BadSample) -> Sample {
+  match problem {
+    :no_length(sample) | :overlap(sample, _) => sample
+  }
+}
+
+fn rebuilt(stretch: Stretch) -> Stretch {
+  Stretch { from, to, length, average_grade, score } = stretch
+  Stretch { from, to, length, average_grade, score }
+}
 
 fn main() {
   numbers = Env.args().filter_map(arg => arg.to_int())
@@ -21,14 +35,22 @@ fn main() {
   to = Depth.of(b) else return
   grade = Grade.of(c) else return
   count = Size.of(d) else return
-  hole = Hole.new([Sample { from, to, grade }], grade / 2) catch problem {
+  hole = build([Sample { from, to, grade }], grade / 2) catch problem {
+    Console.print("{problem} {culprit(problem)}")
+    return
+  }
+
+  if hole.best(from, to) is some(stretch) { Console.print("{rebuilt(stretch)}") }
+  Console.print("{hole.best_few(from, to, count)}")
+  Console.print("{hole.cutoff} {hole.byte_size()}")
+
+  rules = Rules { least_length: from, most_waste: to, top_cut: Grade.of(d) }
+  ruled = Hole.with_rules([Sample { from, to, grade }], grade / 2, rules) catch problem {
     Console.print("{problem}")
     return
   }
 
-  if hole.best(from, to) is some(stretch) { Console.print("{stretch}") }
-  Console.print("{hole.best_few(from, to, count)}")
-  Console.print("{hole.cutoff} {hole.byte_size()}")
+  for stretch in ruled.best_few(from, to, count) { Console.print("{ruled.uncut_average(stretch)}") }
 }
 END
 

@@ -1,8 +1,8 @@
-// Checks holes of millions of samples against a plain scan. The gold one is close to the deepest
-// that a Depth allows. Also checks the size that a hole reports.
+// Checks holes of millions of samples against a plain scan, with and without rules. The gold one is
+// close to the deepest that a Depth allows. Also checks the size that a hole reports.
 
 import bytes
-import corestretch { Hole, Sample, max_depth }
+import corestretch { Hole, Rules, Sample, max_depth, max_grade }
 import random
 import ../bench/ground
 
@@ -13,6 +13,13 @@ fn main() {
 
   // This hole is small enough to be ranked, so the allocator rounds its lists up by more.
   check_size(Hole.new(ground.gold(5000, edit rng), ground.cutoff), spare_percent: 15)
+
+  check_rules(ground.gold(4_700_000, edit rng), ground.rules, edit rng)
+  check_rules(
+    ground.ties(1_000_000, edit rng),
+    Rules { least_length: 700, most_waste: 9 },
+    edit rng,
+  )
 }
 
 // Stet's own estimate includes the allocator's rounding, but not a list's spare capacity.
@@ -42,4 +49,59 @@ fn check(samples: [Sample], edit rng: random.Rng) {
   for i in 1..stretches.size {
     if stretches[i - 1].to >= stretches[i].from { panic("stretches meet at {stretches[i].from}") }
   }
+}
+
+fn check_rules(samples: [Sample], rules: Rules, edit rng: random.Rng) {
+  hole = Hole.with_rules(samples, ground.cutoff, rules)
+  if hole.byte_size() > 24 * samples.size { panic("the hole takes over 24 bytes a sample") }
+  check_size(hole, spare_percent: 5)
+
+  for _ in 0..50 {
+    (from, deeper) = ground.any_range(samples, edit rng)
+    to = min(deeper, from + 2_000_000)
+    if hole.best(from, to).map(found => (found.from, found.to))
+        != scan_units(samples, rules, from, to) {
+      panic("the scan disagrees under rules from {from} to {to}")
+    }
+  }
+
+  var stretches = hole.best_few(0, max_depth, samples.size)
+  if not stretches.map(stretch => -stretch.score).is_sorted() { panic("the best don't come first") }
+  stretches.sort_by_int(stretch => stretch.from)
+  for i in 1..stretches.size {
+    if stretches[i - 1].to > stretches[i].from { panic("stretches overlap at {stretches[i].from}") }
+  }
+}
+
+// Returns the ends of the best stretch, by going one unit of depth at a time.
+fn scan_units(samples: [Sample], rules: Rules, from: Int, to: Int) -> (Int, Int)? {
+  // `tops` has the depths where a stretch that ends here could best begin, lowest total first.
+  var totals = List.filled(to - from + 1, 0), tops = Deque<Int>(), winner = (0, 0, 0)
+  var earliest = from, reached = from, waste = 0
+  for sample in samples[samples.partition_point(above => above.to <= from)..] {
+    if sample.from >= to { break }
+    if sample.from > reached { (earliest, waste) = (sample.from, 0) }
+    reached = min(sample.to, to)
+    grade = min(sample.grade, rules.top_cut else max_grade)
+    for bottom in max(sample.from, from) + 1..=reached {
+      totals[bottom - from] = totals[bottom - from - 1] + grade - ground.cutoff
+      waste = if grade < ground.cutoff { waste + 1 } else { 0 }
+      if rules.most_waste is some(most) and waste > most { earliest = bottom - most }
+
+      latest = bottom - rules.least_length
+      if latest < earliest { continue }
+      while tops.last() is some(top) and totals[top - from] >= totals[latest - from] {
+        _ = tops.pop_back()
+      }
+
+      tops.push_back(latest)
+      while tops[0] < earliest { _ = tops.pop_front() }
+
+      rank = (totals[tops[0] - from] - totals[bottom - from], bottom - tops[0], tops[0])
+      if rank < winner { winner = rank }
+    }
+  }
+
+  (loss, length, start) = winner
+  if loss < 0 { (start, start + length) } else { none }
 }

@@ -216,3 +216,40 @@ test "long holes with rules agree with the plain version" (seed: u32, ground: Gr
     }
   }
 }
+
+test "a change to smaller units of depth finds the same rock under rules" (
+  seed: u32,
+  ground: Ground,
+) {
+  var rng = random.new(seed)
+  samples = long_hole(ground, 128 + rng.below(3000), edit rng)
+  rules = any_rules(ground, edit rng)
+  bottom = samples[samples.size - 1].to
+  scale = max_depth / bottom
+  coarse = Hole.with_rules(samples, ground.cutoff, rules)
+  fine = Hole.with_rules(
+    samples.map(sample => Sample { ..sample, from: sample.from * scale, to: sample.to * scale }),
+    ground.cutoff,
+    Rules {
+      ..rules,
+      least_length: rules.least_length * scale,
+      most_waste: rules.most_waste.map(most => most * scale),
+    },
+  )
+
+  to = rng.below(bottom + 1)
+  from = rng.below(to + 1)
+  found = fine.best_few(from * scale, to * scale, 20).map(one => {
+    (Int(one.from), Int(one.to), one.score, one.average_grade, fine.uncut_average(one))
+  })
+
+  expect found == coarse.best_few(from, to, 20).map(one => {
+    (
+      one.from * scale,
+      one.to * scale,
+      one.score * scale,
+      one.average_grade,
+      coarse.uncut_average(one),
+    )
+  })
+}
