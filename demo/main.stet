@@ -1,7 +1,7 @@
 // Reports the best gold in one short hole. Depths are in centimeters, and grades are in parts per
 // billion, of which 1000 make a gram per tonne.
 
-import corestretch { Hole, Sample }
+import corestretch { Hole, Rules, Sample }
 
 type Meters = Decimal(2)
 type GramsPerTonne = Decimal(3)
@@ -24,6 +24,10 @@ fn main() {
 
   // A hole is built for one cutoff, so another cutoff takes another Hole.
   report("The whole hole, above 3 g/t:", Hole.new(samples, cutoff: 3000), 0, 5000)
+
+  rules = Rules { least_length: 200, most_waste: 150, top_cut: 8000 }
+  published = Hole.with_rules(samples, cutoff: 500, rules: rules)
+  report("At least 2 m, with at most 1.5 m of waste in a row, cut to 8 g/t:", published, 0, 5000)
 }
 
 fn report(title: Str, hole: Hole, from: corestretch.Depth, to: corestretch.Depth) {
@@ -32,5 +36,7 @@ fn report(title: Str, hole: Hole, from: corestretch.Depth, to: corestretch.Depth
     length = Meters.units(stretch.length)
     grade = GramsPerTonne.units(stretch.average_grade)
     Console.print("  {length} m at {grade} g/t from {Meters.units(stretch.from)} m")
+    uncut = GramsPerTonne.units(hole.uncut_average(stretch))
+    if uncut != grade { Console.print("    {uncut} g/t uncut") }
   }
 }
