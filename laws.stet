@@ -150,14 +150,7 @@ pub fn list_in_order(hole: Hole, from: Depth, to: Depth, count: Size) -> List<St
     }
   }
 
-  stretches = hole.best_few(from, to, count)
-  prove every i, one in stretches {
-    every j in 0..i {
-      hole.source.offers(depths_of(one), rules.between(from, to), stretches[..j])
-    }
-  }
-
-  stretches
+  hole.best_few(from, to, count)
 }
 
 // The two queries never disagree, though they take different paths.

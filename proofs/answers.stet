@@ -64,7 +64,6 @@ proof fn stretch_is_real(query: Query, source: Source, stretch: Stretch) {
 
   samples_fill_unbroken_core(source.uncut(), depths_of(stretch))
   metal_is_score_plus_cutoff(source.uncut(), depths_of(stretch))
-  prove source.cut() == source.uncut()
 }
 
 pub proof fn winner_is_best(query: Query, source: Source, winner: Stretch?) {

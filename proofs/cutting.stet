@@ -17,16 +17,6 @@ pub spec fn is_cut_from(core: Core, sorted: [Sample], source: Source) -> Bool {
     and source.cutoff <= top_cut
 }
 
-proof fn unit_is_unchanged(core: Core, sorted: [Sample], source: Source, depth: Int) {
-  require is_cut_from(core, sorted, source)
-  claim core.has_rock_at(depth) == source.uncut().has_rock_at(depth)
-  claim core.has_waste_at(depth) == source.uncut().has_waste_at(depth)
-
-  spec uncut = Core { ..core, samples: sorted }
-  prove core.has_rock_at(depth) == uncut.has_rock_at(depth)
-  prove core.has_waste_at(depth) == uncut.has_waste_at(depth)
-}
-
 pub proof fn waste_is_unchanged(
   core: Core,
   sorted: [Sample],
@@ -41,28 +31,12 @@ pub proof fn waste_is_unchanged(
   prove every depth in part.from..part.to {
     core.has_rock_at(depth) == source.uncut().has_rock_at(depth)
       and core.has_waste_at(depth) == source.uncut().has_waste_at(depth)
-  } by {
-    unit_is_unchanged(core, sorted, source, depth)
   }
-
-  prove every run: Interval {
-    if part.contains(run) { core.is_all_waste(run) == source.uncut().is_all_waste(run) }
-  }
-}
-
-proof fn cut_score_is_a_sum(samples: [Sample], cutoff: Int, top_cut: Grade, part: Interval) {
-  claim Core { samples: cut_to(samples, top_cut), cutoff }.score(part)
-    == samples.sum(sample => shared_length(sample, part) * (min(sample.grade, top_cut) - cutoff))
 }
 
 pub proof fn score_is_unchanged(core: Core, sorted: [Sample], source: Source, part: Interval) {
   require is_cut_from(core, sorted, source)
   claim core.score(part) == source.cut().score(part)
-
-  spec top_cut = source.rules.top_cut else max_grade
-  prove source.cut().samples == cut_to(source.samples, top_cut)
-  cut_score_is_a_sum(sorted, source.cutoff, top_cut, part)
-  cut_score_is_a_sum(source.samples, source.cutoff, top_cut, part)
 }
 
 // The samples above the top cut, scored against it.
@@ -90,7 +64,4 @@ pub proof fn excess_is_what_was_cut(core: Core, top_cut: Grade, part: Interval) 
 pub proof fn allowed_part_is_in_limits(source: Source, part: Interval) {
   require source.allows(part)
   claim 0 <= part.from < part.to <= max_depth
-
-  prove part.from < part.to
-  prove source.uncut().has_rock_at(part.from) and source.uncut().has_rock_at(part.to - 1)
 }

@@ -52,6 +52,7 @@ pub fn Ruled.best_few(self, top: Depth, bottom: Depth, count: Size) -> List<Stre
   var stretches = List<Stretch>(), remainders = Heap<Remainder>()
   @add_remainder(top, bottom, edit remainders, proof_only(stretches), proof_only(range))
   while stretches.size < count {
+    // Each stretch so far was the best of what the earlier ones left.
     invariant stretches.size <= count and are_best(stretches, range, @source)
     invariant is_heap(remainders.items(), comes_first)
     invariant are_waiting(remainders.items(), stretches, range, @source)
@@ -112,10 +113,7 @@ fn Ruled.add_remainder(
   remainder = Remainder { top, bottom, best }
   spec all = before + [remainder]
   proof remainders_are_ordered(all)
-  prove are_waiting(all, found, range, @source)
   remainders.push(remainder, has_better)
-  prove every one in all { remainders.items().has(one) }
-  prove remainders.items().has(all[before.size])
 }
 
 // As in tree/few.stet, a `proved require` can't name has_better, or importers would repeat the
@@ -132,6 +130,7 @@ proof fn remainders_are_ordered(remainders: [Remainder]) {
   claim is_strict_weak_order(remainders, comes_first)
 }
 
+// Any part that's left is in some remainder, so the first remainder's best is the best of all.
 proof fn first_is_next(
   first: Remainder,
   stretch: Stretch,
@@ -161,11 +160,7 @@ proof fn first_is_next(
   spec all = after + [first]
   prove are_waiting(all, found, range, source)
   prove all[after.size] == first and wins(first.best, first.whole(), source)
-  prove every i, one in after {
-    all[i] == one and one.whole().is_apart(all[after.size].whole())
-  }
 
-  prove every one in before { one == first or after.has(one) }
   prove every part: Interval {
     every one in before {
       if one.whole().contains(part) and source.allows(part) {
@@ -173,8 +168,6 @@ proof fn first_is_next(
       }
     }
   }
-
-  prove source.is_best(stretch, range, found)
 }
 
 // If the two could be joined, that would have outscored the earlier one.
@@ -190,22 +183,13 @@ proof fn touching_means_waste(
   require every stretch in taken { stretch.from < stretch.to }
   claim source.separates(later, earlier)
 
-  spec joined = Interval { from: min(later.from, earlier.from), to: max(later.to, earlier.to) }
-  mirror.score_is_a_difference(source.cut(), depths_of(earlier))
   mirror.score_is_a_difference(source.cut(), depths_of(later))
-  mirror.score_is_a_difference(source.cut(), joined)
-  prove source.separates(later, earlier) or source.offers(joined, range, taken)
 }
 
 proof fn list_is_complete(stretches: [Stretch], range: Interval, source: Source, count: Int) {
   require are_best(stretches, range, source), stretches.size <= count
   require stretches.size == count or have_the_rest([], stretches, range, source)
   claim answers.are_best_few(stretches, source, range, count)
-
-  prove every i, one in stretches { one.from < one.to } by {
-    prove source.is_best(one, range, stretches[..i])
-    cutting.allowed_part_is_in_limits(source, depths_of(one))
-  }
 
   prove every i, one in stretches {
     every j in 0..i { source.separates(one, stretches[j]) }

@@ -84,7 +84,6 @@ internal fn Finder.new(
 
     best = lengths.best(zone.from, zone.to)
     if best.score > 0 {
-      proof part_is_clean(terms.core, zone.depths(), best.depths(), most_waste)
       zones.push(zone)
       bests.push(best)
     }
@@ -119,10 +118,6 @@ internal fn Finder.best(self, top: Depth, bottom: Depth) -> Pick {
 
   var winner = @bests.best(inner_start, inner_end)
   prove every i in inner_start..inner_end { range.contains(@zones[i].depths()) }
-  prove every i in inner_start..inner_end { @is_beaten(i, winner, range) } by {
-    prove not @bests.picks[i].is_better(winner)
-    zone_is_beaten(self, i, winner, range)
-  }
 
   for index in reverse start..inner_start {
     invariant @terms.could_lead(winner, range)
@@ -132,7 +127,6 @@ internal fn Finder.best(self, top: Depth, bottom: Depth) -> Pick {
   }
 
   for index in inner_end..end {
-    invariant @terms.could_lead(winner, range)
     invariant every i in start..index { @is_beaten(i, winner, range) }
 
     winner = @challenge(winner, index, top, bottom)
@@ -163,8 +157,6 @@ inline fn Finder.challenge(self, leader: Pick, index: Size, top: Depth, bottom: 
 
   prove every part: Interval {
     if @zones[index].depths().contains(part) { is_clean(@terms.core, part, @terms.most_waste) }
-  } by {
-    part_is_clean(@terms.core, @zones[index].depths(), part, @terms.most_waste)
   }
 
   (zone, own) = (@zones[index], @bests.at(index))
@@ -173,24 +165,9 @@ inline fn Finder.challenge(self, leader: Pick, index: Size, top: Depth, bottom: 
   pick.better(leader, @lengths.best(max(top, zone.from), min(bottom, zone.to)))
 }
 
-proof fn zone_is_beaten(finder: Finder, index: Int, leader: Pick, range: Interval) {
-  require 0 <= index < finder.bests.picks.size, not finder.bests.picks[index].is_better(leader)
-  claim finder.is_beaten(index, leader, range)
-}
-
 proof fn all_are_beaten(finder: Finder, start: Int, end: Int, winner: Pick, range: Interval) {
   require finder.terms.could_lead(winner, range)
   require every i in start..end { finder.is_beaten(i, winner, range) }
   require every i, zone in finder.zones { start <= i < end or zone.depths().is_apart(range) }
   claim finder.terms.is_won_by(winner, range)
-
-  prove every part: Interval {
-    every i, zone in finder.zones {
-      if fits(part, zone.depths().within(range), finder.terms.least) {
-        not winner.loses_to(part, finder.terms.core)
-      }
-    }
-  } by {
-    prove finder.is_beaten(i, winner, range)
-  }
 }

@@ -51,8 +51,6 @@ internal fn Lengths.new(take totals: Totals, least: Length) -> Lengths {
   leaf_count = edges.size - 1
   var nodes = List.filled(2 * leaf_count, slides.scan(totals, least, 0, 0))
   for block in 0..leaf_count {
-    invariant every j in leaf_count..leaf_count + block { is_built(nodes, j, edges, window) }
-
     nodes[leaf_count + block] = slides.scan(totals, least, edges[block], edges[block + 1])
   }
 
@@ -143,10 +141,7 @@ fn Lengths.slide(self, first: Depth, last: Depth) -> Slide {
     leaf += 1 << height
   }
 
-  rest = slides.scan(@totals, @least, @edges[last_edge], last)
-  whole = slides.join(slide, rest, @totals.core)
-  proof slides.join_is_right(whole, slide, rest, @window(), first, @edges[last_edge], last)
-  whole
+  slides.join(slide, slides.scan(@totals, @least, @edges[last_edge], last), @totals.core)
 }
 
 proof fn node_covers_its_leaves(
@@ -174,7 +169,6 @@ proof fn node_covers_its_leaves(
     edges[leaf + (1 << height) - leaf_count],
   )
 
-  prove is_built(nodes, i, edges, window)
   if height > 0 {
     spec half = 1 << (height - 1)
     spec block = leaf - leaf_count

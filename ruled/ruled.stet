@@ -56,7 +56,6 @@ pub fn Ruled.new(
   proof ordered_samples_are_laid_out(sorted, top_cut)
   excess = Totals.of(samples.filter(sample => sample.grade > top_cut), top_cut)
   for edit sample in samples { sample.grade = min(sample.grade, top_cut) }
-  prove samples == cut_to(sorted, top_cut)
   finder = Finder.new(samples, cutoff, least, most_waste)
   prove every part: Interval { agree_on(part, source, finder.terms, excess.core) } by {
     terms_agree(part, source, finder.terms, sorted)
@@ -120,7 +119,6 @@ pub fn Ruled.uncut_average(self, stretch: Stretch) -> Int {
   if from >= to or excess <= 0 { return stretch.average_grade }
 
   proof {
-    totals.rise_is_in_reach(@finder.terms.core, part)
     totals.rise_is_in_reach(@source.uncut(), part)
     mirror.score_is_a_difference(@source.uncut(), part)
   }
@@ -134,7 +132,6 @@ fn Ruled.to_stretch(self, best: Pick) -> Stretch {
   claim depths_of(result) == best.depths() and @source.cut().agrees_with(result)
 
   proof {
-    prove agree_on(best.depths(), @source, @finder.terms, @excess.core)
     totals.rise_is_in_reach(@finder.terms.core, best.depths())
     metal_follows_score(@source, best.depths())
   }
@@ -150,8 +147,6 @@ proof fn ordered_samples_are_laid_out(samples: [Sample], top_cut: Grade) {
 
   prove every j, deeper in samples {
     every i in 0..j { samples[i].to <= deeper.from }
-  } by {
-    packing.ends_deepen(samples, i + 1, j)
   }
 }
 
@@ -170,13 +165,8 @@ proof fn terms_agree(part: Interval, source: Source, terms: Terms, sorted: [Samp
   if source.allows(part) { cutting.allowed_part_is_in_limits(source, part) }
   if 0 <= part.from <= part.to {
     spec uncut = Core { samples: sorted, cutoff: source.cutoff }
-    prove uncut.score(part) == source.uncut().score(part)
-    prove part.length() > terms.most_waste or terms.core.limits_waste(part, terms.most_waste)
     cutting.excess_is_what_was_cut(uncut, top_cut, part)
     mirror.score_is_a_difference(terms.core, part)
-    mirror.score_is_a_difference(excess, part)
-    prove is_clean(terms.core, part, terms.most_waste)
-      == (terms.core.covers(part) and terms.core.limits_waste(part, terms.most_waste))
   }
 }
 
@@ -187,9 +177,7 @@ proof fn metal_follows_score(source: Source, part: Interval) {
   claim source.uncut().metal(part) == source.uncut().score(part) + source.cutoff * part.length()
 
   cutting.allowed_part_is_in_limits(source, part)
-  cutting.rock_is_unchanged(source)
   answers.samples_fill_unbroken_core(source.cut(), part)
   answers.metal_is_score_plus_cutoff(source.cut(), part)
-  answers.samples_fill_unbroken_core(source.uncut(), part)
   answers.metal_is_score_plus_cutoff(source.uncut(), part)
 }

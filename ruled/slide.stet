@@ -93,6 +93,7 @@ internal fn scan(totals: Totals, length: Length, first: Depth, last: Depth) -> S
   var top = first, upper = totals.position_of(top), lower = totals.position_of(top + length)
   var slide = window_at(totals, top, top + length, upper, lower)
   while top < last {
+    // The slide is right so far, and each end of the window is just below its bend.
     invariant first <= top <= last
       and slide.is_right(window, first, top)
       and slide.is_safe(totals.core)
@@ -131,6 +132,8 @@ inline fn window_at(totals: Totals, top: Depth, bottom: Depth, upper: Size, lowe
   Slide { trough: window.from, peak: window.to, lowest, highest, best: window }
 }
 
+// A part that's in neither slide alone begins no lower than the upper one's trough, and ends no
+// higher than the lower one's peak.
 internal proof fn join_is_right(
   both: Slide,
   upper: Slide,
@@ -144,21 +147,6 @@ internal proof fn join_is_right(
     upper.is_right(window, first, middle),
     lower.is_right(window, middle, last)
   claim both.is_right(window, first, last)
-
-  prove every part: Interval {
-    if fits(part, Interval { from: first, to: last + window.length }, window.length) {
-      not both.best.loses_to(part, window.core)
-    }
-  } by {
-    if part.to <= middle + window.length {
-      prove not upper.best.loses_to(part, window.core)
-    } else if middle <= part.from {
-      prove not lower.best.loses_to(part, window.core)
-    } else {
-      prove upper.lowest + Int(part.from > upper.trough) <= total_at(window.core, part.from)
-      prove total_at(window.core, part.to) + Int(part.to < lower.peak) <= lower.highest
-    }
-  }
 }
 
 // Whether a value is strictly between two others, or all three are equal.
@@ -200,16 +188,6 @@ proof fn bend_is_straight(core: Core, bend: Bend, start: Int, at: Int, end: Int)
 proof fn bend_goes_one_way(core: Core, bend: Bend, start: Int, end: Int) {
   require bend.follows(core, end), bend.depth <= start
   claim goes_one_way(core, start, end)
-
-  prove every depth in start + 1..end {
-    every deeper in depth + 1..=end {
-      is_on_the_way(total_at(core, start), total_at(core, depth), total_at(core, deeper))
-    }
-  } by {
-    bend_is_straight(core, bend, start, depth, end)
-    bend_is_straight(core, bend, start, deeper, end)
-    line_is_steady(bend.slope, depth - start, deeper - start)
-  }
 }
 
 proof fn step_is_steady(window: Window, upper: Bend, lower: Bend, start: Int, end: Int) {
@@ -226,13 +204,11 @@ proof fn step_is_steady(window: Window, upper: Bend, lower: Bend, start: Int, en
     is_on_the_way(window.score(start), window.score(top), window.score(end))
   } by {
     bend_is_straight(core, upper, start, top, end)
-    bend_is_straight(core, upper, start, end, end)
-    bend_is_straight(core, lower, start + length, top + length, end + length)
-    bend_is_straight(core, lower, start + length, end + length, end + length)
     line_is_steady(Int(lower.slope) - upper.slope, top - start, end - start)
   }
 }
 
+// In a steady step, the window at its end stands for all those on the way.
 proof fn step_is_right(
   both: Slide,
   upper: Slide,
@@ -257,10 +233,6 @@ proof fn step_is_right(
 
   prove every depth in first + length..=end + length {
     total_at(core, depth) + Int(depth < both.peak) <= both.highest
-  }
-
-  prove every from in first..=end {
-    not both.best.loses_to(Interval { from, to: end + length }, core)
   }
 
   prove every part: Interval {

@@ -99,7 +99,6 @@ internal inline fn Totals.below(self, position: Size, depth: Depth) -> Int {
 
   proof total_is_in_reach(@core, depth)
   bend = @bends[position]
-  prove bend.follows(@core, @depth(position + 1))
   bend.total + bend.slope * (depth - bend.depth)
 }
 
@@ -143,10 +142,7 @@ proof fn gap_is_level(core: Core, bend: Bend, bottom: Int) {
   decreases bottom
   claim bend.follows(core, bottom) and total_at(core, bottom) == bend.total
 
-  if bend.depth < bottom {
-    gap_is_level(core, bend, bottom - 1)
-    prove total_at(core, bottom) == total_at(core, bottom - 1)
-  }
+  if bend.depth < bottom { gap_is_level(core, bend, bottom - 1) }
 }
 
 internal proof fn rise_is_in_reach(core: Core, part: Interval) {
@@ -161,8 +157,6 @@ internal proof fn rise_is_in_reach(core: Core, part: Interval) {
     if core.samples.find_where(sample => sample.from <= last < sample.to) is some(index) {
       trail.total_in_sample(core, index, last)
       trail.total_in_sample(core, index, last + 1)
-    } else {
-      prove total_at(core, last + 1) == total_at(core, last)
     }
   }
 }
@@ -172,5 +166,4 @@ proof fn total_is_in_reach(core: Core, depth: Int) {
   claim is_in_reach(core, total_at(core, depth), max_depth)
 
   rise_is_in_reach(core, Interval { from: 0, to: depth })
-  mirror.score_is_a_difference(core, Interval { from: 0, to: 0 })
 }

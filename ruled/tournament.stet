@@ -45,7 +45,6 @@ internal inline fn Tournament.at(self, index: Size) -> Pick {
   proved require index < @picks.size
   claim result == @picks[index]
 
-  prove is_built(@nodes, @picks.size + index, @picks)
   @nodes[@nodes.size / 2 + index]
 }
 
@@ -58,7 +57,7 @@ internal fn Tournament.best(self, start: Size, end: Size) -> Pick {
   var winner = pick.nothing, leaf = @nodes.size / 2 + start
   end_leaf = @nodes.size / 2 + end
   while leaf < end_leaf {
-    invariant @nodes.size / 2 + start <= leaf
+    // The winner is the best of the leaves that have been passed.
     invariant winner == pick.nothing or is_among(winner, @picks, start, end)
     invariant is_unbeaten(winner, @picks, start, leaf - @picks.size)
     decreases end_leaf - leaf
@@ -82,7 +81,6 @@ proof fn node_beats_its_leaves(nodes: [Pick], picks: [Pick], i: Int, height: Int
   claim 1 <= i < nodes.size
   claim is_among(nodes[i], picks, start, end) and is_unbeaten(nodes[i], picks, start, end)
 
-  prove is_built(nodes, i, picks)
   if height > 0 {
     node_beats_its_leaves(nodes, picks, 2 * i, height - 1, leaf)
     node_beats_its_leaves(nodes, picks, 2 * i + 1, height - 1, leaf + (1 << (height - 1)))

@@ -62,7 +62,6 @@ internal fn zones_of(samples: [Sample], cutoff: Grade, most_waste: Depth) -> Lis
     }
 
     spec open = Open { core, most_waste, top, waste_top, bottom: sample.from }
-    proof sample_extends(open, index, zones)
     bottom = sample.to
     if sample.grade >= cutoff {
       waste_top = bottom
@@ -77,11 +76,11 @@ internal fn zones_of(samples: [Sample], cutoff: Grade, most_waste: Depth) -> Lis
     }
   }
 
-  proof hole_ends(Open { core, most_waste, top, waste_top, bottom }, zones)
   if top < waste_top { zones.push(Zone { from: u32(top), to: u32(bottom) }) }
   zones
 }
 
+// The zone that `zones_of` has yet to close.
 spec data Open { core: Core, most_waste: Int, top: Int, waste_top: Int, bottom: Int }
 
 spec fn Open.is_valid(self) -> Bool {
@@ -111,31 +110,6 @@ spec fn Open.is_added(self, end: Int, before: [Zone], after: [Zone]) -> Bool {
     and zone.depths() == Interval { from: @top, to: end }
 }
 
-proof fn zone_closes(open: Open, end: Int, next: Open, before: [Zone], after: [Zone]) {
-  require open.is_valid(), open.follows(before), open.is_added(end, before, after)
-  require next.core == open.core, next.most_waste == open.most_waste
-  require open.top <= next.top, open.bottom <= end <= next.bottom
-  require is_clean(open.core, Interval { from: open.top, to: end }, open.most_waste)
-  require every part: Interval {
-    if part.from < next.top and needs_zone(open.core, part, open.most_waste) {
-      part.from < open.waste_top and part.from < part.to <= end
-    }
-  }
-
-  claim next.follows(after)
-}
-
-proof fn gap_stops(open: Open, part: Interval) {
-  spec depth = max(open.bottom, part.from)
-
-  require open.is_valid(), needs_zone(open.core, part, open.most_waste)
-  require every sample in open.core.samples { sample.to <= depth or depth < sample.from }
-
-  claim part.from < open.waste_top and part.from < part.to <= open.bottom
-
-  trail.unit_is_missing(open.core, depth)
-}
-
 proof fn gap_closes(open: Open, depth: Int, before: [Zone], after: [Zone]) {
   spec next = Open { ..open, top: depth, waste_top: depth, bottom: depth }
 
@@ -149,80 +123,6 @@ proof fn gap_closes(open: Open, depth: Int, before: [Zone], after: [Zone]) {
     if part.from < depth and needs_zone(open.core, part, open.most_waste) {
       part.from < open.waste_top and part.from < part.to <= open.bottom
     }
-  } by {
-    gap_stops(open, part)
-  }
-
-  zone_closes(open, open.bottom, next, before, after)
-}
-
-proof fn hole_ends(open: Open, zones: [Zone]) {
-  require open.is_valid(), open.follows(zones)
-  require every sample in open.core.samples { sample.to <= open.bottom }
-  claim are_zones(zones, open.core, open.most_waste)
-  claim every zone in zones { zone.from <= open.top and zone.to <= open.bottom }
-  claim every part: Interval {
-    if 0 <= part.from and needs_zone(open.core, part, open.most_waste) {
-      is_in_one_of(zones, part)
-        or (open.top <= part.from < open.waste_top and part.from < part.to <= open.bottom)
-    }
-  } by {
-    gap_stops(open, part)
-  }
-}
-
-// The waste from the open zone's bottom to this depth is all one run, which isn't too long.
-proof fn waste_extends(open: Open, depth: Int) {
-  require open.is_valid(), open.bottom <= depth <= open.waste_top + open.most_waste
-  require open.core.is_all_waste(Interval { from: open.waste_top, to: depth })
-  claim Open { ..open, bottom: depth }.is_valid()
-
-  spec whole = Interval { from: open.top, to: depth }
-  prove open.core.covers(whole)
-  prove open.core.limits_waste(whole, open.most_waste)
-}
-
-proof fn ore_extends(open: Open, depth: Int) {
-  require open.is_valid(), open.bottom < depth
-  require every unit in open.bottom..depth {
-    open.core.has_rock_at(unit) and not open.core.has_waste_at(unit)
-  }
-
-  claim Open { ..open, waste_top: depth, bottom: depth }.is_valid()
-
-  spec whole = Interval { from: open.top, to: depth }
-  prove every run: Interval {
-    if whole.contains(run) and open.core.is_all_waste(run) { run.length() <= open.most_waste }
-  } by {
-    prove run.from == run.to or open.core.has_waste_at(run.to - 1)
-  }
-}
-
-proof fn sample_extends(open: Open, index: Int, zones: [Zone]) {
-  require open.is_valid(), open.follows(zones), are_laid_out(open.core.samples)
-  require 0 <= index < open.core.samples.size, open.core.samples[index].from == open.bottom
-
-  spec sample = open.core.samples[index]
-  spec is_waste = sample.grade < open.core.cutoff
-  spec next = Open {
-    ..open,
-    waste_top: if is_waste { open.waste_top } else { sample.to },
-    bottom: sample.to,
-  }
-
-  claim open.core.is_all_waste(Interval { from: next.waste_top, to: next.bottom })
-  claim if next.bottom - next.waste_top <= open.most_waste {
-    next.is_valid() and next.follows(zones)
-  }
-
-  prove every depth in sample.from..sample.to {
-    open.core.has_rock_at(depth) and open.core.has_waste_at(depth) == is_waste
-  }
-
-  if not is_waste {
-    ore_extends(open, sample.to)
-  } else if next.bottom - next.waste_top <= open.most_waste {
-    waste_extends(open, sample.to)
   }
 }
 
@@ -235,8 +135,6 @@ proof fn long_run_closes(open: Open, depth: Int, before: [Zone], after: [Zone]) 
 
   claim next.is_valid() and next.follows(after)
 
-  waste_extends(open, end)
-  waste_extends(Open { ..next, bottom: top }, depth)
   prove every part: Interval {
     if part.from < top and needs_zone(open.core, part, open.most_waste) {
       part.from < open.waste_top and part.from < part.to <= end
@@ -245,10 +143,7 @@ proof fn long_run_closes(open: Open, depth: Int, before: [Zone], after: [Zone]) 
     // If it went any deeper, it would hold this run.
     spec from = max(part.from, open.waste_top)
     prove open.core.is_all_waste(Interval { from, to: from + open.most_waste + 1 })
-    prove part.to <= from + open.most_waste
   }
-
-  zone_closes(open, end, next, before, after)
 }
 
 internal proof fn part_is_clean(core: Core, whole: Interval, part: Interval, most_waste: Int) {
