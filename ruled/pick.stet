@@ -29,9 +29,8 @@ internal inline fn Pick.is_between(self, top: Depth, bottom: Depth) -> Bool {
 internal inline fn Pick.beats(self, other: Pick) -> Bool {
   claim result == @is_better(other)
 
-  // This has no branches, since a scan couldn't predict them.
-  wins_tie = @length() < other.length() + Int(@from < other.from)
-  (@score > other.score) | ((@score == other.score) & wins_tie)
+  if @score != other.score { return @score > other.score }
+  (@length(), @from) < (other.length(), other.from)
 }
 
 internal inline fn better(one: Pick, other: Pick) -> Pick {
