@@ -30,8 +30,10 @@ demo/main.stet goes a little further. Build and run it with `stet build demo/mai
 | Call | What it does |
 |-|-|
 | `Hole.new(samples, cutoff)` | Builds a hole from samples in any order. It fails with `BadSample` if two overlap, or one doesn't end below its start. For another cutoff, build another. |
-| `hole.best(from, to)` | Returns the stretch with the highest score, or none if no rock there is above the cutoff. A tie goes to the shorter, and then to the shallower. |
+| `Hole.with_rules(samples, cutoff, rules)` | Builds a hole whose queries answer by [reporting rules](#reporting-rules). It also fails with `BadTopCut` if the top cut isn't above the cutoff. |
+| `hole.best(from, to)` | Returns the stretch with the highest score, or none if none that meets the hole's rules scores above 0. A tie goes to the shorter, and then to the shallower. |
 | `hole.best_few(from, to, count)` | Returns up to `count` separate stretches, best first. Each is the best in what the earlier ones left. |
+| `hole.uncut_average(stretch)` | Returns the average of the real grades in one of this hole's stretches. With no top cut, that's its `average_grade`. |
 | `hole.byte_size()` | Says how much heap the hole holds. That leaves out the `Hole` itself, of about 150 bytes, and the allocator's rounding, which can add about a fifth to a small hole. |
 
 A `Stretch` has `from`, `to`, `length`, `average_grade` and `score`.
@@ -41,8 +43,45 @@ A `Stretch` has `from`, `to`, `length`, `average_grade` and `score`.
 - **A range** may name its depths in either order, and may reach past the hole. If it ends inside a sample, the part that's in the range counts.
 - **An average** is weighted by length, and rounded to the nearest whole number, with halves going up. The exact one is the cutoff plus `score / length`.
 
+## Reporting rules
+To report by rules such as "at least 2 m long, at most 3 m of waste in a row, grades cut to 30 g/t", build the hole with them:
+
+```stet
+import geo/corestretch { Hole, Rules, Sample }
+
+fn main() {
+  samples = [
+    Sample { from: 1100, to: 1130, grade: 120_000 },  // A nugget, which is cut.
+    Sample { from: 1130, to: 1400, grade: 50 },
+    Sample { from: 1400, to: 1500, grade: 2500 },
+    Sample { from: 1500, to: 1850, grade: 150 },  // Too much waste to cross.
+    Sample { from: 1850, to: 1900, grade: 7000 },  // Too thin by itself.
+    Sample { from: 1900, to: 2100, grade: 400 },
+  ]
+
+  rules = Rules { least_length: 200, most_waste: 300, top_cut: 30_000 }
+  hole = Hole.with_rules(samples, cutoff: 500, rules: rules)
+  for stretch in hole.best_few(0, 5000, 3) {
+    grades = "{stretch.average_grade} ppb ({hole.uncut_average(stretch)} uncut)"
+    Console.print("{stretch.length} cm at {grades} from {stretch.from} cm")
+  }
+}
+```
+```text
+400 cm at 2909 ppb (9659 uncut) from 1100 cm
+200 cm at 2050 ppb (2050 uncut) from 1850 cm
+```
+
+Each rule may be left out. With none, you get the hole that `Hole.new` builds.
+
+| Rule | What it means |
+|-|-|
+| `least_length`, a `Depth` | No stretch is shorter. A thin vein takes in the rock beside it, and is reported if it still scores above 0. So a stretch may begin or end at any whole depth. |
+| `most_waste`, a `Depth` | No stretch holds a longer unbroken run of rock that's below the cutoff, in its middle or at an end. Rock exactly at the cutoff isn't waste, and 0 allows no waste. Two stretches may touch where joining them would break this rule. |
+| `top_cut`, a `Grade` | A grade above this counts as this, in `score` and `average_grade`. |
+
 ## How it works
-The hole is stored as the running total of the scores at each end of each sample that's above the cutoff, so the best stretch is the greatest rise in that total. Across missing core the total falls to its lowest yet, so crossing it never pays.
+A hole with no rules is stored as the running total of the scores at each end of each sample that's above the cutoff, so the best stretch is the greatest rise in that total. Across missing core the total falls to its lowest yet, so crossing it never pays.
 
 - tree/pack.stet packs the samples into these points. All the poor rock between two rich samples becomes one step down.
 - tree/point.stet puts a point in 8 bytes. It takes 16 in a hole whose depths reach 2^24 or whose totals reach 2^38.
@@ -51,6 +90,15 @@ The hole is stored as the running total of the scores at each end of each sample
 - tree/ranking.stet keeps the whole hole's stretches, best first, if it has at most 4,096 points and 512 stretches. A query (tree/search.stet) takes those that are inside its range as they are, and only searches the one or two that its ends cut. The tree alone answers for a larger hole, or when you ask for more than 32 stretches.
 
 Building takes linear time, after a sort if the samples are out of order. By the tree alone, each stretch that's reported takes logarithmic time. A ranked hole is usually faster than that, but if a range cuts one long stretch into many, `best_few` may search every piece. The worst hole that we've made takes about 0.1 ms for 32 stretches.
+
+A hole with rules keeps every sample, since a stretch may end in poor rock:
+
+- ruled/totals.stet has the running total of the cut scores, and a second one of the metal that was cut away.
+- ruled/slide.stet slides a window of the least length down the hole, stopping only where one of its ends meets a sample's. ruled/lengths.stet keeps a tree of those slides.
+- ruled/zones.stet splits the hole at missing core, and at each run of waste that's too long.
+- ruled/finder.stet keeps each zone's best stretch under a second tree, and only searches the zones that a range's ends cut.
+
+Each stretch that's reported takes logarithmic time, whatever the rules and the unit of depth. Building takes n log n time, and works on a copy of the samples.
 
 ## Speed and size
 All times are for one core of a shared Xeon server, and drift by about a quarter with its load.
@@ -67,16 +115,27 @@ bench/main.stet times random ranges of single holes, in millimeters:
 | 4,000,000 | 7.0 | 46 ms | 2.0 µs | 4.8 µs | 6,900 µs |
 | 100,000, all above the cutoff | 17.2 | 1.1 ms | 0.4 µs | 2.1 µs | 120 µs |
 
+With all three rules on (2 m long, 3 m of waste, and about one sample in 70 cut):
+
+| Samples | Bytes a sample | Building | `best` | `best_few`, for 5 |
+|-:|-:|-:|-:|-:|
+| 2,000 | 23.5 | 0.17 ms | 0.15 µs | 3 µs |
+| 100,000 | 23.4 | 12 ms | 0.2 µs | 5.5 µs |
+| 4,000,000 | 23.5 | 600 ms | 0.8 µs | 10 µs |
+
+A hole that no missing core or long waste splits is slower to ask. With 4,000,000 samples of 1 mm and a least length of 200, `best` takes 5 µs and `best_few` 17 µs.
+
 ## What's proved, and what's tested
-**Proved,** for every hole, range and count, with either size of point and with or without the ranking:
-- `Hole.new` refuses its samples exactly when two overlap or one doesn't end below its start, and names samples that have that fault.
-- No rock in the range scores more than the stretch that `best` returns, unless it crosses missing core. A tie goes to the shorter, and then to the shallower. There's no stretch only if nothing there scores above 0.
-- `best_few` begins with that same stretch, and each later one is the best in what the earlier ones left. It returns no more than you asked for, and fewer only when no rock above the cutoff is left.
-- A stretch stays in the range, and never crosses missing core. No two of one query overlap, or even touch.
-- A stretch's length, score and rounded average are those of your samples between its two depths, in whatever order you gave them.
+**Proved,** for every hole, set of rules, range and count, with either size of point and with or without the ranking:
+- `Hole.new` refuses its samples exactly when two overlap or one doesn't end below its start, and names samples that have that fault. `Hole.with_rules` refuses those too, and otherwise only a top cut that isn't above the cutoff, which it always does.
+- Every stretch has the least length, and holds no longer run of waste than the limit.
+- No rock in the range scores more than the stretch that `best` returns, unless it crosses missing core or breaks a rule. A tie goes to the shorter, and then to the shallower. There's no stretch only if nothing there that meets the rules scores above 0.
+- `best_few` begins with that same stretch, and each later one is the best in what the earlier ones left. It returns no more than you asked for, and fewer only when nothing that's left meets the rules and scores above 0. With no rules, that's when no rock above the cutoff is left.
+- A stretch stays in the range, and never crosses missing core. No two of one query overlap, and they only touch where joining them would hold too much waste.
+- A stretch's length, score and rounded average are those of your samples between its two depths, in whatever order you gave them, with any top cut applied. Its uncut average is that of the real grades, if you ask the hole that gave it.
 - No call panics or runs forever. So no total overflows, and no index is out of range.
 
-The claims are on `Hole.new`, `best` and `best_few` in corestretch.stet, in the words of rules.stet. laws.stet adds what must never go wrong, in other words, and that the two queries agree. Those three files are all that you need to read to judge them. The rest are steps on the way:
+The claims are on `Hole.new`, `Hole.with_rules`, `best`, `best_few` and `uncut_average` in corestretch.stet, in the words of rules.stet. laws.stet adds what must never go wrong, in other words, and that the two queries agree. Those three files are all that you need to read to judge them. The rest are steps on the way. Those for rules are beside their code in ruled/, and the others are here:
 
 | File in proofs/ | What it shows |
 |-|-|
@@ -85,10 +144,11 @@ The claims are on `Hole.new`, `best` and `best_few` in corestretch.stet, in the 
 | solid, query | What a range's stretches are, and what each search promises of them. |
 | ranks, shortlist | Counting puts each stretch in its own rank, and a query's list stays the best so far. |
 | mirror, answers | The best rises in the total are the best stretches of real rock. |
+| cutting | A top cut changes neither the waste nor the missing core, and takes away just the metal above it. |
 
 **Where the proofs stop:** they say nothing of time or memory, including running out of it. They take the compiler and the claims of Stet's standard library, such as its sort's and its heap's, on trust.
 
-**Only tested:** the wording of a refusal, that holes up to the limits above are ranked, and that `byte_size` is close to Stet's own estimate of a hole, and at most 8 bytes a sample for two large ones. Real memory and the times are only measured by hand. The tests also run the compiled code against a plain version that goes one unit of depth at a time (tests/plain.tests), and against a scan on holes of up to 4.7 million samples (test/large.stet). That would show a slip in rules.stet too.
+**Only tested:** the wording of a refusal, that holes up to the limits above are ranked, and that `byte_size` is close to Stet's own estimate of a hole, and at most 8 bytes a sample for two large ones, or 24 with rules. Real memory and the times are only measured by hand. The tests also run the compiled code against a plain version that goes one unit of depth at a time (tests/plain.tests), and against a scan on holes of up to 4.7 million samples (test/large.stet). That would show a slip in rules.stet too.
 
 **Checked at run time:** that the depths, grades and counts that you pass are in their ranges. A build also keeps some guards that the proofs show can never fail.
 

@@ -67,7 +67,17 @@ fi
 printf 'must not panic\nmust terminate\n\n' | cat - every_call.txt > src/main.stet
 stet prove
 
-# The README's example is accepted in a program that mustn't panic.
-printf 'must not panic\n\n' > src/main.stet
-sed -n '/^```stet$/,/^```$/p' "$package/README.md" | grep -v '^```' >> src/main.stet
-stet prove
+# Prints one of the README's blocks, given its language and its number.
+block() {
+  awk -v fence="\`\`\`$1" -v wanted="$2" \
+    '/^```/ { is_inside = ($0 == fence && ++seen == wanted); next } is_inside' "$package/README.md"
+}
+
+# The README's examples are accepted in a program that mustn't panic, and print what it says.
+for example in 1 2; do
+  printf 'must not panic\n\n' > src/main.stet
+  block stet $example >> src/main.stet
+  stet prove
+  stet run src/main.stet > printed.txt
+  block text $example | diff - printed.txt
+done
