@@ -1,7 +1,7 @@
 # Notes
 
 ## Open questions about the spec
-- **May `Stretch` gain a field for its uncut average?** Every stretch has to give one, and programs that use the package have to keep working unchanged. A new field would stop any program that builds a `Stretch` or takes one apart, as bench/load.stet does. So the uncut average is read by `hole.uncut_average(stretch)`. The other reading is to add the field, and have those programs mended.
+- **What should ranges that overlap give?** Each range is to offer the stretches that it would give by itself, but two that overlap may offer the same rock, and rule 5 forbids reporting it twice. So the better stretch is reported, and each range then offers the best in what's left of it. If 0–500 and 450–1000 are each one stretch and the deeper scores more, you get 450–1000 and then the best of 0–450. Wherever pooling the ranges' own answers repeats no rock, the answer is just that pool. The other readings are to drop the poorer stretch whole, which hides good rock, or to refuse such ranges.
 
 ## Rules that must always hold
 1. Every stretch that I'm given meets my rules, and no stretch in my range that meets them scores more than the first.
@@ -12,6 +12,9 @@
 6. Samples that overlap or have no length are refused, and never quietly mended.
 7. No depths, grades or rules within the limits can make a call overflow, panic or hang.
 8. A hole with no rules pays nothing for them: it gives the same stretches, as fast and in as little memory.
+9. With a list of one range, I get just the best few of that range.
+10. With several ranges, every stretch lies inside one of them, and none that any of them offers scores more than the first.
+11. The order in which I list my ranges never changes the answer.
 
 ## Other rules
 - A range that begins or ends inside a sample cuts it there, and its grade is taken to be even along its length.
@@ -23,5 +26,8 @@
 - Waste is rock below the cutoff, and not at it. Neighboring waste samples make one run, and only the part inside the stretch counts, in its middle or at an end. A run of exactly the limit is allowed.
 - A grade above the top cut counts as the top cut, in the score and the average. The uncut average is of the real grades, and is weighted and rounded in the same way.
 - A top cut that isn't above the cutoff is refused. That's the reason given even if a sample is bad too.
-- Two stretches touch only where joining them would hold too much waste.
-- With or without rules, a query's time hardly grows with the samples in its range, and never with the unit of depth. The contrived slow hole in README.md is accepted.
+- The uncut average is a call on the hole, `hole.uncut_average(stretch)`, and not a field of `Stretch`.
+- Ranges are never joined, even if they touch or overlap.
+- Two stretches touch only where joining them would hold too much waste, or where no one range holds them both.
+- With or without rules, a query's time hardly grows with the samples in its ranges, and never with the unit of depth. The contrived slow hole in README.md is accepted.
+- Adding the package to a project warns of no loop that may not terminate, and a program that imports it can forbid panics and endless loops.
