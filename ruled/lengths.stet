@@ -74,7 +74,11 @@ fn edges_of(totals: Totals, least: Length) -> List<u32> {
 
     upper = totals.depth_of(totals.position_of(top) + block_size)
     lower = totals.depth_of(totals.position_of(top + least) + block_size)
-    top = min(upper, min(lower, max_depth) - least)
+    next = min(upper, min(lower, max_depth) - least)
+
+    // This lets an importer see that the loop ends, without proving claims.
+    if next <= top { never }
+    top = next
     edges.push(u32(top))
   }
 

@@ -100,7 +100,9 @@ internal fn scan(totals: Totals, length: Length, first: Depth, last: Depth) -> S
     invariant upper < totals.bends.size and totals.depth(upper) <= top < totals.depth(upper + 1)
     invariant lower < totals.bends.size
       and totals.depth(lower) <= top + length < totals.depth(lower + 1)
-    decreases last - top
+
+    // Each step passes a bend, or is the last. An importer can see that without proving claims.
+    decreases (2 * totals.bends.size - upper - lower, last - top)
 
     spec (before, start) = (slide, top)
     (next_upper, next_lower) = (totals.depth_of(upper + 1), totals.depth_of(lower + 1) - length)
