@@ -152,4 +152,4 @@ The claims are on `Hole.new`, `Hole.with_rules`, `best`, `best_few` and `uncut_a
 
 **Checked at run time:** that the depths, grades and counts that you pass are in their ranges. A build also keeps some guards that the proofs show can never fail.
 
-A program that imports the package can say `must not panic` and `must terminate` itself, as `sh slow/importer.sh` checks. Run that by hand after a change, since `stet test` doesn't. The first time on a machine, `stet add` takes about 80 s on four cores, and the program's `stet prove` about 25 s.
+A program that imports the package can say `must not panic` and `must terminate` itself, and `stet add` warns of no loop. test/importer.sh checks both from a separate project. To be quick, it adds a copy without the package's tests, laws and own `must` lines. `sh slow/importer.sh` does the same with the package as it is, so run that by hand before a release. The first time on a machine, `stet add` takes 40 to 80 s on four cores, and the program's `stet prove` 10 to 25 s.
