@@ -1,7 +1,9 @@
 // Says how a hole's marks follow its samples.
 
+import ../corestretch { max_grade }
 import ../rules { Core, Interval }
 import ../tree/point { Mark }
+import ./packing { is_in_reach }
 import ./profile { Profile }
 
 // The score of all the rock above a depth.
@@ -97,4 +99,24 @@ pub proof fn unit_in_sample(core: Core, i: Int, depth: Int) {
 pub proof fn unit_is_missing(core: Core, depth: Int) {
   require every sample in core.samples { sample.to <= depth or depth < sample.from }
   claim not core.has_rock_at(depth) and not is_rich(core, depth)
+}
+
+pub spec fn rise(core: Core, part: Interval) -> Int {
+  total_at(core, part.to) - total_at(core, part.from)
+}
+
+pub proof fn rise_is_in_reach(core: Core, part: Interval) {
+  require rules.are_sound(core.samples), 0 <= core.cutoff <= max_grade, 0 <= part.from <= part.to
+  decreases part.length()
+  claim is_in_reach(core, rise(core, part), part.length())
+
+  if part.from == part.to { return }
+  spec last = part.to - 1
+  rise_is_in_reach(core, Interval { ..part, to: last })
+  prove is_in_reach(core, total_at(core, last + 1) - total_at(core, last), 1) by {
+    if core.samples.find_where(sample => sample.from <= last < sample.to) is some(index) {
+      total_in_sample(core, index, last)
+      total_in_sample(core, index, last + 1)
+    }
+  }
 }

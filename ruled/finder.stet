@@ -4,12 +4,13 @@
 // need a search, and only if its own best is both cut and better than all the rest.
 
 import ../corestretch { Depth, Grade, Sample }
+import ../picks/pick { Pick }
+import ../picks/tournament { Tournament }
+import ../proofs/trail { rise }
 import ../rules { Core, Interval }
 import ./lengths { Lengths, is_best_in }
-import ./pick { Pick }
 import ./slide { Length, Window, fits }
-import ./totals { Totals, are_laid_out, rise }
-import ./tournament { Tournament }
+import ./totals { Totals, are_laid_out }
 import ./zones {
   Zone, are_zones, is_clean, is_in_one_of, part_is_clean, waste_never_scores, zones_of,
 }

@@ -2,11 +2,12 @@
 // It knows nothing of waste or missing core. Its nodes are laid out as in tree/tree.stet.
 
 import ../corestretch { Depth, max_depth }
+import ../picks/pick { Pick }
+import ../proofs/trail { rise }
 import ../rules { Interval }
 import ../tree/tree { tallest_from }
-import ./pick { Pick }
 import ./slide as slides { Length, Slide, Window, fits }
-import ./totals { Totals, rise }
+import ./totals { Totals }
 
 // Neither end of the window passes more bends than this in one block.
 const block_size = 16

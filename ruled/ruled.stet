@@ -3,15 +3,16 @@
 part few
 
 import ../corestretch { Depth, Grade, Rules, Sample, Stretch, max_depth, max_grade }
+import ../picks/pick { Pick }
 import ../proofs/answers
 import ../proofs/cutting
 import ../proofs/mirror
 import ../proofs/packing
+import ../proofs/trail { rise }
 import ../rules { Core, Interval, Source, are_sound, cut_to, depths_of, is_average, outranks }
 import ../tree/report
 import ./finder { Finder, Terms }
-import ./pick { Pick }
-import ./totals { Totals, are_laid_out, rise }
+import ./totals { Totals, are_laid_out }
 import ./zones { is_clean }
 
 pub type Ruled {
@@ -119,7 +120,7 @@ pub fn Ruled.uncut_average(self, stretch: Stretch) -> Int {
   if from >= to or excess <= 0 { return stretch.average_grade }
 
   proof {
-    totals.rise_is_in_reach(@source.uncut(), part)
+    trail.rise_is_in_reach(@source.uncut(), part)
     mirror.score_is_a_difference(@source.uncut(), part)
   }
 
@@ -132,7 +133,7 @@ fn Ruled.to_stretch(self, best: Pick) -> Stretch {
   claim depths_of(result) == best.depths() and @source.cut().agrees_with(result)
 
   proof {
-    totals.rise_is_in_reach(@finder.terms.core, best.depths())
+    trail.rise_is_in_reach(@finder.terms.core, best.depths())
     metal_follows_score(@source, best.depths())
   }
 

@@ -6,11 +6,11 @@
 // that have an end at a bend, or at an end of the slide, need be tried.
 
 import ../corestretch { Depth, max_depth }
+import ../picks/pick { Pick, better }
 import ../proofs/packing { is_in_reach }
-import ../proofs/trail { total_at }
+import ../proofs/trail { rise, total_at }
 import ../rules { Core, Interval }
-import ./pick { Pick, better }
-import ./totals { Bend, Totals, rise }
+import ./totals { Bend, Totals }
 
 internal type Length = Int where 1 <= it <= max_depth
 

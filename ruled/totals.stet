@@ -4,7 +4,7 @@
 import ../corestretch { Depth, Grade, Sample, max_depth, max_grade }
 import ../proofs/mirror
 import ../proofs/packing { is_in_reach }
-import ../proofs/trail { total_at }
+import ../proofs/trail { rise, total_at }
 import ../rules { Core, Interval }
 
 // From this depth down to the next bend, the total changes by `slope` for each unit.
@@ -114,10 +114,6 @@ internal fn Totals.score(self, from: Depth, to: Depth) -> Int {
   @at(to) - @at(from)
 }
 
-internal spec fn rise(core: Core, part: Interval) -> Int {
-  total_at(core, part.to) - total_at(core, part.from)
-}
-
 proof fn sample_is_even(core: Core, index: Int, bend: Bend) {
   require rules.are_sound(core.samples), 0 <= index < core.samples.size
 
@@ -145,25 +141,9 @@ proof fn gap_is_level(core: Core, bend: Bend, bottom: Int) {
   if bend.depth < bottom { gap_is_level(core, bend, bottom - 1) }
 }
 
-internal proof fn rise_is_in_reach(core: Core, part: Interval) {
-  require rules.are_sound(core.samples), 0 <= core.cutoff <= max_grade, 0 <= part.from <= part.to
-  decreases part.length()
-  claim is_in_reach(core, rise(core, part), part.length())
-
-  if part.from == part.to { return }
-  spec last = part.to - 1
-  rise_is_in_reach(core, Interval { ..part, to: last })
-  prove is_in_reach(core, total_at(core, last + 1) - total_at(core, last), 1) by {
-    if core.samples.find_where(sample => sample.from <= last < sample.to) is some(index) {
-      trail.total_in_sample(core, index, last)
-      trail.total_in_sample(core, index, last + 1)
-    }
-  }
-}
-
 proof fn total_is_in_reach(core: Core, depth: Int) {
   require rules.are_sound(core.samples), 0 <= core.cutoff <= max_grade, 0 <= depth <= max_depth
   claim is_in_reach(core, total_at(core, depth), max_depth)
 
-  rise_is_in_reach(core, Interval { from: 0, to: depth })
+  trail.rise_is_in_reach(core, Interval { from: 0, to: depth })
 }

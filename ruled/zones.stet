@@ -6,9 +6,9 @@
 
 import ../corestretch { Depth, Grade, Sample }
 import ../proofs/packing
-import ../proofs/trail
+import ../proofs/trail { rise }
 import ../rules { Core, Interval }
-import ./totals { are_laid_out, rise }
+import ./totals { are_laid_out }
 
 internal data Zone { from: u32, to: u32 }
 

@@ -4,7 +4,7 @@
 import ../tree/tree { tallest_from }
 import ./pick { Pick, better }
 
-internal type Tournament { nodes: List<Pick>, pub readonly picks: ProofOnly<List<Pick>> }
+pub type Tournament { nodes: List<Pick>, pub readonly picks: ProofOnly<List<Pick>> }
   claim @nodes.size == 2 * @picks.size
   claim every i in 1..@nodes.size { is_built(@nodes, i, @picks) }
 
@@ -24,7 +24,7 @@ spec fn is_unbeaten(winner: Pick, picks: [Pick], start: Int, end: Int) -> Bool {
   }
 }
 
-internal fn Tournament.new(picks: [Pick]) -> Tournament {
+pub fn Tournament.new(picks: [Pick]) -> Tournament {
   claim result.picks == picks
 
   var nodes = List.filled(2 * picks.size, pick.nothing)
@@ -39,9 +39,9 @@ internal fn Tournament.new(picks: [Pick]) -> Tournament {
 }
 
 // A Pick takes 16 bytes.
-internal fn Tournament.byte_size(self) -> Int { 16 * @nodes.size }
+pub fn Tournament.byte_size(self) -> Int { 16 * @nodes.size }
 
-internal inline fn Tournament.at(self, index: Size) -> Pick {
+pub inline fn Tournament.at(self, index: Size) -> Pick {
   proved require index < @picks.size
   claim result == @picks[index]
 
@@ -49,7 +49,7 @@ internal inline fn Tournament.at(self, index: Size) -> Pick {
 }
 
 // Returns the best of the picks in start..end, or else `pick.nothing`.
-internal fn Tournament.best(self, start: Size, end: Size) -> Pick {
+pub fn Tournament.best(self, start: Size, end: Size) -> Pick {
   proved require start <= @picks.size and end <= @picks.size
   claim result == pick.nothing or is_among(result, @picks, start, end)
   claim is_unbeaten(result, @picks, start, end)

@@ -1,39 +1,40 @@
 // A stretch as the searches pass it around.
 
 import ../corestretch { Depth }
+import ../proofs/trail { rise }
+import ../ruled/totals
 import ../rules { Core, Interval, outranks }
-import ./totals { rise }
 
-internal data Pick { from: u32, to: u32, score: Int }
+pub data Pick { from: u32, to: u32, score: Int }
 
 // Picking no rock scores 0 and is shorter than any stretch, so only one that scores above 0 beats
 // it.
-internal const nothing = Pick { from: 0, to: 0, score: 0 }
+pub const nothing = Pick { from: 0, to: 0, score: 0 }
 
-internal spec fn Pick.depths(self) -> Interval { Interval { from: @from, to: @to } }
+pub spec fn Pick.depths(self) -> Interval { Interval { from: @from, to: @to } }
 
-internal spec fn Pick.is_better(self, other: Pick) -> Bool {
+pub spec fn Pick.is_better(self, other: Pick) -> Bool {
   outranks(@depths(), @score, other.depths(), other.score)
 }
 
-internal spec fn Pick.loses_to(self, part: Interval, core: Core) -> Bool {
+pub spec fn Pick.loses_to(self, part: Interval, core: Core) -> Bool {
   outranks(part, rise(core, part), @depths(), @score)
 }
 
-internal inline fn Pick.length(self) -> Int { Int(@to) - @from }
+pub inline fn Pick.length(self) -> Int { Int(@to) - @from }
 
-internal inline fn Pick.is_between(self, top: Depth, bottom: Depth) -> Bool {
+pub inline fn Pick.is_between(self, top: Depth, bottom: Depth) -> Bool {
   top <= @from and @to <= bottom
 }
 
-internal inline fn Pick.beats(self, other: Pick) -> Bool {
+pub inline fn Pick.beats(self, other: Pick) -> Bool {
   claim result == @is_better(other)
 
   if @score != other.score { return @score > other.score }
   (@length(), @from) < (other.length(), other.from)
 }
 
-internal inline fn better(one: Pick, other: Pick) -> Pick {
+pub inline fn better(one: Pick, other: Pick) -> Pick {
   claim result == if other.is_better(one) { other } else { one }
 
   if other.beats(one) { other } else { one }
