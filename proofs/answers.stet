@@ -3,6 +3,7 @@
 import ../corestretch { Rules, Sample, Stretch }
 import ../rules { Core, Interval, Source, depths_of, outranks, shared_length }
 import ./best { is_better }
+import ./cutting
 import ./mirror { mirrors }
 import ./query as queries { Query }
 import ./solid { is_solid }
@@ -54,6 +55,18 @@ pub proof fn metal_is_score_plus_cutoff(core: Core, part: Interval) {
       part,
     )
   }
+}
+
+pub proof fn metal_follows_score(source: Source, part: Interval) {
+  require rules.are_sound(source.samples), source.allows(part)
+  claim 0 <= part.from < part.to
+  claim source.cut().metal(part) == source.cut().score(part) + source.cutoff * part.length()
+  claim source.uncut().metal(part) == source.uncut().score(part) + source.cutoff * part.length()
+
+  cutting.allowed_part_is_in_limits(source, part)
+  samples_fill_unbroken_core(source.cut(), part)
+  metal_is_score_plus_cutoff(source.cut(), part)
+  metal_is_score_plus_cutoff(source.uncut(), part)
 }
 
 proof fn stretch_is_real(query: Query, source: Source, stretch: Stretch) {

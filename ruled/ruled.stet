@@ -1,8 +1,7 @@
 // The way into this folder, which answers the queries of a hole that has rules.
 
-part few
-
 import ../corestretch { Depth, Grade, Rules, Sample, Stretch, max_depth, max_grade }
+import ../picks/few { Picker }
 import ../picks/pick { Pick }
 import ../proofs/answers
 import ../proofs/cutting
@@ -77,34 +76,21 @@ pub fn Ruled.best(self, top: Depth, bottom: Depth) -> Stretch? {
   }
 
   best = @find(top, bottom)
-  if best.score > 0 { @to_stretch(best) } else { none }
+  if best.score > 0 { few.to_stretch(best, @cutoff, @source) } else { none }
 }
 
-// Whether the pick is the best part of the range that's allowed.
-spec fn wins(best: Pick, range: Interval, source: Source) -> Bool {
-  opaque
-  range.contains(best.depths()) and is_real(best, source) and every part: Interval {
-    if range.contains(part) and source.allows(part) {
-      not outranks(part, source.cut().score(part), best.depths(), best.score)
-    }
-  }
-}
-
-spec fn is_real(best: Pick, source: Source) -> Bool {
-  best.from < best.to
-    and source.allows(best.depths())
-    and best.score == source.cut().score(best.depths())
-}
-
-inline fn Ruled.find(self, top: Depth, bottom: Depth) -> Pick {
+pub fn Ruled.best_few(self, top: Depth, bottom: Depth, count: Size) -> List<Stretch> {
   spec range = Interval { from: top, to: bottom }
-  claim if result.score > 0 {
-    wins(result, range, @source)
-  } else {
-    @source.offers_nothing(range, [])
-  }
+  proved require top <= bottom
+  claim answers.are_best_few(result, @source, range, count)
 
-  @finder.best(top, bottom)
+  few.best_few(self, @cutoff, top, bottom, count)
+}
+
+Ruled is Picker {
+  spec fn origin(self) -> Source { @source }
+
+  inline fn find(self, top: Depth, bottom: Depth) -> Pick { @finder.best(top, bottom) }
 }
 
 pub fn Ruled.uncut_average(self, stretch: Stretch) -> Int {
@@ -113,7 +99,7 @@ pub fn Ruled.uncut_average(self, stretch: Stretch) -> Int {
     is_average(result, @source.uncut().metal(part), part.length())
   }
 
-  proof if @source.allows(part) { metal_follows_score(@source, part) }
+  proof if @source.allows(part) { answers.metal_follows_score(@source, part) }
   prove agree_on(part, @source, @finder.terms, @excess.core)
   Stretch { from, to, .. } = stretch
   excess = @excess.score(from, to)
@@ -126,19 +112,6 @@ pub fn Ruled.uncut_average(self, stretch: Stretch) -> Int {
 
   metal = @finder.lengths.totals.score(from, to) + @cutoff * (to - from) + excess
   report.average(metal, to - from, cutoff: 0)
-}
-
-fn Ruled.to_stretch(self, best: Pick) -> Stretch {
-  proved require is_real(best, @source)
-  claim depths_of(result) == best.depths() and @source.cut().agrees_with(result)
-
-  proof {
-    trail.rise_is_in_reach(@finder.terms.core, best.depths())
-    metal_follows_score(@source, best.depths())
-  }
-
-  average_grade = report.average(best.score, best.length(), @cutoff)
-  Stretch { from: best.from, to: best.to, length: best.length(), average_grade, score: best.score }
 }
 
 proof fn ordered_samples_are_laid_out(samples: [Sample], top_cut: Grade) {
@@ -169,16 +142,4 @@ proof fn terms_agree(part: Interval, source: Source, terms: Terms, sorted: [Samp
     cutting.excess_is_what_was_cut(uncut, top_cut, part)
     mirror.score_is_a_difference(terms.core, part)
   }
-}
-
-proof fn metal_follows_score(source: Source, part: Interval) {
-  require are_sound(source.samples), source.allows(part)
-  claim 0 <= part.from < part.to
-  claim source.cut().metal(part) == source.cut().score(part) + source.cutoff * part.length()
-  claim source.uncut().metal(part) == source.uncut().score(part) + source.cutoff * part.length()
-
-  cutting.allowed_part_is_in_limits(source, part)
-  answers.samples_fill_unbroken_core(source.cut(), part)
-  answers.metal_is_score_plus_cutoff(source.cut(), part)
-  answers.metal_is_score_plus_cutoff(source.uncut(), part)
 }

@@ -1,6 +1,56 @@
-// Finds the best few stretches under rules, by searching what's left on each side of each one.
+// Finds the best few stretches, by searching what's left on each side of each one.
 
-part of ruled
+import ../corestretch { Depth, Grade, Stretch }
+import ../proofs/answers
+import ../proofs/cutting
+import ../proofs/mirror
+import ../proofs/trail
+import ../rules { Interval, Source, are_sound, depths_of, outranks }
+import ../tree/report
+import ./pick { Pick }
+
+pub trait Picker {
+  spec origin(self) -> Source
+
+  // Returns the best stretch between two depths, or else a pick that doesn't score above 0.
+  find(self, top: Depth, bottom: Depth) -> Pick
+    claim if result.score > 0 {
+      wins(result, Interval { from: top, to: bottom }, @origin())
+    } else {
+      @origin().offers_nothing(Interval { from: top, to: bottom }, [])
+    }
+}
+
+// Whether the pick is the best part of the range that's allowed.
+spec fn wins(best: Pick, range: Interval, source: Source) -> Bool {
+  opaque
+  range.contains(best.depths()) and is_real(best, source) and every part: Interval {
+    if range.contains(part) and source.allows(part) {
+      not outranks(part, source.cut().score(part), best.depths(), best.score)
+    }
+  }
+}
+
+spec fn is_real(best: Pick, source: Source) -> Bool {
+  best.from < best.to
+    and source.allows(best.depths())
+    and best.score == source.cut().score(best.depths())
+}
+
+pub fn to_stretch(best: Pick, cutoff: Grade, source: ProofOnly<Source>) -> Stretch {
+  proved require are_sound(source.samples) and cutoff == source.cutoff and is_real(best, source)
+  claim depths_of(result) == best.depths() and source.cut().agrees_with(result)
+
+  proof {
+    cutting.rock_is_unchanged(source)
+    answers.metal_follows_score(source, best.depths())
+    trail.rise_is_in_reach(source.cut(), best.depths())
+    mirror.score_is_a_difference(source.cut(), best.depths())
+  }
+
+  average_grade = report.average(best.score, best.length(), cutoff)
+  Stretch { from: best.from, to: best.to, length: best.length(), average_grade, score: best.score }
+}
 
 // A part of the range in which nothing has been reported yet, and its best stretch.
 type Remainder { top: Depth, bottom: Depth, best: Pick }
@@ -44,36 +94,45 @@ spec fn are_best(found: [Stretch], range: Interval, source: Source) -> Bool {
   every i, stretch in found { source.is_best(stretch, range, found[..i]) }
 }
 
-pub fn Ruled.best_few(self, top: Depth, bottom: Depth, count: Size) -> List<Stretch> {
+pub fn best_few<P: Picker>(
+  picker: P,
+  cutoff: Grade,
+  top: Depth,
+  bottom: Depth,
+  count: Size,
+) -> List<Stretch> {
   spec range = Interval { from: top, to: bottom }
-  proved require top <= bottom
-  claim answers.are_best_few(result, @source, range, count)
+  spec source = picker.origin()
+  proved require top <= bottom and are_sound(source.samples) and cutoff == source.cutoff
+  claim answers.are_best_few(result, source, range, count)
 
   var stretches = List<Stretch>(), remainders = Heap<Remainder>()
-  @add_remainder(top, bottom, edit remainders, proof_only(stretches), proof_only(range))
+  add_remainder(picker, top, bottom, edit remainders, proof_only(stretches), proof_only(range))
   while stretches.size < count {
     // Each stretch so far was the best of what the earlier ones left.
-    invariant stretches.size <= count and are_best(stretches, range, @source)
+    invariant stretches.size <= count and are_best(stretches, range, source)
     invariant is_heap(remainders.items(), comes_first)
-    invariant are_waiting(remainders.items(), stretches, range, @source)
-    invariant have_the_rest(remainders.items(), stretches, range, @source)
+    invariant are_waiting(remainders.items(), stretches, range, source)
+    invariant have_the_rest(remainders.items(), stretches, range, source)
     decreases count - stretches.size
 
     spec (waiting, found) = (remainders.items(), stretches)
     proof remainders_are_ordered(waiting)
     first = remainders.pop(has_better) else break
-    stretch = @to_stretch(first.best)
-    proof first_is_next(first, stretch, waiting, remainders.items(), found, range, @source)
+    stretch = to_stretch(first.best, cutoff, proof_only(source))
+    proof first_is_next(first, stretch, waiting, remainders.items(), found, range, source)
     stretches.push(stretch)
     if stretches.size == count { break }
-    @add_remainder(
+    add_remainder(
+      picker,
       first.top,
       stretch.from,
       edit remainders,
       proof_only(stretches),
       proof_only(range),
     )
-    @add_remainder(
+    add_remainder(
+      picker,
       stretch.to,
       first.bottom,
       edit remainders,
@@ -82,12 +141,12 @@ pub fn Ruled.best_few(self, top: Depth, bottom: Depth, count: Size) -> List<Stre
     )
   }
 
-  proof list_is_complete(stretches, range, @source, count)
+  proof list_is_complete(stretches, range, source, count)
   stretches
 }
 
-fn Ruled.add_remainder(
-  self,
+fn add_remainder<P: Picker>(
+  picker: P,
   top: Depth,
   bottom: Depth,
   edit remainders: Heap<Remainder>,
@@ -95,20 +154,21 @@ fn Ruled.add_remainder(
   range: ProofOnly<Interval>,
 ) {
   spec before = (old remainders).items()
+  spec source = picker.origin()
   spec whole = Interval { from: top, to: bottom }
-  proved require is_heap(before, comes_first) and are_waiting(before, found, range, @source)
+  proved require is_heap(before, comes_first) and are_waiting(before, found, range, source)
   proved require range.contains(whole) and every one in before { one.whole().is_apart(whole) }
   proved require every stretch in found { depths_of(stretch).is_apart(whole) }
   claim is_heap(remainders.items(), comes_first)
-    and are_waiting(remainders.items(), found, range, @source)
+    and are_waiting(remainders.items(), found, range, source)
   claim every one in remainders.items() { before.has(one) or one.whole() == whole }
   claim every part: Interval {
-    if is_in_one_of(before, part) or @source.offers(part, whole, []) {
+    if is_in_one_of(before, part) or source.offers(part, whole, []) {
       is_in_one_of(remainders.items(), part)
     }
   }
 
-  best = @find(top, bottom)
+  best = picker.find(top, bottom)
   if best.score <= 0 { return }
   remainder = Remainder { top, bottom, best }
   spec all = before + [remainder]
