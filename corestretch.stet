@@ -10,6 +10,7 @@ must not panic
 must terminate
 must be proved
 
+import ./picks/ranges as several
 import ./proofs/packing
 import ./ruled/ruled { Ruled }
 import ./rules { Core, Source, are_sound }
@@ -24,6 +25,9 @@ pub type Grade = Int where 0 <= it <= max_grade
 
 // A piece of core whose grade was measured. Any depth that no sample covers is missing core.
 pub data Sample { from: Depth, to: Depth, grade: Grade }
+
+// The rock between two depths, which may be in either order.
+pub data DepthRange { from: Depth, to: Depth }
 
 // Under a top cut, its average and score are of the cut grades. `Hole.uncut_average` has the other.
 pub data Stretch {
@@ -160,6 +164,14 @@ pub fn Hole.best_few(self, from: Depth, to: Depth, count: Size) -> List<Stretch>
   }
 
   @packed.best_few(min(from, to), max(from, to), count, @source)
+}
+
+// Returns up to `count` separate stretches, best first, each of which is inside one of the ranges.
+// These are the best of those that `best_few` gives for each range by itself, so no stretch crosses
+// from one range into the next. Ranges that overlap still report no rock twice: each stretch is the
+// best that any of them has in what the earlier ones left.
+pub fn Hole.best_few_among(self, ranges: [DepthRange], count: Size) -> List<Stretch> {
+  several.best_few(self, ranges, count)
 }
 
 // Returns the average of the real grades in one of this hole's stretches, weighted and rounded as

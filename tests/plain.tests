@@ -1,6 +1,6 @@
 // A slow version of the package, written from the spec. It shares no code with the real one.
 
-import ../corestretch { Rules, Sample, Stretch }
+import ../corestretch { DepthRange, Rules, Sample, Stretch }
 
 // Returns the grade of each unit of depth, which is none where core is missing.
 pub fn unit_grades(samples: [Sample]) -> List<Int?> {
@@ -71,6 +71,31 @@ pub fn best_few(
     }
 
     stretch = found else break
+    for depth in stretch.from..stretch.to { grades[depth] = none }
+    stretches.push(stretch)
+  }
+
+  stretches
+}
+
+// Takes the best stretch that any range has, treats its rock as missing, and looks again.
+pub fn best_few_among(
+  take grades: List<Int?>,
+  cutoff: Int,
+  ranges: [DepthRange],
+  count: Int,
+  rules: Rules,
+) -> List<Stretch> {
+  var stretches = List<Stretch>()
+  for _ in 0..count {
+    var winner: Stretch? = none
+    for DepthRange { from, to } in ranges {
+      for one in best_few(grades, cutoff, min(from, to), max(from, to), 1, rules) {
+        if beats(one.score, one.length, one.from, winner) { winner = one }
+      }
+    }
+
+    stretch = winner else break
     for depth in stretch.from..stretch.to { grades[depth] = none }
     stretches.push(stretch)
   }
