@@ -1,6 +1,6 @@
 // Made-up holes of any size, and the scan that one would write without this package.
 
-import corestretch { Rules, Sample }
+import corestretch { DepthRange, Rules, Sample }
 import random
 
 pub const cutoff = 500
@@ -39,6 +39,14 @@ pub fn any_range(samples: [Sample], edit rng: random.Rng) -> (Int, Int) {
   bottom = samples[samples.size - 1].to
   (one, other) = (rng.below(bottom + 1), rng.below(bottom + 1))
   (min(one, other), max(one, other))
+}
+
+// Splits a range into equal layers, and returns every other one.
+pub fn layers(from: Int, to: Int, count: Size) -> List<DepthRange> {
+  thickness = (to - from) / (2 * count)
+  List.filled_by(count, i => {
+    DepthRange { from: from + 2 * i * thickness, to: from + (2 * i + 1) * thickness }
+  })
 }
 
 // Returns the ends of the best stretch, by reading every sample in the range.

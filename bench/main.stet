@@ -37,6 +37,7 @@ fn report(name: Str, samples: [Sample], edit rng: random.Rng, rules: Rules = Rul
 
   time("best", ranges, (from, to) => hole.best(from, to)?.from else 0)
   time("best 5", ranges, (from, to) => hole.best_few(from, to, 5).size)
+  time("among", ranges, (from, to) => hole.best_few_among(ground.layers(from, to, 5), 5).size)
   if rules != Rules {} { return }
   time("scan", ranges.first_items(400_000_000 / samples.size), (from, to) => {
     ground.scan(samples, from, to)?.0 else 0

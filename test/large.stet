@@ -2,7 +2,7 @@
 // close to the deepest that a Depth allows. Also checks the size that a hole reports.
 
 import bytes
-import corestretch { Hole, Rules, Sample, max_depth, max_grade }
+import corestretch { DepthRange, Hole, Rules, Sample, Stretch, max_depth, max_grade }
 import random
 import ../bench/ground
 
@@ -34,6 +34,7 @@ fn check(samples: [Sample], edit rng: random.Rng) {
   hole = Hole.new(samples, ground.cutoff)
   if hole.byte_size() > 8 * samples.size { panic("the hole takes over 8 bytes a sample") }
   check_size(hole, spare_percent: 5)
+  check_ranges(hole, samples, edit rng)
 
   for _ in 0..50 {
     (from, to) = ground.any_range(samples, edit rng)
@@ -55,6 +56,7 @@ fn check_rules(samples: [Sample], rules: Rules, edit rng: random.Rng) {
   hole = Hole.with_rules(samples, ground.cutoff, rules)
   if hole.byte_size() > 24 * samples.size { panic("the hole takes over 24 bytes a sample") }
   check_size(hole, spare_percent: 5)
+  check_ranges(hole, samples, edit rng)
 
   for _ in 0..50 {
     (from, deeper) = ground.any_range(samples, edit rng)
@@ -65,7 +67,28 @@ fn check_rules(samples: [Sample], rules: Rules, edit rng: random.Rng) {
     }
   }
 
-  var stretches = hole.best_few(0, max_depth, samples.size)
+  check_list(hole.best_few(0, max_depth, samples.size))
+}
+
+// Asks for every stretch of ranges that are apart, and then of ranges that overlap.
+fn check_ranges(hole: Hole, samples: [Sample], edit rng: random.Rng) {
+  for count in [5, 50_000] {
+    var layers = ground.layers(0, samples[samples.size - 1].to, count)
+    rng.shuffle(edit layers)
+    var pool = layers.flat_map(layer => hole.best_few(layer.from, layer.to, samples.size))
+    pool.sort_by(one => (-one.score, one.length, one.from))
+    if hole.best_few_among(layers, samples.size) != pool { panic("{count} layers disagree") }
+  }
+
+  tangled = List.filled_by(50_000, _ => {
+    (from, to) = ground.any_range(samples, edit rng)
+    DepthRange { from, to: from + (to - from) / 1000 }
+  })
+
+  check_list(hole.best_few_among(tangled, samples.size))
+}
+
+fn check_list(take stretches: List<Stretch>) {
   if not stretches.map(stretch => -stretch.score).is_sorted() { panic("the best don't come first") }
   stretches.sort_by_int(stretch => stretch.from)
   for i in 1..stretches.size {
