@@ -171,6 +171,10 @@ pub fn Hole.best_few(self, from: Depth, to: Depth, count: Size) -> List<Stretch>
 // from one range into the next. Ranges that overlap still report no rock twice: each stretch is the
 // best that any of them has in what the earlier ones left.
 pub fn Hole.best_few_among(self, ranges: [DepthRange], count: Size) -> List<Stretch> {
+  claim result.size <= count
+  claim every i, stretch in result { @source.is_best_among(stretch, ranges, result[..i]) }
+  claim result.size == count or @source.offers_nothing_among(ranges, result)
+
   several.best_few(self, ranges, count)
 }
 

@@ -1,7 +1,7 @@
 // The spec's words, for claims to use. They speak only of samples and depths, and share nothing
 // with the code.
 
-import ./corestretch { Grade, Rules, Sample, Stretch }
+import ./corestretch { DepthRange, Grade, Rules, Sample, Stretch }
 
 // The rock between two depths.
 pub spec data Interval { from: Int, to: Int }
@@ -150,6 +150,41 @@ pub spec fn Source.is_best(self, stretch: Stretch, range: Interval, taken: [Stre
 
 pub spec fn Source.offers_nothing(self, range: Interval, taken: [Stretch]) -> Bool {
   every part: Interval { not @offers(part, range, taken) }
+}
+
+// Whether one of the ranges has all of the part.
+pub spec fn is_in_any(ranges: [DepthRange], part: Interval) -> Bool {
+  any range in ranges { between(range.from, range.to).contains(part) }
+}
+
+// These three are like the three above, for a part that may be in any one of several ranges.
+pub spec fn Source.offers_among(
+  self,
+  part: Interval,
+  ranges: [DepthRange],
+  taken: [Stretch],
+) -> Bool {
+  is_in_any(ranges, part)
+    and @allows(part)
+    and every stretch in taken { depths_of(stretch).is_apart(part) }
+}
+
+pub spec fn Source.is_best_among(
+  self,
+  stretch: Stretch,
+  ranges: [DepthRange],
+  taken: [Stretch],
+) -> Bool {
+  (core, chosen) = (@cut(), depths_of(stretch))
+  core.agrees_with(stretch) and @offers_among(chosen, ranges, taken) and every part: Interval {
+    if @offers_among(part, ranges, taken) {
+      not outranks(part, core.score(part), chosen, core.score(chosen))
+    }
+  }
+}
+
+pub spec fn Source.offers_nothing_among(self, ranges: [DepthRange], taken: [Stretch]) -> Bool {
+  every part: Interval { not @offers_among(part, ranges, taken) }
 }
 
 // Whether two stretches don't even touch, unless joining them would hold too much waste.

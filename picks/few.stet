@@ -1,37 +1,55 @@
 // Finds the best few stretches, by searching what's left on each side of each one.
 
-import ../corestretch { Depth, Grade, Stretch }
+import ../corestretch { Depth, DepthRange, Grade, Stretch }
 import ../proofs/answers
 import ../proofs/cutting
 import ../proofs/mirror
 import ../proofs/trail
-import ../rules { Interval, Source, are_sound, depths_of, outranks }
+import ../rules { Interval, Source, are_sound, depths_of, is_in_any, outranks }
 import ../tree/report
 import ./pick { Pick }
 
+// A hole's source, and the ranges of it that a picker looks in.
+pub spec data Scope { source: Source, ranges: [DepthRange] }
+
+pub spec fn Scope.offers(self, part: Interval, range: Interval, taken: [Stretch]) -> Bool {
+  range.contains(part) and @source.offers_among(part, @ranges, taken)
+}
+
+pub spec fn Scope.offers_nothing(self, range: Interval, taken: [Stretch]) -> Bool {
+  every part: Interval { not @offers(part, range, taken) }
+}
+
+pub spec fn Scope.is_best(self, stretch: Stretch, range: Interval, taken: [Stretch]) -> Bool {
+  (core, chosen) = (@source.cut(), depths_of(stretch))
+  core.agrees_with(stretch) and @offers(chosen, range, taken) and every part: Interval {
+    if @offers(part, range, taken) { not outranks(part, core.score(part), chosen, stretch.score) }
+  }
+}
+
 pub trait Picker {
-  spec origin(self) -> Source
+  spec scope(self) -> Scope
 
   // Returns the best stretch between two depths, or else a pick that doesn't score above 0.
   find(self, top: Depth, bottom: Depth) -> Pick
     claim if result.score > 0 {
-      wins(result, Interval { from: top, to: bottom }, @origin())
+      wins(result, Interval { from: top, to: bottom }, @scope())
     } else {
-      @origin().offers_nothing(Interval { from: top, to: bottom }, [])
+      @scope().offers_nothing(Interval { from: top, to: bottom }, [])
     }
 }
 
 // Whether the pick is the best part of the range that's allowed.
-spec fn wins(best: Pick, range: Interval, source: Source) -> Bool {
+pub spec fn wins(best: Pick, range: Interval, scope: Scope) -> Bool {
   opaque
-  range.contains(best.depths()) and is_real(best, source) and every part: Interval {
-    if range.contains(part) and source.allows(part) {
-      not outranks(part, source.cut().score(part), best.depths(), best.score)
+  scope.offers(best.depths(), range, []) and is_real(best, scope.source) and every part: Interval {
+    if scope.offers(part, range, []) {
+      not outranks(part, scope.source.cut().score(part), best.depths(), best.score)
     }
   }
 }
 
-spec fn is_real(best: Pick, source: Source) -> Bool {
+pub spec fn is_real(best: Pick, source: Source) -> Bool {
   best.from < best.to
     and source.allows(best.depths())
     and best.score == source.cut().score(best.depths())
@@ -62,10 +80,10 @@ spec fn are_waiting(
   remainders: [Remainder],
   found: [Stretch],
   range: Interval,
-  source: Source,
+  scope: Scope,
 ) -> Bool {
   (every one in remainders {
-    wins(one.best, one.whole(), source)
+    wins(one.best, one.whole(), scope)
       and range.contains(one.whole())
       and every stretch in found { depths_of(stretch).is_apart(one.whole()) }
   })
@@ -82,16 +100,16 @@ spec fn have_the_rest(
   remainders: [Remainder],
   found: [Stretch],
   range: Interval,
-  source: Source,
+  scope: Scope,
 ) -> Bool {
   every part: Interval {
-    if source.offers(part, range, found) { is_in_one_of(remainders, part) }
+    if scope.offers(part, range, found) { is_in_one_of(remainders, part) }
   }
 }
 
-spec fn are_best(found: [Stretch], range: Interval, source: Source) -> Bool {
+pub spec fn are_best(found: [Stretch], range: Interval, scope: Scope) -> Bool {
   opaque
-  every i, stretch in found { source.is_best(stretch, range, found[..i]) }
+  every i, stretch in found { scope.is_best(stretch, range, found[..i]) }
 }
 
 pub fn best_few<P: Picker>(
@@ -102,25 +120,26 @@ pub fn best_few<P: Picker>(
   count: Size,
 ) -> List<Stretch> {
   spec range = Interval { from: top, to: bottom }
-  spec source = picker.origin()
-  proved require top <= bottom and are_sound(source.samples) and cutoff == source.cutoff
-  claim answers.are_best_few(result, source, range, count)
+  spec scope = picker.scope()
+  proved require top <= bottom and are_sound(scope.source.samples) and cutoff == scope.source.cutoff
+  claim result.size <= count and are_best(result, range, scope)
+  claim result.size == count or scope.offers_nothing(range, result)
 
   var stretches = List<Stretch>(), remainders = Heap<Remainder>()
   add_remainder(picker, top, bottom, edit remainders, proof_only(stretches), proof_only(range))
   while stretches.size < count {
     // Each stretch so far was the best of what the earlier ones left.
-    invariant stretches.size <= count and are_best(stretches, range, source)
+    invariant stretches.size <= count and are_best(stretches, range, scope)
     invariant is_heap(remainders.items(), comes_first)
-    invariant are_waiting(remainders.items(), stretches, range, source)
-    invariant have_the_rest(remainders.items(), stretches, range, source)
+    invariant are_waiting(remainders.items(), stretches, range, scope)
+    invariant have_the_rest(remainders.items(), stretches, range, scope)
     decreases count - stretches.size
 
     spec (waiting, found) = (remainders.items(), stretches)
     proof remainders_are_ordered(waiting)
     first = remainders.pop(has_better) else break
-    stretch = to_stretch(first.best, cutoff, proof_only(source))
-    proof first_is_next(first, stretch, waiting, remainders.items(), found, range, source)
+    stretch = to_stretch(first.best, cutoff, proof_only(scope.source))
+    proof first_is_next(first, stretch, waiting, remainders.items(), found, range, scope)
     stretches.push(stretch)
     if stretches.size == count { break }
     add_remainder(
@@ -141,7 +160,6 @@ pub fn best_few<P: Picker>(
     )
   }
 
-  proof list_is_complete(stretches, range, source, count)
   stretches
 }
 
@@ -154,16 +172,16 @@ fn add_remainder<P: Picker>(
   range: ProofOnly<Interval>,
 ) {
   spec before = (old remainders).items()
-  spec source = picker.origin()
+  spec scope = picker.scope()
   spec whole = Interval { from: top, to: bottom }
-  proved require is_heap(before, comes_first) and are_waiting(before, found, range, source)
+  proved require is_heap(before, comes_first) and are_waiting(before, found, range, scope)
   proved require range.contains(whole) and every one in before { one.whole().is_apart(whole) }
   proved require every stretch in found { depths_of(stretch).is_apart(whole) }
   claim is_heap(remainders.items(), comes_first)
-    and are_waiting(remainders.items(), found, range, source)
+    and are_waiting(remainders.items(), found, range, scope)
   claim every one in remainders.items() { before.has(one) or one.whole() == whole }
   claim every part: Interval {
-    if is_in_one_of(before, part) or source.offers(part, whole, []) {
+    if is_in_one_of(before, part) or scope.offers(part, whole, []) {
       is_in_one_of(remainders.items(), part)
     }
   }
@@ -198,62 +216,34 @@ proof fn first_is_next(
   after: [Remainder],
   found: [Stretch],
   range: Interval,
-  source: Source,
+  scope: Scope,
 ) {
-  require are_best(found, range, source), are_waiting(before, found, range, source)
-  require have_the_rest(before, found, range, source)
+  require are_best(found, range, scope), are_waiting(before, found, range, scope)
+  require have_the_rest(before, found, range, scope)
   require is_permutation(after + [first], before),
     every one in before { not comes_first(one, first) }
-  require depths_of(stretch) == first.best.depths(), source.cut().agrees_with(stretch)
-  claim are_best(found + [stretch], range, source)
-  claim are_waiting(after, found + [stretch], range, source)
+  require depths_of(stretch) == first.best.depths(), scope.source.cut().agrees_with(stretch)
+  claim are_best(found + [stretch], range, scope)
+  claim are_waiting(after, found + [stretch], range, scope)
   claim every one in after { one.whole().is_apart(first.whole()) }
   claim range.contains(first.whole()) and first.whole().contains(depths_of(stretch))
   claim every other in found { depths_of(other).is_apart(first.whole()) }
   claim every part: Interval {
-    if source.offers(part, range, found + [stretch]) {
+    if scope.offers(part, range, found + [stretch]) {
       is_in_one_of(after, part)
         or (first.whole().contains(part) and depths_of(stretch).is_apart(part))
     }
   }
 
   spec all = after + [first]
-  prove are_waiting(all, found, range, source)
-  prove all[after.size] == first and wins(first.best, first.whole(), source)
+  prove are_waiting(all, found, range, scope)
+  prove all[after.size] == first and wins(first.best, first.whole(), scope)
 
   prove every part: Interval {
     every one in before {
-      if one.whole().contains(part) and source.allows(part) {
-        not outranks(part, source.cut().score(part), first.best.depths(), first.best.score)
+      if scope.offers(part, one.whole(), []) {
+        not outranks(part, scope.source.cut().score(part), first.best.depths(), first.best.score)
       }
     }
-  }
-}
-
-// If the two could be joined, that would have outscored the earlier one.
-proof fn touching_means_waste(
-  earlier: Stretch,
-  later: Stretch,
-  taken: [Stretch],
-  range: Interval,
-  source: Source,
-) {
-  require source.is_best(earlier, range, taken), source.offers(depths_of(later), range, taken)
-  require depths_of(earlier).is_apart(depths_of(later))
-  require every stretch in taken { stretch.from < stretch.to }
-  claim source.separates(later, earlier)
-
-  mirror.score_is_a_difference(source.cut(), depths_of(later))
-}
-
-proof fn list_is_complete(stretches: [Stretch], range: Interval, source: Source, count: Int) {
-  require are_best(stretches, range, source), stretches.size <= count
-  require stretches.size == count or have_the_rest([], stretches, range, source)
-  claim answers.are_best_few(stretches, source, range, count)
-
-  prove every i, one in stretches {
-    every j in 0..i { source.separates(one, stretches[j]) }
-  } by {
-    touching_means_waste(stretches[j], one, stretches[..j], range, source)
   }
 }

@@ -4,21 +4,47 @@
 // ask the hole about one range at each end, however many there are.
 
 import ../corestretch { Depth, DepthRange, Hole, Stretch, max_depth }
-import ../rules { Source }
-import ./few { Picker }
+import ../proofs/cutting
+import ../rules { Interval, Source, is_in_any, outranks }
+import ./few { Picker, Scope, is_real }
 import ./pick { Pick, better }
 import ./tournament { Tournament }
 
 pub fn best_few(hole: Hole, listed: [DepthRange], count: Size) -> List<Stretch> {
+  claim result.size <= count
+  claim every i, stretch in result { hole.source.is_best_among(stretch, listed, result[..i]) }
+  claim result.size == count or hole.source.offers_nothing_among(listed, result)
+
   ranges = in_order(listed)
   bests = Tournament.new(ranges.map(range => best_between(hole, range.from, range.to)))
   few.best_few(Ranges { hole, ranges, bests }, hole.cutoff, 0, max_depth, count)
 }
 
 type Ranges { hole: read Hole, ranges: List<DepthRange>, bests: Tournament }
+  claim are_in_order(@ranges) and @bests.picks.size == @ranges.size
+  claim every i, range in @ranges { is_found(@bests.picks[i], span_of(range), @hole.source) }
+
+spec fn span_of(range: DepthRange) -> Interval { Interval { from: range.from, to: range.to } }
+
+spec fn are_in_order(ranges: [DepthRange]) -> Bool {
+  every j, deeper in ranges {
+    deeper.from <= deeper.to
+      and every i in 0..j { ranges[i].from <= deeper.from and ranges[i].to < deeper.to }
+  }
+}
+
+// Whether the pick is the best in the range, or is nothing because the range has no stretch.
+spec fn is_found(best: Pick, range: Interval, source: Source) -> Bool {
+  (best == pick.nothing or (range.contains(best.depths()) and is_real(best, source)))
+    and every part: Interval {
+      if range.contains(part) and source.allows(part) {
+        not outranks(part, source.cut().score(part), best.depths(), best.score)
+      }
+    }
+}
 
 Ranges is Picker {
-  spec fn origin(self) -> Source { @hole.source }
+  spec fn scope(self) -> Scope { Scope { source: @hole.source, ranges: @ranges } }
 
   fn find(self, top: Depth, bottom: Depth) -> Pick {
     // The ranges in start..end are wholly between the two depths.
@@ -36,11 +62,18 @@ Ranges is Picker {
 // Returns the best that one range has between two depths.
 fn Ranges.best_of(self, index: Size, top: Depth, bottom: Depth) -> Pick {
   require index < @ranges.size
+  claim is_found(
+    result,
+    span_of(@ranges[index]).within(Interval { from: top, to: bottom }),
+    @hole.source,
+  )
 
   best_between(@hole, max(top, @ranges[index].from), min(bottom, @ranges[index].to))
 }
 
 fn best_between(hole: Hole, top: Depth, bottom: Depth) -> Pick {
+  claim is_found(result, Interval { from: top, to: bottom }, hole.source)
+
   if top >= bottom { return pick.nothing }
   best = hole.best(top, bottom) else return pick.nothing
   Pick { from: u32(best.from), to: u32(best.to), score: best.score }
@@ -49,12 +82,18 @@ fn best_between(hole: Hole, top: Depth, bottom: Depth) -> Pick {
 // Returns the ranges with their shallower depths first, and in order of both depths. That leaves
 // out some that are inside others, and so have nothing to add.
 fn in_order(listed: [DepthRange]) -> List<DepthRange> {
+  claim are_in_order(result)
+  claim every part: Interval { is_in_any(result, part) == is_in_any(listed, part) }
+
   var sorted =
     listed.map(one => DepthRange { from: min(one.from, one.to), to: max(one.from, one.to) })
   sorted.sort_by_int(range => range.from)
 
   var kept = List<DepthRange>()
-  for range in sorted {
+  for index, range in sorted {
+    invariant are_in_order(kept) and every one in kept { sorted[..index].has(one) }
+    invariant every part: Interval { is_in_any(kept, part) == is_in_any(sorted[..index], part) }
+
     if kept.last() is some(last) and range.to <= last.to { continue }
     kept.push(range)
   }

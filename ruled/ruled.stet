@@ -1,7 +1,7 @@
 // The way into this folder, which answers the queries of a hole that has rules.
 
-import ../corestretch { Depth, Grade, Rules, Sample, Stretch, max_depth, max_grade }
-import ../picks/few { Picker }
+import ../corestretch { Depth, DepthRange, Grade, Rules, Sample, Stretch, max_depth, max_grade }
+import ../picks/few { Picker, Scope }
 import ../picks/pick { Pick }
 import ../proofs/answers
 import ../proofs/cutting
@@ -84,11 +84,17 @@ pub fn Ruled.best_few(self, top: Depth, bottom: Depth, count: Size) -> List<Stre
   proved require top <= bottom
   claim answers.are_best_few(result, @source, range, count)
 
-  few.best_few(self, @cutoff, top, bottom, count)
+  stretches = few.best_few(self, @cutoff, top, bottom, count)
+  proof list_is_complete(stretches, range, @source, count)
+  stretches
+}
+
+spec fn whole_of(source: Source) -> Scope {
+  Scope { source, ranges: [DepthRange { from: 0, to: max_depth }] }
 }
 
 Ruled is Picker {
-  spec fn origin(self) -> Source { @source }
+  spec fn scope(self) -> Scope { whole_of(@source) }
 
   inline fn find(self, top: Depth, bottom: Depth) -> Pick { @finder.best(top, bottom) }
 }
@@ -141,5 +147,35 @@ proof fn terms_agree(part: Interval, source: Source, terms: Terms, sorted: [Samp
     spec uncut = Core { samples: sorted, cutoff: source.cutoff }
     cutting.excess_is_what_was_cut(uncut, top_cut, part)
     mirror.score_is_a_difference(terms.core, part)
+  }
+}
+
+// If the two could be joined, that would have outscored the earlier one.
+proof fn touching_means_waste(
+  earlier: Stretch,
+  later: Stretch,
+  taken: [Stretch],
+  range: Interval,
+  source: Source,
+) {
+  require source.is_best(earlier, range, taken), source.offers(depths_of(later), range, taken)
+  require depths_of(earlier).is_apart(depths_of(later))
+  require every stretch in taken { stretch.from < stretch.to }
+  claim source.separates(later, earlier)
+
+  mirror.score_is_a_difference(source.cut(), depths_of(later))
+}
+
+proof fn list_is_complete(stretches: [Stretch], range: Interval, source: Source, count: Int) {
+  require 0 <= range.from, range.to <= max_depth
+  require few.are_best(stretches, range, whole_of(source)), stretches.size <= count
+  require stretches.size == count or whole_of(source).offers_nothing(range, stretches)
+  claim answers.are_best_few(stretches, source, range, count)
+
+  prove every i, one in stretches { source.is_best(one, range, stretches[..i]) }
+  prove every i, one in stretches {
+    every j in 0..i { source.separates(one, stretches[j]) }
+  } by {
+    touching_means_waste(stretches[j], one, stretches[..j], range, source)
   }
 }
