@@ -2,10 +2,11 @@
 // words of rules.stet, so a slip there can't hide one. This file has no "pub module" line, so the
 // package's users can't import it.
 
-import ./corestretch { Depth, Grade, Hole, Rules, Sample, Stretch, max_grade }
+import ./corestretch { Depth, DepthRange, Grade, Hole, Rules, Sample, Stretch, max_grade }
 import ./proofs/answers
 import ./proofs/cutting
 import ./proofs/mirror
+import ./proofs/pooling
 import ./proofs/trail
 import ./rules { Core, Interval, Source, depths_of }
 
@@ -160,7 +161,7 @@ pub fn ask_both_ways(hole: Hole, from: Depth, to: Depth, count: Size) -> (Stretc
 
   (one, few) = (hole.best(from, to), hole.best_few(to, from, count))
   proof if one is some(a) and few.size > 0 {
-    average_is_unique(
+    pooling.average_is_unique(
       a.average_grade,
       few[0].average_grade,
       hole.source.cut().metal(depths_of(a)),
@@ -169,6 +170,105 @@ pub fn ask_both_ways(hole: Hole, from: Depth, to: Depth, count: Size) -> (Stretc
   }
 
   (one, few)
+}
+
+// A list of one range gives just the best few of that range.
+pub fn ask_for_one_range(
+  hole: Hole,
+  range: DepthRange,
+  count: Size,
+) -> (List<Stretch>, List<Stretch>) {
+  claim result.0 == result.1
+
+  (listed, alone) =
+    (hole.best_few_among([range], count), hole.best_few(range.from, range.to, count))
+  proof pooling.answer_is_unique(hole.source, [range], listed, alone, count)
+  (listed, alone)
+}
+
+// The order in which the ranges are listed never changes the answer, and nor does repeating one.
+pub fn ask_in_two_orders(
+  hole: Hole,
+  ranges: [DepthRange],
+  reordered: [DepthRange],
+  count: Size,
+) -> (List<Stretch>, List<Stretch>) {
+  require every range in ranges { reordered.has(range) }
+  require every range in reordered { ranges.has(range) }
+  claim result.0 == result.1
+
+  (one, other) = (hole.best_few_among(ranges, count), hole.best_few_among(reordered, count))
+  proof pooling.answer_is_unique(hole.source, ranges, one, other, count)
+  (one, other)
+}
+
+// Even if the ranges overlap, each stretch is inside one of them, no rock is reported twice, and a
+// better stretch never comes after a worse one.
+pub fn list_among(hole: Hole, ranges: [DepthRange], count: Size) -> List<Stretch> {
+  claim every one in result {
+    any range in ranges { is_inside(one, range) }
+  }
+
+  claim every i, one in result {
+    every other in result[..i] {
+      (one.to <= other.from or other.to <= one.from) and comes_before(other, one)
+    }
+  }
+
+  hole.best_few_among(ranges, count)
+}
+
+// Returns the stretches of all the ranges, and those that one of them gives by itself.
+pub fn ask_together_and_alone(
+  hole: Hole,
+  ranges: [DepthRange],
+  index: Size,
+  count: Size,
+) -> (List<Stretch>, List<Stretch>) {
+  require index < ranges.size
+
+  // None that a range offers scores more than the first.
+  claim every one in result.1 { result.0.first() is some(first) and one.score <= first.score }
+
+  // A range that overlaps no other adds only stretches of its own to the list, and one of those is
+  // only left out if the list is full of better ones.
+  claim if every i, other in ranges { i == index or not overlap(other, ranges[index]) } {
+    (every one in result.0 {
+      if is_inside(one, ranges[index]) { result.1.has(one) }
+    })
+      and every one in result.1 {
+        result.0.has(one)
+          or (result.0.size == count and every other in result.0 { comes_before(other, one) })
+      }
+  }
+
+  DepthRange { from, to } = ranges[index]
+  (together, alone) = (hole.best_few_among(ranges, count), hole.best_few(from, to, count))
+  proof if every i, other in ranges { i == index or not overlap(other, ranges[index]) } {
+    pooling.range_keeps_its_own(
+      hole.source,
+      ranges,
+      rules.between(from, to),
+      together,
+      alone,
+      count,
+    )
+  }
+
+  (together, alone)
+}
+
+spec fn is_inside(one: Stretch, range: DepthRange) -> Bool {
+  min(range.from, range.to) <= one.from < one.to <= max(range.from, range.to)
+}
+
+spec fn overlap(one: DepthRange, other: DepthRange) -> Bool {
+  max(min(one.from, one.to), min(other.from, other.to))
+    < min(max(one.from, one.to), max(other.from, other.to))
+}
+
+spec fn comes_before(one: Stretch, other: Stretch) -> Bool {
+  (other.score, one.length, one.from) < (one.score, other.length, other.from)
 }
 
 spec fn shared_length(sample: Sample, stretch: Stretch) -> Int {
@@ -247,9 +347,4 @@ proof fn nothing_rich_is_left(source: Source, range: Interval, taken: [Stretch])
     trail.unit_in_sample(core, i, depth)
     mirror.score_is_a_difference(core, unit)
   }
-}
-
-proof fn average_is_unique(one: Int, other: Int, metal: Int, length: Int) {
-  require rules.is_average(one, metal, length), rules.is_average(other, metal, length)
-  claim one == other
 }

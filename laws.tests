@@ -48,3 +48,22 @@ test "any grades under any top cut agree with the plain version" (
       == (one, plain.uncut_average(grades, one))
   }
 }
+
+test "several ranges of any grades agree with the plain version" (
+  pieces: List<(u8, Grade, Bool)>,
+  cutoff: Grade,
+  depths: List<(u8, u8)>,
+) {
+  samples = samples_of(pieces)
+  hole = Hole.new(samples, cutoff)
+  grades = plain.unit_grades(samples)
+  ranges = depths.map(((from, to)) => DepthRange { from: 3 * Int(from), to: 3 * Int(to) })
+  expected = plain.best_few_among(grades, cutoff, ranges, 5, Rules {})
+  expect list_among(hole, ranges, 5) == expected
+  expect ask_in_two_orders(hole, ranges, ranges.reversed(), 5) == (expected, expected)
+  for index, range in ranges {
+    alone = plain.best_few_among(grades, cutoff, [range], 5, Rules {})
+    expect ask_for_one_range(hole, range, 5) == (alone, alone)
+    expect ask_together_and_alone(hole, ranges, index, 5) == (expected, alone)
+  }
+}

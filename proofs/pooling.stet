@@ -1,0 +1,145 @@
+// Several ranges have only one right answer, and it's the pool of their own if they don't overlap.
+
+import ../corestretch { DepthRange, Stretch }
+import ../rules { Interval, Source, depths_of, is_in_any, outranks }
+import ./answers
+
+// All that `Hole.best_few_among` claims.
+spec fn is_answer(stretches: [Stretch], source: Source, ranges: [DepthRange], count: Int) -> Bool {
+  stretches.size <= count
+    and (every i, stretch in stretches { source.is_best_among(stretch, ranges, stretches[..i]) })
+    and (stretches.size == count or source.offers_nothing_among(ranges, stretches))
+}
+
+pub proof fn average_is_unique(one: Int, other: Int, metal: Int, length: Int) {
+  require rules.is_average(one, metal, length), rules.is_average(other, metal, length)
+  claim one == other
+}
+
+proof fn depths_settle_a_stretch(source: Source, one: Stretch, other: Stretch) {
+  require source.cut().agrees_with(one), source.cut().agrees_with(other)
+  require depths_of(one) == depths_of(other)
+  claim one == other
+
+  average_is_unique(
+    one.average_grade,
+    other.average_grade,
+    source.cut().metal(depths_of(one)),
+    one.length,
+  )
+}
+
+pub proof fn answer_is_unique(
+  source: Source,
+  ranges: [DepthRange],
+  one: [Stretch],
+  other: [Stretch],
+  count: Int,
+) {
+  require is_answer(one, source, ranges, count), is_answer(other, source, ranges, count)
+  decreases count
+  claim one == other
+
+  if count == 0 { return }
+  spec last = count - 1
+  answer_is_unique(source, ranges, one[..min(last, one.size)], other[..min(last, other.size)], last)
+  if one.size == count and other.size == count {
+    depths_settle_a_stretch(source, one[last], other[last])
+  }
+}
+
+// Whether the range is one of these, and overlaps no other.
+spec fn stands_alone(range: Interval, ranges: [DepthRange]) -> Bool {
+  every part: Interval {
+    if range.contains(part) {
+      is_in_any(ranges, part)
+    } else {
+      if part.from < part.to and is_in_any(ranges, part) { part.within(range).length() <= 0 }
+    }
+  }
+}
+
+spec fn inside(stretches: [Stretch], range: Interval) -> [Stretch] {
+  stretches.filter(stretch => range.contains(depths_of(stretch)))
+}
+
+// Stretches elsewhere take none of a range's rock, so each one inside it is the next of its own.
+proof fn own_come_in_order(
+  source: Source,
+  ranges: [DepthRange],
+  range: Interval,
+  together: [Stretch],
+  alone: [Stretch],
+  count: Int,
+  done: Int,
+) {
+  require stands_alone(range, ranges), is_answer(together, source, ranges, count)
+  require answers.are_best_few(alone, source, range, count), 0 <= done <= together.size
+
+  spec used = inside(together[..done], range)
+
+  decreases done
+
+  claim used.size <= alone.size and used == alone[..used.size]
+
+  if done == 0 { return }
+  spec (earlier, next) = (together[..done - 1], together[done - 1])
+  own_come_in_order(source, ranges, range, together, alone, count, done - 1)
+  if range.contains(depths_of(next)) {
+    spec place = inside(earlier, range).size
+    only_its_own_matter(source, ranges, range, earlier)
+    prove source.offers(depths_of(next), range, alone[..place])
+    prove place < alone.size
+    prove source.offers_among(depths_of(alone[place]), ranges, earlier)
+    depths_settle_a_stretch(source, next, alone[place])
+  }
+}
+
+proof fn only_its_own_matter(
+  source: Source,
+  ranges: [DepthRange],
+  range: Interval,
+  taken: [Stretch],
+) {
+  require stands_alone(range, ranges)
+  require every one in taken { one.from < one.to and is_in_any(ranges, depths_of(one)) }
+  claim every part: Interval {
+    source.offers(part, range, inside(taken, range))
+      == (range.contains(part) and source.offers_among(part, ranges, taken))
+  }
+}
+
+pub proof fn range_keeps_its_own(
+  source: Source,
+  ranges: [DepthRange],
+  range: Interval,
+  together: [Stretch],
+  alone: [Stretch],
+  count: Int,
+) {
+  require stands_alone(range, ranges), is_answer(together, source, ranges, count)
+  require answers.are_best_few(alone, source, range, count)
+  claim every one in together {
+    if range.contains(depths_of(one)) { alone.has(one) }
+  }
+
+  claim every one in alone {
+    together.has(one)
+      or (together.size == count and every other in together {
+        outranks(depths_of(other), other.score, depths_of(one), one.score)
+      })
+  }
+
+  own_come_in_order(source, ranges, range, together, alone, count, together.size)
+  only_its_own_matter(source, ranges, range, together)
+
+  // Those that weren't used are still on offer, and so lost to each one that was.
+  spec used = inside(together, range).size
+  prove every i in 0..used { together.has(alone[i]) }
+  prove every i in used..alone.size { source.offers(depths_of(alone[i]), range, alone[..used]) }
+  prove every i in used..alone.size {
+    every j in 0..=together.size {
+      source.offers_among(depths_of(alone[i]), ranges, together[..j])
+    }
+  }
+}
