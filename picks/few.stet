@@ -2,7 +2,6 @@
 
 import ../corestretch { Depth, DepthRange, Grade, Stretch }
 import ../proofs/answers
-import ../proofs/cutting
 import ../proofs/mirror
 import ../proofs/trail
 import ../rules { Interval, Source, are_sound, depths_of, is_in_any, outranks }
@@ -60,7 +59,6 @@ pub fn to_stretch(best: Pick, cutoff: Grade, source: ProofOnly<Source>) -> Stret
   claim depths_of(result) == best.depths() and source.cut().agrees_with(result)
 
   proof {
-    cutting.rock_is_unchanged(source)
     answers.metal_follows_score(source, best.depths())
     trail.rise_is_in_reach(source.cut(), best.depths())
     mirror.score_is_a_difference(source.cut(), best.depths())

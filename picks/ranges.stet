@@ -4,7 +4,6 @@
 // ask the hole about one range at each end, however many there are.
 
 import ../corestretch { Depth, DepthRange, Hole, Stretch, max_depth }
-import ../proofs/cutting
 import ../rules { Interval, Source, is_in_any, outranks }
 import ./few { Picker, Scope, is_real }
 import ./pick { Pick, better }

@@ -20,13 +20,6 @@ proof fn depths_settle_a_stretch(source: Source, one: Stretch, other: Stretch) {
   require source.cut().agrees_with(one), source.cut().agrees_with(other)
   require depths_of(one) == depths_of(other)
   claim one == other
-
-  average_is_unique(
-    one.average_grade,
-    other.average_grade,
-    source.cut().metal(depths_of(one)),
-    one.length,
-  )
 }
 
 pub proof fn answer_is_unique(
@@ -88,9 +81,6 @@ proof fn own_come_in_order(
   if range.contains(depths_of(next)) {
     spec place = inside(earlier, range).size
     only_its_own_matter(source, ranges, range, earlier)
-    prove source.offers(depths_of(next), range, alone[..place])
-    prove place < alone.size
-    prove source.offers_among(depths_of(alone[place]), ranges, earlier)
     depths_settle_a_stretch(source, next, alone[place])
   }
 }
@@ -135,8 +125,6 @@ pub proof fn range_keeps_its_own(
 
   // Those that weren't used are still on offer, and so lost to each one that was.
   spec used = inside(together, range).size
-  prove every i in 0..used { together.has(alone[i]) }
-  prove every i in used..alone.size { source.offers(depths_of(alone[i]), range, alone[..used]) }
   prove every i in used..alone.size {
     every j in 0..=together.size {
       source.offers_among(depths_of(alone[i]), ranges, together[..j])
