@@ -33,6 +33,7 @@ demo/main.stet goes a little further. Build and run it with `stet build demo/mai
 | `Hole.with_rules(samples, cutoff, rules)` | Builds a hole whose queries answer by [reporting rules](#reporting-rules). It also fails with `BadTopCut` if the top cut isn't above the cutoff. |
 | `hole.best(from, to)` | Returns the stretch with the highest score, or none if none that meets the hole's rules scores above 0. A tie goes to the shorter, and then to the shallower. |
 | `hole.best_few(from, to, count)` | Returns up to `count` separate stretches, best first. Each is the best in what the earlier ones left. |
+| `hole.best_few_among(ranges, count)` | Returns the best `count` stretches of [several ranges](#several-ranges) in one list, or as many as there are. |
 | `hole.uncut_average(stretch)` | Returns the average of the real grades in one of this hole's stretches. With no top cut, that's its `average_grade`. |
 | `hole.byte_size()` | Says how much heap the hole holds. That leaves out the `Hole` itself, of about 150 bytes, and the allocator's rounding, which can add about a fifth to a small hole. |
 
@@ -80,6 +81,35 @@ Each rule may be left out. With none, you get the hole that `Hole.new` builds.
 | `most_waste`, a `Depth` | No stretch holds a longer unbroken run of rock that's below the cutoff, in its middle or at an end. Rock exactly at the cutoff isn't waste, and 0 allows no waste. Two stretches may touch where joining them would break this rule. |
 | `top_cut`, a `Grade` | A grade above this counts as this, in `score` and `average_grade`. |
 
+## Several ranges
+To find the best stretches in just the host rock, list the depths where the hole passes through it:
+
+```stet
+import geo/corestretch { DepthRange, Hole, Sample }
+
+fn main() {
+  samples = [
+    Sample { from: 0, to: 400, grade: 1300 },
+    Sample { from: 400, to: 600, grade: 9000 },  // Rich, but not in the host rock.
+    Sample { from: 600, to: 900, grade: 100 },
+    Sample { from: 900, to: 1000, grade: 4500 },
+  ]
+
+  host_rock = [DepthRange { from: 0, to: 400 }, DepthRange { from: 600, to: 1200 }]
+  for stretch in Hole.new(samples, cutoff: 500).best_few_among(host_rock, 5) {
+    Console.print("{stretch.length} cm at {stretch.average_grade} ppb from {stretch.from} cm")
+  }
+}
+```
+```text
+100 cm at 4500 ppb from 900 cm
+400 cm at 1300 ppb from 0 cm
+```
+
+Each range offers the stretches that `best_few` would give for it, under any rules that the hole has. The highest score comes first, then the shorter, then the shallower. The ranges may be in any order.
+- **Ranges are never joined.** Every stretch is inside one of them, so two stretches may touch where one range ends and the next begins.
+- **Ranges that overlap report no rock twice.** Once a stretch is reported, each range offers the best in what's left of it. So a range that's repeated, or is inside another, adds nothing.
+
 ## How it works
 A hole with no rules is stored as the running total of the scores at each end of each sample that's above the cutoff, so the best stretch is the greatest rise in that total. Across missing core the total falls to its lowest yet, so crossing it never pays.
 
@@ -99,6 +129,13 @@ A hole with rules keeps every sample, since a stretch may end in poor rock:
 - ruled/finder.stet keeps each zone's best stretch under a second tree, and only searches the zones that a range's ends cut.
 
 Each stretch that's reported takes logarithmic time, whatever the rules and the unit of depth. Building takes n log n time, and works on a copy of the samples.
+
+Several ranges are searched in the same way with or without rules:
+
+- picks/ranges.stet sorts them, and keeps each one's best stretch under a tree (picks/tournament.stet).
+- picks/few.stet takes the best, and searches what's left on each side of it. A hole with rules does that for one range too.
+
+That takes one `best` for each range, and at most four more for each stretch, however the ranges overlap.
 
 ## Speed and size
 All times are for one core of a shared Xeon server, and drift by about a quarter with its load.
@@ -125,17 +162,21 @@ With all three rules on (2 m long, 3 m of waste, and about one sample in 70 cut)
 
 A hole that no missing core or long waste splits is slower to ask. With 4,000,000 samples of 1 mm and a least length of 200, `best` takes 5 µs and `best_few` 17 µs.
 
+`best_few_among`, for the best five of five ranges, takes about 1 µs with 2,000 samples, 2.6 µs with 100,000 and 6 µs with 4,000,000. With all three rules, that's 2, 3.6 and 6 µs, or 26 µs in that unsplit hole. These were measured on a day when the tables' times were about half of what they show.
+
 ## What's proved, and what's tested
 **Proved,** for every hole, set of rules, range and count, with either size of point and with or without the ranking:
 - `Hole.new` refuses its samples exactly when two overlap or one doesn't end below its start, and names samples that have that fault. `Hole.with_rules` refuses those too, and otherwise only a top cut that isn't above the cutoff, which it always does.
 - Every stretch has the least length, and holds no longer run of waste than the limit.
 - No rock in the range scores more than the stretch that `best` returns, unless it crosses missing core or breaks a rule. A tie goes to the shorter, and then to the shallower. There's no stretch only if nothing there that meets the rules scores above 0.
 - `best_few` begins with that same stretch, and each later one is the best in what the earlier ones left. It returns no more than you asked for, and fewer only when nothing that's left meets the rules and scores above 0. With no rules, that's when no rock above the cutoff is left.
-- A stretch stays in the range, and never crosses missing core. No two of one query overlap, and they only touch where joining them would hold too much waste.
+- A stretch stays in the range, and never crosses missing core. No two of one query overlap, and two from `best_few` only touch where joining them would hold too much waste.
+- Each stretch from `best_few_among` is inside one of the ranges, and is the best that any of them has in what the earlier ones left. So none that a range offers scores more than the first. There are no more than you asked for, and fewer only when no range has one left.
+- With one range, it gives just what `best_few` does. Reordering or repeating the ranges never changes its answer. A range that overlaps no other adds only stretches that it gives by itself, and one of those is only left out if the list is full of better ones.
 - A stretch's length, score and rounded average are those of your samples between its two depths, in whatever order you gave them, with any top cut applied. Its uncut average is that of the real grades, if you ask the hole that gave it.
 - No call panics or runs forever. So no total overflows, and no index is out of range.
 
-The claims are on `Hole.new`, `Hole.with_rules`, `best`, `best_few` and `uncut_average` in corestretch.stet, in the words of rules.stet. laws.stet adds what must never go wrong, in other words, and that the two queries agree. Those three files are all that you need to read to judge them. The rest are steps on the way. Those for rules are beside their code in ruled/, and the others are here:
+The claims are on `Hole.new`, `Hole.with_rules`, `best`, `best_few`, `best_few_among` and `uncut_average` in corestretch.stet, in the words of rules.stet. laws.stet adds what must never go wrong, in other words, and that the queries agree. Those three files are all that you need to read to judge them. The rest are steps on the way. Those for rules and several ranges are mostly beside their code in ruled/ and picks/, and the others are here:
 
 | File in proofs/ | What it shows |
 |-|-|
@@ -145,10 +186,11 @@ The claims are on `Hole.new`, `Hole.with_rules`, `best`, `best_few` and `uncut_a
 | ranks, shortlist | Counting puts each stretch in its own rank, and a query's list stays the best so far. |
 | mirror, answers | The best rises in the total are the best stretches of real rock. |
 | cutting | A top cut changes neither the waste nor the missing core, and takes away just the metal above it. |
+| pooling | Several ranges have only one right answer, which pools their own if they don't overlap. |
 
 **Where the proofs stop:** they say nothing of time or memory, including running out of it. They take the compiler and the claims of Stet's standard library, such as its sort's and its heap's, on trust.
 
-**Only tested:** the wording of a refusal, that holes up to the limits above are ranked, and that `byte_size` is close to Stet's own estimate of a hole, and at most 8 bytes a sample for two large ones, or 24 with rules. Real memory and the times are only measured by hand. The tests also run the compiled code against a plain version that goes one unit of depth at a time (tests/plain.tests), and against a scan on holes of up to 4.7 million samples (test/large.stet). That would show a slip in rules.stet too.
+**Only tested:** the wording of a refusal, that ranges which overlap still give the pool of their own answers if that repeats no rock, that holes up to the limits above are ranked, and that `byte_size` is close to Stet's own estimate of a hole, and at most 8 bytes a sample for two large ones, or 24 with rules. Real memory and the times are only measured by hand. The tests also run the compiled code against a plain version that goes one unit of depth at a time (tests/plain.tests), and against a scan on holes of up to 4.7 million samples (test/large.stet). That would show a slip in rules.stet too.
 
 **Checked at run time:** that the depths, grades and counts that you pass are in their ranges. A build also keeps some guards that the proofs show can never fail.
 

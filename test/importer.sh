@@ -33,7 +33,7 @@ fi
 
 # This makes every call, on numbers that the prover can't know.
 cat > every_call.txt <<'END'
-import geo/corestretch { BadSample, Depth, Grade, Hole, Rules, Sample, Stretch }
+import geo/corestretch { BadSample, Depth, DepthRange, Grade, Hole, Rules, Sample, Stretch }
 
 // These were written before there were rules. A new failure, case or field would stop them.
 fn build(samples: [Sample], cutoff: Grade) -> Hole fails BadSample { Hole.new(samples, cutoff) }
@@ -63,6 +63,8 @@ fn main() {
 
   if hole.best(from, to) is some(stretch) { Console.print("{rebuilt(stretch)}") }
   Console.print("{hole.best_few(from, to, count)}")
+  ranges = [DepthRange { from, to }, DepthRange { from: to, to: grade }]
+  Console.print("{hole.best_few_among(ranges, count)}")
   Console.print("{hole.cutoff} {hole.byte_size()}")
 
   rules = Rules { least_length: from, most_waste: to, top_cut: Grade.of(d) }
@@ -95,7 +97,7 @@ block() {
 }
 
 # The README's examples are accepted in a program that mustn't panic, and print what it says.
-for example in 1 2; do
+for example in 1 2 3; do
   printf 'must not panic\n\n' > src/main.stet
   block stet $example >> src/main.stet
   stet prove
