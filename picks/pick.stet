@@ -2,7 +2,6 @@
 
 import ../corestretch { Depth }
 import ../proofs/trail { rise }
-import ../ruled/totals
 import ../rules { Core, Interval, outranks }
 
 pub data Pick { from: u32, to: u32, score: Int }

@@ -8,7 +8,7 @@ import ../proofs/cutting
 import ../proofs/mirror
 import ../proofs/packing
 import ../proofs/trail { rise }
-import ../rules { Core, Interval, Source, are_sound, cut_to, depths_of, is_average, outranks }
+import ../rules { Core, Interval, Source, are_sound, cut_to, depths_of, is_average }
 import ../tree/report
 import ./finder { Finder, Terms }
 import ./totals { Totals, are_laid_out }
