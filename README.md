@@ -165,16 +165,30 @@ A hole that no missing core or long waste splits is slower to ask. With 4,000,00
 `best_few_among`, for the best five of five ranges, takes about 1 µs with 2,000 samples, 2.6 µs with 100,000 and 6 µs with 4,000,000. With all three rules, that's 2, 3.6 and 6 µs, or 26 µs in that unsplit hole. These were measured on a day when the tables' times were about half of what they show.
 
 ## What's proved, and what's tested
-**Proved,** for every hole, set of rules, range and count, with either size of point and with or without the ranking:
-- `Hole.new` refuses its samples exactly when two overlap or one doesn't end below its start, and names samples that have that fault. `Hole.with_rules` refuses those too, and otherwise only a top cut that isn't above the cutoff, which it always does.
-- Every stretch has the least length, and holds no longer run of waste than the limit.
-- No rock in the range scores more than the stretch that `best` returns, unless it crosses missing core or breaks a rule. A tie goes to the shorter, and then to the shallower. There's no stretch only if nothing there that meets the rules scores above 0.
-- `best_few` begins with that same stretch, and each later one is the best in what the earlier ones left. It returns no more than you asked for, and fewer only when nothing that's left meets the rules and scores above 0. With no rules, that's when no rock above the cutoff is left.
-- A stretch stays in the range, and never crosses missing core. No two of one query overlap, and two from `best_few` only touch where joining them would hold too much waste.
-- Each stretch from `best_few_among` is inside one of the ranges, and is the best that any of them has in what the earlier ones left. So none that a range offers scores more than the first. There are no more than you asked for, and fewer only when no range has one left.
-- With one range, it gives just what `best_few` does. Reordering or repeating the ranges never changes its answer. A range that overlaps no other adds only stretches that it gives by itself, and one of those is only left out if the list is full of better ones.
-- A stretch's length, score and rounded average are those of your samples between its two depths, in whatever order you gave them, with any top cut applied. Its uncut average is that of the real grades, if you ask the hole that gave it.
-- No call panics or runs forever. So no total overflows, and no index is out of range.
+These are **proved** for every hole, set of rules, range and count, as long as your numbers are within their limits (see "Checked at run time" below).
+
+Building a hole:
+- Samples are refused exactly when two overlap or one doesn't end below its start. The refusal names samples that have that fault.
+- A top cut that isn't above the cutoff is always refused. Nothing else is.
+
+Every stretch that you're given:
+- It stays in your range, crosses no missing core, and overlaps no other stretch of the same query.
+- It scores above 0, has the least length, and holds no longer run of waste than the limit.
+- Its length, score and rounded average are those of your samples between its two depths, with any top cut applied. The order in which you gave the samples doesn't matter.
+- Its uncut average is that of the real grades, if you ask the hole that gave it. Another hole may give a wrong number, with no warning.
+
+Which stretches you're given, of all those that meet the hole's rules and cross no missing core:
+- `best` returns the one that scores most in the range. A tie goes to the shorter, and then to the shallower. It returns none only if none scores above 0.
+- `best_few` begins with that same stretch, and each later one is the best in what the earlier ones left. Two only touch where joining them would hold too much waste.
+- Each stretch from `best_few_among` is inside one of the ranges, and is the best that any of them has in what the earlier ones left. So no range has a stretch that scores more than the first.
+- You get no more than you asked for, and fewer only when none that's left scores above 0. With no rules, that's when no rock above the cutoff is left.
+
+Several ranges:
+- With one range, `best_few_among` gives just what `best_few` does.
+- Reordering or repeating the ranges never changes the answer.
+- A range that overlaps no other adds only stretches that it would give by itself. One of those is left out only if the list is full of better ones.
+
+No call panics or runs forever. So no total overflows, and no index is out of range.
 
 The claims are on `Hole.new`, `Hole.with_rules`, `best`, `best_few`, `best_few_among` and `uncut_average` in corestretch.stet, in the words of rules.stet. laws.stet adds what must never go wrong, in other words, and that the queries agree. Those three files are all that you need to read to judge them. The rest are steps on the way. Those for rules and several ranges are mostly beside their code in ruled/ and picks/, and the others are here:
 
@@ -190,8 +204,14 @@ The claims are on `Hole.new`, `Hole.with_rules`, `best`, `best_few`, `best_few_a
 
 **Where the proofs stop:** they say nothing of time or memory, including running out of it. They take the compiler and the claims of Stet's standard library, such as its sort's and its heap's, on trust.
 
-**Only tested:** the wording of a refusal, that ranges which overlap still give the pool of their own answers if that repeats no rock, that holes up to the limits above are ranked, and that `byte_size` is close to Stet's own estimate of a hole, and at most 8 bytes a sample for two large ones, or 24 with rules. Real memory and the times are only measured by hand. The tests also run the compiled code against a plain version that goes one unit of depth at a time (tests/plain.tests), and against a scan on holes of up to 4.7 million samples (test/large.stet). That would show a slip in rules.stet too.
+**Only tested:**
+- Ranges that overlap give the best of their own separate answers, whenever those answers share no rock.
+- A refusal is worded as it should be.
+- A hole with at most 4,096 points and 512 stretches is ranked, which only affects speed and size.
+- `byte_size` is close to Stet's own estimate of a hole. For the large holes in the tests, it's at most 8 bytes a sample, or 24 with rules. Other holes can take more: one whose waste limit splits it at every other sample can take about 41.
 
-**Checked at run time:** that the depths, grades and counts that you pass are in their ranges. A build also keeps some guards that the proofs show can never fail.
+Real memory and the times are only measured by hand. The tests also run the compiled code against a plain version that goes one unit of depth at a time (tests/plain.tests), and against a scan on holes of up to 4.7 million samples (test/large.stet). That would show a slip in rules.stet too.
+
+**Checked at run time:** that the depths, grades and counts that you pass are within their limits. One that isn't panics. The limits of a `Depth` and a `Grade` are given above. A count is from 0 to 2^56, so to ask for every stretch, pass `1 << 56` and not `Int.max_value()`. A build also keeps some guards that the proofs show can never fail.
 
 A program that imports the package can say `must not panic` and `must terminate` itself, and `stet add` warns of no loop. test/importer.sh checks both from a separate project. To be quick, it adds a copy without the package's tests, laws and own `must` lines. `sh slow/importer.sh` does the same with the package as it is, so run that by hand before a release. The first time on a machine, `stet add` takes 40 to 80 s on four cores, and the program's `stet prove` 10 to 25 s.
