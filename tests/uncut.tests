@@ -1,0 +1,32 @@
+// Worked examples of asking one hole for the uncut average of a stretch that another gave.
+
+import ../corestretch { Hole, Rules, Sample, Stretch }
+
+// Each row is a sample's two depths and its grade.
+fn hole_of(rows: [(Int, Int, Int)], rules: Rules = Rules {}, cutoff: Int = 500) -> Hole {
+  Hole.with_rules(rows.map(((from, to, grade)) => Sample { from, to, grade }), cutoff, rules)
+}
+
+const vein = [(300, 400, 2000), (400, 600, 9000), (600, 700, 1000)]
+
+// The middle of the vein, under a top cut of 5000.
+const cut_stretch = Stretch { from: 400, to: 600, length: 200, average_grade: 5000, score: 900_000 }
+
+test "holes of the same samples give the same uncut average, whatever their rules" {
+  expect hole_of(vein, Rules { top_cut: 5000 }).best(400, 600) == cut_stretch
+
+  (rules, cutoff) = each(
+    (Rules { top_cut: 5000 }, 500),
+    (Rules {}, 500),
+    (Rules { least_length: 100 }, 500),
+    (Rules { top_cut: 3000 }, 500),
+    (Rules { top_cut: 5000 }, 1500),
+  )
+
+  expect hole_of(vein, rules, cutoff).uncut_average(cut_stretch) == 9000
+}
+
+test "a hole of other samples gives the average of its own" {
+  rules = each(Rules {}, Rules { top_cut: 5000 })
+  expect hole_of([(0, 1000, 700)], rules).uncut_average(cut_stretch) == 700
+}
