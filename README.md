@@ -63,14 +63,16 @@ fn main() {
   rules = Rules { least_length: 200, most_waste: 300, top_cut: 30_000 }
   hole = Hole.with_rules(samples, cutoff: 500, rules: rules)
   for stretch in hole.best_few(0, 5000, 3) {
-    grades = "{stretch.average_grade} ppb ({hole.uncut_average(stretch)} uncut)"
-    Console.print("{stretch.length} cm at {grades} from {stretch.from} cm")
+    Console.print("{stretch.length} cm at {stretch.average_grade} ppb from {stretch.from} cm")
+    if hole.uncut_average(stretch) is some(uncut) { Console.print("  {uncut} ppb uncut") }
   }
 }
 ```
 ```text
-400 cm at 2909 ppb (9659 uncut) from 1100 cm
-200 cm at 2050 ppb (2050 uncut) from 1850 cm
+400 cm at 2909 ppb from 1100 cm
+  9659 ppb uncut
+200 cm at 2050 ppb from 1850 cm
+  2050 ppb uncut
 ```
 
 Each rule may be left out. With none, you get the hole that `Hole.new` builds.

@@ -178,13 +178,13 @@ pub fn Hole.best_few_among(self, ranges: [DepthRange], count: Size) -> List<Stre
   several.best_few(self, ranges, count)
 }
 
-// Returns the average of the real grades in one of this hole's stretches, weighted and rounded as
-// its `average_grade` is. They only differ if the stretch has a grade above the top cut.
-pub fn Hole.uncut_average(self, stretch: Stretch) -> Int {
+// Returns the average of this hole's real grades between the stretch's two depths, weighted and
+// rounded as an `average_grade` is. The stretch's other figures don't count, so it may come from
+// any hole. Returns none unless this hole could itself report a stretch with those depths.
+pub fn Hole.uncut_average(self, stretch: Stretch) -> Int? {
   spec part = rules.depths_of(stretch)
-  claim if @source.allows(part) and @source.cut().agrees_with(stretch) {
-    rules.is_average(result, @source.uncut().metal(part), part.length())
-  }
+  claim (result is not none) == @source.could_report(part)
+  claim if result is some(average) { @source.uncut().has_average(part, average) }
 
   if @packed is :ruled(ruled) { ruled.uncut_average(stretch) } else { stretch.average_grade }
 }

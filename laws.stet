@@ -106,7 +106,7 @@ pub fn publish(
   to: Depth,
   count: Size,
   place: Size,
-) -> (Stretch, Int)? {
+) -> (Stretch, Int?)? {
   // It's in the range, is long enough, and crosses no missing core.
   claim if succeeds and result is some((one, _)) {
     min(from, to) <= one.from < one.to <= max(from, to)
@@ -125,9 +125,9 @@ pub fn publish(
     is_paid_by(one, cut_metal_in(samples, one, rules.top_cut else max_grade), cutoff)
   }
 
-  // Its uncut average is within a half of the real one.
-  claim if succeeds and result is some((one, uncut)) {
-    2 * (metal_in(samples, one) - uncut * one.length).abs() <= one.length
+  // It has an uncut average, which is within a half of the real one.
+  claim if succeeds and result is some((one, answer)) {
+    answer is some(uncut) and 2 * (metal_in(samples, one) - uncut * one.length).abs() <= one.length
   }
 
   hole = Hole.with_rules(samples, cutoff, rules)
@@ -141,6 +141,27 @@ pub fn publish(
   }
 
   (stretch, hole.uncut_average(stretch))
+}
+
+// Wherever a stretch came from, and whatever its figures say, its uncut average is never made up.
+pub fn ask_about_any_stretch(samples: [Sample], cutoff: Grade, rules: Rules, one: Stretch) -> Int? {
+  spec length = one.to - one.from
+
+  // This hole's samples cover all of it, and the answer is within a half of their real average.
+  claim if succeeds and result is some(uncut) {
+    samples.sum(sample => shared_length(sample, one)) == length > 0
+      and 2 * (metal_in(samples, one) - uncut * length).abs() <= length
+  }
+
+  Hole.with_rules(samples, cutoff, rules).uncut_average(one)
+}
+
+// A hole never refuses a stretch that it gave. `publish` says so of `best_few`, and so of `best`.
+pub fn ask_about_own_stretch(hole: Hole, ranges: [DepthRange], count: Size, place: Size) -> Bool {
+  claim result
+
+  stretch = hole.best_few_among(ranges, count).get(place) else return true
+  hole.uncut_average(stretch) is not none
 }
 
 // Under any rules, no rock is reported twice, and a higher score never comes after a lower one.

@@ -46,6 +46,7 @@ test "any grades under any top cut agree with the plain version" (
   for place, one in expected {
     expect publish(samples, cutoff, limits, from, 900, 3, place)
       == (one, plain.uncut_average(grades, one))
+    expect ask_about_any_stretch(samples, cutoff, limits, one) == plain.uncut_average(grades, one)
   }
 }
 
@@ -61,6 +62,7 @@ test "several ranges of any grades agree with the plain version" (
   expected = plain.best_few_among(grades, cutoff, ranges, 5, Rules {})
   expect list_among(hole, ranges, 5) == expected
   expect ask_in_two_orders(hole, ranges, ranges.reversed(), 5) == (expected, expected)
+  for place in 0..5 { expect ask_about_own_stretch(hole, ranges, 5, place) }
   for index, range in ranges {
     alone = plain.best_few_among(grades, cutoff, [range], 5, Rules {})
     expect ask_for_one_range(hole, range, 5) == (alone, alone)

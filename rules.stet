@@ -104,6 +104,11 @@ pub spec fn Core.agrees_with(self, stretch: Stretch) -> Bool {
     and is_average(stretch.average_grade, @metal(depths_of(stretch)), stretch.length)
 }
 
+// Whether the part has some length and no missing core, and this is its average.
+pub spec fn Core.has_average(self, part: Interval, average: Int) -> Bool {
+  part.from < part.to and @covers(part) and is_average(average, @metal(part), part.length())
+}
+
 // What a hole was built from.
 pub spec data Source { samples: [Sample], cutoff: Int, rules: Rules }
 
@@ -150,6 +155,15 @@ pub spec fn Source.is_best(self, stretch: Stretch, range: Interval, taken: [Stre
 
 pub spec fn Source.offers_nothing(self, range: Interval, taken: [Stretch]) -> Bool {
   every part: Interval { not @offers(part, range, taken) }
+}
+
+// Whether some query reports just this part. That's so if it's the best between its own two depths.
+pub spec fn Source.could_report(self, whole: Interval) -> Bool {
+  @allows(whole) and every part: Interval {
+    if @offers(part, whole, []) {
+      not outranks(part, @cut().score(part), whole, @cut().score(whole))
+    }
+  }
 }
 
 // Whether one of the ranges has all of the part.

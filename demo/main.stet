@@ -36,7 +36,8 @@ fn report(title: Str, hole: Hole, from: corestretch.Depth, to: corestretch.Depth
     length = Meters.units(stretch.length)
     grade = GramsPerTonne.units(stretch.average_grade)
     Console.print("  {length} m at {grade} g/t from {Meters.units(stretch.from)} m")
-    uncut = GramsPerTonne.units(hole.uncut_average(stretch))
-    if uncut != grade { Console.print("    {uncut} g/t uncut") }
+    if hole.uncut_average(stretch) is some(uncut) and uncut != stretch.average_grade {
+      Console.print("    {GramsPerTonne.units(uncut)} g/t uncut")
+    }
   }
 }

@@ -73,7 +73,10 @@ fn main() {
     return
   }
 
-  for stretch in ruled.best_few(from, to, count) { Console.print("{ruled.uncut_average(stretch)}") }
+  for stretch in ruled.best_few(from, to, count) {
+    if ruled.uncut_average(stretch) is some(uncut) { Console.print("{uncut}") }
+    if hole.uncut_average(stretch) is some(uncut) { Console.print("{uncut}") }
+  }
 }
 END
 

@@ -189,6 +189,32 @@ test "every range of a short hole with rules agrees with the plain version" (
   }
 }
 
+test "any two depths of a short hole get their real average, or are refused" (
+  pieces: Pieces,
+  cutoff: Small,
+  least_length: Small,
+  most_waste: Small?,
+  headroom: Small?,
+  figures: Stretch,
+) {
+  samples = samples_of(pieces)
+  grades = plain.unit_grades(samples)
+  top_cut = headroom.map(extra => cutoff + 1 + extra)
+  for rules in [Rules {}, Rules { least_length, most_waste, top_cut }] {
+    hole = Hole.with_rules(samples, cutoff, rules)
+    for from in 0..=grades.size + 1 {
+      for to in 0..=grades.size + 1 {
+        stretch = Stretch { ..figures, from, to }
+        if plain.could_report(grades, cutoff, stretch, rules) {
+          expect hole.uncut_average(stretch) == plain.uncut_average(grades, stretch)
+        } else {
+          expect hole.uncut_average(stretch) is none
+        }
+      }
+    }
+  }
+}
+
 fn any_rules(ground: Ground, edit rng: random.Rng) -> Rules {
   richest = ground.grades[ground.grades.size - 1]
   Rules {
@@ -217,6 +243,33 @@ test "long holes with rules agree with the plain version" (seed: u32, ground: Gr
   }
 }
 
+test "a long hole answers for its own stretches, and gives no wrong average for another's" (
+  seed: u32,
+  ground: Ground,
+  has_rules: Bool,
+) {
+  var rng = random.new(seed)
+  samples = long_hole(ground, rng.below(1 << rng.below(14)), edit rng)
+  grades = plain.unit_grades(samples)
+  rules = if has_rules { any_rules(ground, edit rng) } else { Rules {} }
+  hole = Hole.with_rules(samples, ground.cutoff, rules)
+  ranges = List.filled_by(5, _ => {
+    either_way(rng.below(grades.size + 1), rng.below(grades.size + 1), edit rng)
+  })
+
+  for own in hole.best_few_among(ranges, 40) {
+    expect hole.uncut_average(own) == plain.uncut_average(grades, own)
+  }
+
+  other_samples = if rng.chance(0.5) { samples } else { long_hole(ground, samples.size, edit rng) }
+  other = Hole.with_rules(other_samples, ground.cutoff, any_rules(ground, edit rng))
+  for foreign in other.best_few_among(ranges, 40) {
+    if hole.uncut_average(foreign) is some(average) {
+      expect average == plain.uncut_average(grades, foreign)
+    }
+  }
+}
+
 test "a change to smaller units of depth finds the same rock under rules" (
   seed: u32,
   ground: Ground,
@@ -240,7 +293,8 @@ test "a change to smaller units of depth finds the same rock under rules" (
   to = rng.below(bottom + 1)
   from = rng.below(to + 1)
   found = fine.best_few(from * scale, to * scale, 20).map(one => {
-    (Int(one.from), Int(one.to), one.score, one.average_grade, fine.uncut_average(one))
+    uncut = fine.uncut_average(one) else panic("the hole refuses its own stretch")
+    (Int(one.from), Int(one.to), one.score, one.average_grade, uncut)
   })
 
   expect found == coarse.best_few(from, to, 20).map(one => {
@@ -249,7 +303,7 @@ test "a change to smaller units of depth finds the same rock under rules" (
       one.to * scale,
       one.score * scale,
       one.average_grade,
-      coarse.uncut_average(one),
+      coarse.uncut_average(one) else panic("the hole refuses its own stretch"),
     )
   })
 }

@@ -103,9 +103,16 @@ pub fn best_few_among(
   stretches
 }
 
+// Whether a hole gives a stretch with just these depths, when it's asked for the best between them.
+pub fn could_report(grades: [Int?], cutoff: Int, stretch: Stretch, rules: Rules) -> Bool {
+  best(grades, cutoff, stretch.from, stretch.to, rules) is some(found)
+    and (found.from, found.to) == (stretch.from, stretch.to)
+}
+
 pub fn uncut_average(grades: [Int?], stretch: Stretch) -> Int {
   metal = grades[stretch.from..stretch.to].sum(grade => grade else panic("the core is missing"))
-  (2 * metal + stretch.length) / (2 * stretch.length)
+  length = stretch.to - stretch.from
+  (2 * metal + length) / (2 * length)
 }
 
 fn beats(score: Int, length: Int, top: Int, winner: Stretch?) -> Bool {

@@ -12,7 +12,7 @@ fn report(hole: Hole, from: Int = 0, to: Int = 5000) -> List<(Int, Int, Int, Int
   hole.best_few(from, to, 5).map(one => (one.from, one.to, one.average_grade, one.score))
 }
 
-fn uncut_averages(hole: Hole, to: Int = 5000) -> List<Int> {
+fn uncut_averages(hole: Hole, to: Int = 5000) -> List<Int?> {
   hole.best_few(0, to, 5).map(one => hole.uncut_average(one))
 }
 
