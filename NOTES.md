@@ -15,6 +15,7 @@
 9. With a list of one range, I get just the best few of that range.
 10. With several ranges, every stretch lies inside one of them, and none that any of them offers scores more than the first.
 11. The order in which I list my ranges never changes the answer.
+12. An uncut average is always that of the asked hole's real grades between the two depths. I may be refused, but never for a stretch that the hole gave me.
 
 ## Other rules
 - A range that begins or ends inside a sample cuts it there, and its grade is taken to be even along its length.

@@ -34,7 +34,7 @@ demo/main.stet goes a little further. Build and run it with `stet build demo/mai
 | `hole.best(from, to)` | Returns the stretch with the highest score, or none if none that meets the hole's rules scores above 0. A tie goes to the shorter, and then to the shallower. |
 | `hole.best_few(from, to, count)` | Returns up to `count` separate stretches, best first. Each is the best in what the earlier ones left. |
 | `hole.best_few_among(ranges, count)` | Returns the best `count` stretches of [several ranges](#several-ranges) in one list, or as many as there are. |
-| `hole.uncut_average(stretch)` | Returns the average of the real grades in one of this hole's stretches. With no top cut, that's its `average_grade`. |
+| `hole.uncut_average(stretch)` | Returns the average of this hole's real grades between the stretch's two depths, or none if it [refuses](#uncut-averages). |
 | `hole.byte_size()` | Says how much heap the hole holds. That leaves out the `Hole` itself, of about 150 bytes, and the allocator's rounding, which can add about a fifth to a small hole. |
 
 A `Stretch` has `from`, `to`, `length`, `average_grade` and `score`.
@@ -82,6 +82,16 @@ Each rule may be left out. With none, you get the hole that `Hole.new` builds.
 | `least_length`, a `Depth` | No stretch is shorter. A thin vein takes in the rock beside it, and is reported if it still scores above 0. So a stretch may begin or end at any whole depth. |
 | `most_waste`, a `Depth` | No stretch holds a longer unbroken run of rock that's below the cutoff, in its middle or at an end. Rock exactly at the cutoff isn't waste, and 0 allows no waste. Two stretches may touch where joining them would break this rule. |
 | `top_cut`, a `Grade` | A grade above this counts as this, in `score` and `average_grade`. |
+
+## Uncut averages
+`uncut_average` reads only a stretch's two depths, so the stretch may come from any hole. The answer is always from the samples of the hole that you ask.
+
+A hole answers for just those depths that it could itself report as a stretch, which is when `hole.best(from, to)` runs from the one to the other. That includes every stretch that it gave you. For all other depths it returns none:
+- Some of the core between them is missing, or the stretch doesn't end below its start.
+- They break this hole's rules, or don't score above 0 at its cutoff.
+- A shorter part of them meets its rules and scores at least as much. So a hole with no rules refuses a stretch that another padded with poor rock.
+
+To be sure of an answer, ask the hole that gave the stretch. A call takes about as long as `best`.
 
 ## Several ranges
 To find the best stretches in just the host rock, list the depths where the hole passes through it:
@@ -177,7 +187,11 @@ Every stretch that you're given:
 - It stays in your range, crosses no missing core, and overlaps no other stretch of the same query.
 - It scores above 0, has the least length, and holds no longer run of waste than the limit.
 - Its length, score and rounded average are those of your samples between its two depths, with any top cut applied. The order in which you gave the samples doesn't matter.
-- Its uncut average is that of the real grades, if you ask the hole that gave it. Another hole may give a wrong number, with no warning.
+- The hole that gave it never refuses its uncut average.
+
+The uncut average of any stretch, from any hole:
+- An answer is the rounded average of the asked hole's real grades between the two depths, and none of that core is missing.
+- You get an answer exactly when that hole could report those depths as a stretch.
 
 Which stretches you're given, of all those that meet the hole's rules and cross no missing core:
 - `best` returns the one that scores most in the range. A tie goes to the shorter, and then to the shallower. It returns none only if none scores above 0.

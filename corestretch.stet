@@ -186,7 +186,10 @@ pub fn Hole.uncut_average(self, stretch: Stretch) -> Int? {
   claim (result is not none) == @source.could_report(part)
   claim if result is some(average) { @source.uncut().has_average(part, average) }
 
-  if @packed is :ruled(ruled) { ruled.uncut_average(stretch) } else { stretch.average_grade }
+  // A hole doesn't keep enough to measure just any depths, but a search measures what it finds.
+  own = try @best(stretch.from, stretch.to)
+  if own.from != stretch.from or own.to != stretch.to { return none }
+  if @packed is :ruled(ruled) { ruled.uncut_average(own) } else { own.average_grade }
 }
 
 fn in_order(samples: [Sample]) -> List<Sample> fails BadSample {

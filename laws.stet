@@ -136,6 +136,7 @@ pub fn publish(
   proof {
     spec range = Interval { from: min(from, to), to: max(from, to) }
     best_is_accurate(hole.source, range, stretches[..place], stretch)
+    best_could_be_reported(hole.source, range, stretches[..place], stretch)
     metals_are_sums(hole.source, stretch)
     if rules.most_waste is some(limit) { ore_is_never_far(hole.source.uncut(), stretch, limit) }
   }
@@ -153,7 +154,14 @@ pub fn ask_about_any_stretch(samples: [Sample], cutoff: Grade, rules: Rules, one
       and 2 * (metal_in(samples, one) - uncut * length).abs() <= length
   }
 
-  Hole.with_rules(samples, cutoff, rules).uncut_average(one)
+  hole = Hole.with_rules(samples, cutoff, rules)
+  uncut = try hole.uncut_average(one)
+  proof {
+    answers.samples_fill_unbroken_core(hole.source.uncut(), depths_of(one))
+    metals_are_sums(hole.source, one)
+  }
+
+  uncut
 }
 
 // A hole never refuses a stretch that it gave. `publish` says so of `best_few`, and so of `best`.
@@ -335,6 +343,12 @@ proof fn best_is_accurate(source: Source, range: Interval, taken: [Stretch], one
   answers.samples_fill_unbroken_core(core, depths_of(one))
   answers.metal_is_score_plus_cutoff(core, depths_of(one))
   prove core.metal(depths_of(one)) == metal_in(core.samples, one)
+}
+
+// Each part of the stretch was on offer too, and lost to it.
+proof fn best_could_be_reported(source: Source, range: Interval, taken: [Stretch], one: Stretch) {
+  require source.is_best(one, range, taken)
+  claim source.could_report(depths_of(one))
 }
 
 proof fn metals_are_sums(source: Source, one: Stretch) {

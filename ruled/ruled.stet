@@ -101,23 +101,21 @@ Ruled is Picker {
 
 pub fn Ruled.uncut_average(self, stretch: Stretch) -> Int {
   spec part = depths_of(stretch)
-  claim if @source.allows(part) and @source.cut().agrees_with(stretch) {
-    is_average(result, @source.uncut().metal(part), part.length())
-  }
+  proved require @source.allows(part) and @source.cut().agrees_with(stretch)
+  claim is_average(result, @source.uncut().metal(part), part.length())
 
-  proof if @source.allows(part) { answers.metal_follows_score(@source, part) }
+  proof answers.metal_follows_score(@source, part)
   prove agree_on(part, @source, @finder.terms, @excess.core)
   Stretch { from, to, .. } = stretch
   excess = @excess.score(from, to)
-  if from >= to or excess <= 0 { return stretch.average_grade }
+  if excess == 0 { return stretch.average_grade }
 
   proof {
     trail.rise_is_in_reach(@source.uncut(), part)
     mirror.score_is_a_difference(@source.uncut(), part)
   }
 
-  metal = @finder.lengths.totals.score(from, to) + @cutoff * (to - from) + excess
-  report.average(metal, to - from, cutoff: 0)
+  report.average(stretch.score + excess, to - from, @cutoff)
 }
 
 proof fn ordered_samples_are_laid_out(samples: [Sample], top_cut: Grade) {
