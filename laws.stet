@@ -13,8 +13,8 @@ import ./rules { Core, Interval, Source, depths_of }
 pub fn build_and_query(
   samples: [Sample],
   cutoff: Grade,
-  from: Depth,
-  to: Depth,
+  from: Int,
+  to: Int,
   count: Size,
 ) -> List<Stretch> {
   // Stretches stay in the range.
@@ -102,8 +102,8 @@ pub fn publish(
   samples: [Sample],
   cutoff: Grade,
   rules: Rules,
-  from: Depth,
-  to: Depth,
+  from: Int,
+  to: Int,
   count: Size,
   place: Size,
 ) -> (Stretch, Int?)? {
@@ -173,7 +173,7 @@ pub fn ask_about_own_stretch(hole: Hole, ranges: [DepthRange], count: Size, plac
 }
 
 // Under any rules, no rock is reported twice, and a higher score never comes after a lower one.
-pub fn list_in_order(hole: Hole, from: Depth, to: Depth, count: Size) -> List<Stretch> {
+pub fn list_in_order(hole: Hole, from: Int, to: Int, count: Size) -> List<Stretch> {
   claim every i, one in result {
     every other in result[..i] {
       (one.to <= other.from or other.to <= one.from) and other.score >= one.score
@@ -183,9 +183,10 @@ pub fn list_in_order(hole: Hole, from: Depth, to: Depth, count: Size) -> List<St
   hole.best_few(from, to, count)
 }
 
-// The two queries never disagree, though they take different paths.
-pub fn ask_both_ways(hole: Hole, from: Depth, to: Depth, count: Size) -> (Stretch?, List<Stretch>) {
+// The two queries never disagree, though they take different paths, and no range makes them panic.
+pub fn ask_both_ways(hole: Hole, from: Int, to: Int, count: Size) -> (Stretch?, List<Stretch>) {
   require count > 0
+  claim never panics except ["deep recursion"]  // `best_few` recurses at most 64 calls deep.
   claim result.0 == result.1.first()
 
   (one, few) = (hole.best(from, to), hole.best_few(to, from, count))
@@ -213,6 +214,33 @@ pub fn ask_for_one_range(
     (hole.best_few_among([range], count), hole.best_few(range.from, range.to, count))
   proof pooling.answer_is_unique(hole.source, [range], listed, alone, count)
   (listed, alone)
+}
+
+// No ranges make the query panic, and reaching past the hole never changes the answer. Returns the
+// stretches of the ranges as they are, and as trimmed to two depths that have all of the samples.
+pub fn ask_past_the_hole(
+  samples: [Sample],
+  cutoff: Grade,
+  rules: Rules,
+  depths: [(Int, Int)],
+  top: Depth,
+  bottom: Depth,
+  count: Size,
+) -> (List<Stretch>, List<Stretch>) {
+  require top <= bottom
+  require every sample in samples { top <= sample.from and sample.to <= bottom }
+  claim never panics
+  claim if succeeds { result.0 == result.1 }
+
+  hole = Hole.with_rules(samples, cutoff, rules)
+  ranges = depths.map(((from, to)) => DepthRange { from, to })
+  trimmed = ranges.map(range => {
+    DepthRange { from: range.from.clamp(top, bottom), to: range.to.clamp(top, bottom) }
+  })
+
+  (one, other) = (hole.best_few_among(ranges, count), hole.best_few_among(trimmed, count))
+  proof pooling.answer_is_unique(hole.source, ranges, one, other, count)
+  (one, other)
 }
 
 // The order in which the ranges are listed never changes the answer, and nor does repeating one.

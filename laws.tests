@@ -69,3 +69,16 @@ test "several ranges of any grades agree with the plain version" (
     expect ask_together_and_alone(hole, ranges, index, 5) == (expected, alone)
   }
 }
+
+test "ranges of any whole numbers agree with the plain version" (
+  pieces: List<(u8, Grade, Bool)>,
+  cutoff: Grade,
+  depths: List<(Int, Int)>,
+) {
+  samples = samples_of(pieces)
+  ranges = depths.map(((from, to)) => DepthRange { from, to })
+  expected = plain.best_few_among(plain.unit_grades(samples), cutoff, ranges, 5, Rules {})
+  (top, bottom) = (samples.first()?.from else 0, samples.last()?.to else 0)
+  expect ask_past_the_hole(samples, cutoff, Rules {}, depths, top, bottom, 5)
+    == (expected, expected)
+}

@@ -51,7 +51,7 @@ fn rebuilt(stretch: Stretch) -> Stretch {
 
 fn main() {
   numbers = Env.args().filter_map(arg => arg.to_int())
-  [a, b, c, d] = numbers else return
+  [a, b, c, d, e, f] = numbers else return
   from = Depth.of(a) else return
   to = Depth.of(b) else return
   grade = Grade.of(c) else return
@@ -65,6 +65,11 @@ fn main() {
   Console.print("{hole.best_few(from, to, count)}")
   ranges = [DepthRange { from, to }, DepthRange { from: to, to: grade }]
   Console.print("{hole.best_few_among(ranges, count)}")
+
+  // A range's depths needn't be tested first.
+  if hole.best(e, f) is some(stretch) { Console.print("{stretch}") }
+  Console.print("{hole.best_few(e, f, count)}")
+  Console.print("{hole.best_few_among([DepthRange { from: e, to: f }], count)}")
   Console.print("{hole.cutoff} {hole.byte_size()}")
 
   rules = Rules { least_length: from, most_waste: to, top_cut: Grade.of(d) }

@@ -16,7 +16,7 @@ pub fn unit_grades(samples: [Sample]) -> List<Int?> {
 // Tries every pair of depths in the range.
 pub fn best(grades: [Int?], cutoff: Int, from: Int, to: Int, rules: Rules = Rules {}) -> Stretch? {
   var winner: Stretch? = none
-  for top in from..min(to, grades.size) {
+  for top in max(from, 0)..min(to, grades.size) {
     var metal = 0, waste = 0
     for bottom in top + 1..=min(to, grades.size) {
       grade = grades[bottom - 1] else break
@@ -38,8 +38,8 @@ pub fn best(grades: [Int?], cutoff: Int, from: Int, to: Int, rules: Rules = Rule
 // Gives the same answer as `best` in one pass, for holes that are too long to try every pair. It
 // keeps the best stretch that ends at each depth, and starts afresh when that's worth nothing.
 pub fn best_in_one_pass(grades: [Int?], cutoff: Int, from: Int, to: Int) -> Stretch? {
-  var winner: Stretch? = none, top = from, score = 0
-  for bottom in from + 1..=min(to, grades.size) {
+  var winner: Stretch? = none, top = from.clamp(0, grades.size), score = 0
+  for bottom in top + 1..=min(to, grades.size) {
     score = if grades[bottom - 1] is some(grade) { score + grade - cutoff } else { 0 }
     length = bottom - top
     if score <= 0 {
