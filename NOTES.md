@@ -16,10 +16,11 @@
 10. With several ranges, every stretch lies inside one of them, and none that any of them offers scores more than the first.
 11. The order in which I list my ranges never changes the answer.
 12. An uncut average is always that of the asked hole's real grades between the two depths. I may be refused, but never for a stretch that the hole gave me.
+13. No range can make a query panic, and reaching past the hole at either end never changes the answer.
 
 ## Other rules
 - A range that begins or ends inside a sample cuts it there, and its grade is taken to be even along its length.
-- A range takes no negative depth.
+- In all three queries, a range's depths may be any whole numbers, in either order. Those that no sample could have hold no core, like any others that no sample covers.
 - A stretch scores above 0. So a range with nothing above the cutoff gives no stretch.
 - Each later stretch is the best that meets the rules in what the earlier ones left. So a stretch is never split or moved to raise the sum of the few.
 - A ranking may be kept beside the tree, so long as the answers are the same.

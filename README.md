@@ -39,9 +39,9 @@ demo/main.stet goes a little further. Build and run it with `stet build demo/mai
 
 A `Stretch` has `from`, `to`, `length`, `average_grade` and `score`.
 
-- **Numbers are whole,** in units that you choose. A `Depth` is from 0 to 2^32 - 1, which is over 4,000 km in millimeters. A `Grade` is from 0 to 2^31 - 1, which holds pure metal in parts per billion. Passing a number outside these panics, so test what you read from a file with `Depth.of(n)` and `Grade.of(n)`.
+- **Numbers are whole,** in units that you choose. A `Depth` is from 0 to 2^32 - 1, which is over 4,000 km in millimeters. A `Grade` is from 0 to 2^31 - 1, which holds pure metal in parts per billion. Samples, cutoffs and rules have to keep to these. Passing a number outside them panics, so test what you read from a file with `Depth.of(n)` and `Grade.of(n)`.
 - **Missing core** is any depth that no sample covers, however short. No stretch crosses it. Leave out core that wasn't assayed.
-- **A range** may name its depths in either order, and may reach past the hole. If it ends inside a sample, the part that's in the range counts.
+- **A range** may name any two whole numbers as its depths, in either order. So it may reach past either end of the hole, even above depth 0. If it ends inside a sample, the part that's in the range counts.
 - **An average** is weighted by length, and rounded to the nearest whole number, with halves going up. The exact one is the cutoff plus `score / length`.
 
 ## Reporting rules
@@ -177,7 +177,7 @@ A hole that no missing core or long waste splits is slower to ask. With 4,000,00
 `best_few_among`, for the best five of five ranges, takes about 1 µs with 2,000 samples, 2.6 µs with 100,000 and 6 µs with 4,000,000. With all three rules, that's 2, 3.6 and 6 µs, or 26 µs in that unsplit hole. These were measured on a day when the tables' times were about half of what they show.
 
 ## What's proved, and what's tested
-These are **proved** for every hole, set of rules, range and count, as long as your numbers are within their limits (see "Checked at run time" below).
+These are **proved** for every hole, set of rules, range and count, as long as your samples, cutoff, rules and count are within their limits (see "Checked at run time" below).
 
 Building a hole:
 - Samples are refused exactly when two overlap or one doesn't end below its start. The refusal names samples that have that fault.
@@ -204,6 +204,8 @@ Several ranges:
 - Reordering or repeating the ranges never changes the answer.
 - A range that overlaps no other adds only stretches that it would give by itself. One of those is left out only if the list is full of better ones.
 
+A range may have any two depths, and reaching past the hole at either end never changes the answer.
+
 No call panics or runs forever. So no total overflows, and no index is out of range.
 
 The claims are on `Hole.new`, `Hole.with_rules`, `best`, `best_few`, `best_few_among` and `uncut_average` in corestretch.stet, in the words of rules.stet. laws.stet adds what must never go wrong, in other words, and that the queries agree. Those three files are all that you need to read to judge them. The rest are steps on the way. Those for rules and several ranges are mostly beside their code in ruled/ and picks/, and the others are here:
@@ -228,6 +230,6 @@ The claims are on `Hole.new`, `Hole.with_rules`, `best`, `best_few`, `best_few_a
 
 Real memory and the times are only measured by hand. The tests also run the compiled code against a plain version that goes one unit of depth at a time (tests/plain.tests), and against a scan on holes of up to 4.7 million samples (test/large.stet). That would show a slip in rules.stet too.
 
-**Checked at run time:** that the depths, grades and counts that you pass are within their limits. One that isn't panics. The limits of a `Depth` and a `Grade` are given above. A count is from 0 to 2^56, so to ask for every stretch, pass `1 << 56` and not `Int.max_value()`. A build also keeps some guards that the proofs show can never fail.
+**Checked at run time:** that the depths and grades of your samples and rules, your cutoff, your count and the depths of a `Stretch` that you make yourself are within their limits. One that isn't panics. A range has no limits. The limits of a `Depth` and a `Grade` are given above. A count is from 0 to 2^56, so to ask for every stretch, pass `1 << 56` and not `Int.max_value()`. A build also keeps some guards that the proofs show can never fail.
 
 A program that imports the package can say `must not panic` and `must terminate` itself, and `stet add` warns of no loop. test/importer.sh checks both from a separate project. To be quick, it adds a copy without the package's tests, laws and own `must` lines. `sh slow/importer.sh` does the same with the package as it is, so run that by hand before a release. The first time on a machine, `stet add` takes 40 to 80 s on four cores, and the program's `stet prove` 10 to 25 s.

@@ -11,6 +11,7 @@ must terminate
 must be proved
 
 import ./picks/ranges as several
+import ./proofs/cutting
 import ./proofs/packing
 import ./ruled/ruled { Ruled }
 import ./rules { Core, Source, are_sound }
@@ -26,8 +27,8 @@ pub type Grade = Int where 0 <= it <= max_grade
 // A piece of core whose grade was measured. Any depth that no sample covers is missing core.
 pub data Sample { from: Depth, to: Depth, grade: Grade }
 
-// The rock between two depths, which may be in either order.
-pub data DepthRange { from: Depth, to: Depth }
+// The rock between two depths, which may be any whole numbers, in either order.
+pub data DepthRange { from: Int, to: Int }
 
 // Under a top cut, its average and score are of the cut grades. `Hole.uncut_average` has the other.
 pub data Stretch {
@@ -134,11 +135,11 @@ pub fn Hole.with_rules(samples: [Sample], cutoff: Grade, rules: Rules) -> Hole
 // Returns how many bytes of heap the hole holds.
 pub fn Hole.byte_size(self) -> Int { @packed.byte_size() }
 
-// Returns the stretch with the highest score between two depths, which may be in either order. A
-// tie goes to the shorter stretch, and then to the shallower. A sample that's partly in the range
-// counts for that part. Only stretches that meet the hole's rules count, and it returns none if
-// none of those scores above 0.
-pub fn Hole.best(self, from: Depth, to: Depth) -> Stretch? {
+// Returns the stretch with the highest score between two depths, which may be any whole numbers, in
+// either order. A tie goes to the shorter stretch, and then to the shallower. A sample that's
+// partly in the range counts for that part. Only stretches that meet the hole's rules count, and it
+// returns none if none of those scores above 0.
+pub fn Hole.best(self, from: Int, to: Int) -> Stretch? {
   spec range = rules.between(from, to)
   claim if result is some(stretch) {
     @source.is_best(stretch, range, [])
@@ -146,13 +147,15 @@ pub fn Hole.best(self, from: Depth, to: Depth) -> Stretch? {
     @source.offers_nothing(range, [])
   }
 
-  @packed.best(min(from, to), max(from, to), @source)
+  proof cutting.allowed_parts_are_in_limits(@source)
+  (top, bottom) = within_limits(from, to)
+  @packed.best(top, bottom, @source)
 }
 
 // Returns up to `count` separate stretches between two depths, best first. The first is the one
 // that `best` returns, and each of the others is the best in what the earlier ones left. There are
 // fewer only if nothing that's left meets the rules and scores above 0.
-pub fn Hole.best_few(self, from: Depth, to: Depth, count: Size) -> List<Stretch> {
+pub fn Hole.best_few(self, from: Int, to: Int, count: Size) -> List<Stretch> {
   spec range = rules.between(from, to)
   claim result.size <= count
   claim every i, stretch in result { @source.is_best(stretch, range, result[..i]) }
@@ -163,7 +166,9 @@ pub fn Hole.best_few(self, from: Depth, to: Depth, count: Size) -> List<Stretch>
     every other in result[..i] { @source.separates(one, other) }
   }
 
-  @packed.best_few(min(from, to), max(from, to), count, @source)
+  proof cutting.allowed_parts_are_in_limits(@source)
+  (top, bottom) = within_limits(from, to)
+  @packed.best_few(top, bottom, count, @source)
 }
 
 // Returns up to `count` separate stretches, best first, each of which is inside one of the ranges.
@@ -190,6 +195,11 @@ pub fn Hole.uncut_average(self, stretch: Stretch) -> Int? {
   own = try @best(stretch.from, stretch.to)
   if own.from != stretch.from or own.to != stretch.to { return none }
   if @packed is :ruled(ruled) { ruled.uncut_average(own) } else { own.average_grade }
+}
+
+// Returns the top and bottom of the part of a range where a sample could be. The rest has no core.
+inline fn within_limits(from: Int, to: Int) -> (Depth, Depth) {
+  (min(from, to).clamp(0, max_depth), max(from, to).clamp(0, max_depth))
 }
 
 fn in_order(samples: [Sample]) -> List<Sample> fails BadSample {

@@ -239,7 +239,11 @@ pub fn ask_past_the_hole(
   })
 
   (one, other) = (hole.best_few_among(ranges, count), hole.best_few_among(trimmed, count))
-  proof pooling.answer_is_unique(hole.source, ranges, one, other, count)
+  proof {
+    trimming_loses_nothing(hole.source, ranges, trimmed, top, bottom)
+    pooling.answer_is_unique(hole.source, ranges, one, other, count)
+  }
+
   (one, other)
 }
 
@@ -377,6 +381,31 @@ proof fn best_is_accurate(source: Source, range: Interval, taken: [Stretch], one
 proof fn best_could_be_reported(source: Source, range: Interval, taken: [Stretch], one: Stretch) {
   require source.is_best(one, range, taken)
   claim source.could_report(depths_of(one))
+}
+
+proof fn trimming_loses_nothing(
+  source: Source,
+  ranges: [DepthRange],
+  trimmed: [DepthRange],
+  top: Int,
+  bottom: Int,
+) {
+  require top <= bottom, trimmed.size == ranges.size
+  require every sample in source.samples { top <= sample.from and sample.to <= bottom }
+  require every i, range in ranges {
+    trimmed[i].from == min(max(range.from, top), bottom)
+      and trimmed[i].to == min(max(range.to, top), bottom)
+  }
+
+  claim every part: Interval {
+    if source.allows(part) {
+      rules.is_in_any(ranges, part) == rules.is_in_any(trimmed, part)
+    }
+  } by {
+    cutting.allowed_part_is_in_limits(source, part)
+    prove source.uncut().has_rock_at(part.from) and source.uncut().has_rock_at(part.to - 1)
+    prove top <= part.from < part.to <= bottom
+  }
 }
 
 proof fn metals_are_sums(source: Source, one: Stretch) {

@@ -30,7 +30,7 @@ fn main() {
   report("At least 2 m, with at most 1.5 m of waste in a row, cut to 8 g/t:", published, 0, 5000)
 }
 
-fn report(title: Str, hole: Hole, from: corestretch.Depth, to: corestretch.Depth) {
+fn report(title: Str, hole: Hole, from: Int, to: Int) {
   Console.print(title)
   for stretch in hole.best_few(from, to, 3) {
     length = Meters.units(stretch.length)

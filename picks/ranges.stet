@@ -4,6 +4,7 @@
 // ask the hole about one range at each end, however many there are.
 
 import ../corestretch { Depth, DepthRange, Hole, Stretch, max_depth }
+import ../proofs/cutting
 import ../rules { Interval, Source, is_in_any, outranks }
 import ./few { Picker, Scope, is_real }
 import ./pick { Pick, better }
@@ -14,6 +15,7 @@ pub fn best_few(hole: Hole, listed: [DepthRange], count: Size) -> List<Stretch> 
   claim every i, stretch in result { hole.source.is_best_among(stretch, listed, result[..i]) }
   claim result.size == count or hole.source.offers_nothing_among(listed, result)
 
+  proof cutting.allowed_parts_are_in_limits(hole.source)
   ranges = in_order(listed)
   bests = Tournament.new(ranges.map(range => best_between(hole, range.from, range.to)))
   few.best_few(Ranges { hole, ranges, bests }, hole.cutoff, 0, max_depth, count)
@@ -70,7 +72,7 @@ fn Ranges.best_of(self, index: Size, top: Depth, bottom: Depth) -> Pick {
   best_between(@hole, max(top, @ranges[index].from), min(bottom, @ranges[index].to))
 }
 
-fn best_between(hole: Hole, top: Depth, bottom: Depth) -> Pick {
+fn best_between(hole: Hole, top: Int, bottom: Int) -> Pick {
   claim is_found(result, Interval { from: top, to: bottom }, hole.source)
 
   if top >= bottom { return pick.nothing }

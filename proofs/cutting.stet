@@ -65,3 +65,11 @@ pub proof fn allowed_part_is_in_limits(source: Source, part: Interval) {
   require source.allows(part)
   claim 0 <= part.from < part.to <= max_depth
 }
+
+pub proof fn allowed_parts_are_in_limits(source: Source) {
+  claim every part: Interval {
+    if source.allows(part) { 0 <= part.from < part.to <= max_depth }
+  } by {
+    allowed_part_is_in_limits(source, part)
+  }
+}
