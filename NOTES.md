@@ -1,7 +1,7 @@
 # Notes
 
 ## Open questions about the spec
-- **What should ranges that overlap give?** Each range is to offer the stretches that it would give by itself, but two that overlap may offer the same rock, and rule 5 forbids reporting it twice. So the better stretch is reported, and each range then offers the best in what's left of it. If 0–500 and 450–1000 are each one stretch and the deeper scores more, you get 450–1000 and then the best of 0–450. Wherever pooling the ranges' own answers repeats no rock, the answer is just that pool. The other readings are to drop the poorer stretch whole, which hides good rock, or to refuse such ranges.
+None.
 
 ## Rules that must always hold
 1. Every stretch that I'm given meets my rules, and no stretch in my range that meets them scores more than the first.
@@ -30,6 +30,7 @@
 - A top cut that isn't above the cutoff is refused. That's the reason given even if a sample is bad too.
 - The uncut average is a call on the hole, `hole.uncut_average(stretch)`, and not a field of `Stretch`.
 - Ranges are never joined, even if they touch or overlap.
+- Where ranges overlap, the better stretch is reported, and each range then offers the best in what's left of it.
 - Two stretches touch only where joining them would hold too much waste, or where no one range holds them both.
 - With or without rules, a query's time hardly grows with the samples in its ranges, and never with the unit of depth. The contrived slow hole in README.md is accepted.
 - Adding the package to a project warns of no loop that may not terminate, and a program that imports it can forbid panics and endless loops.

@@ -83,6 +83,10 @@ Each rule may be left out. With none, you get the hole that `Hole.new` builds.
 | `most_waste`, a `Depth` | No stretch holds a longer unbroken run of rock that's below the cutoff, in its middle or at an end. Rock exactly at the cutoff isn't waste, and 0 allows no waste. Two stretches may touch where joining them would break this rule. |
 | `top_cut`, a `Grade` | A grade above this counts as this, in `score` and `average_grade`. |
 
+**Under a least length, what an earlier stretch leaves may be too short to report,** and nothing tells you that rich rock was left out. With a least length of 200:
+- **Ranges that overlap by one unit can cause it.** The ranges 300–500 and 500–700 may give a stretch each. But if 300–501 is a range and is reported whole, the 199 that's left of 500–700 gives nothing.
+- **So can a tie that pads a vein toward its neighbor.** Take veins at 0–50 and 300–350, in even waste that's too long to cross. If the deeper is the richer, it's padded upward to 150–350, since a tie goes to the shallower. That leaves too little for the vein at 0–50, though 300–500 would have scored the same.
+
 ## Uncut averages
 `uncut_average` reads only a stretch's two depths, so the stretch may come from any hole. The answer is always from the samples of the hole that you ask.
 
@@ -120,7 +124,7 @@ fn main() {
 
 Each range offers the stretches that `best_few` would give for it, under any rules that the hole has. The highest score comes first, then the shorter, then the shallower. The ranges may be in any order.
 - **Ranges are never joined.** Every stretch is inside one of them, so two stretches may touch where one range ends and the next begins.
-- **Ranges that overlap report no rock twice.** Once a stretch is reported, each range offers the best in what's left of it. So a range that's repeated, or is inside another, adds nothing.
+- **Ranges that overlap report no rock twice.** Once a stretch is reported, each range offers the best in what's left of it. So a range that's repeated, or is inside another, adds nothing. Under a least length, what's left [may be too short](#reporting-rules).
 
 ## How it works
 A hole with no rules is stored as the running total of the scores at each end of each sample that's above the cutoff, so the best stretch is the greatest rise in that total. Across missing core the total falls to its lowest yet, so crossing it never pays.

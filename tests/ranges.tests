@@ -70,6 +70,15 @@ test "ranges that overlap aren't joined, and the poorer offers what's left of it
   expect report([(0, 500), (450, 1000)]) == [(450, 1000, 3455, 1_625_000), (0, 450, 2156, 745_000)]
 }
 
+test "under a least length, an overlap of one unit can leave too little of a range" {
+  hole = Hole.with_rules(samples[2..5], 500, Rules { least_length: 200 })
+  expect hole.best_few_among(ranges_of([(300, 500), (500, 700)]), 5).size == 2
+
+  stretches = hole.best_few_among(ranges_of([(300, 501), (500, 700)]), 5)
+  expect stretches.map(one => (one.from, one.to, one.average_grade, one.score))
+    == [(300, 501, 5517, 1_008_500)]
+}
+
 test "a range that's repeated, or is inside another, adds nothing" {
   inner = each((0, 5000), (5000, 0), (0, 500), (350, 950), (1100, 5000))
   expect report([inner, (0, 5000)]) == report([(0, 5000)])

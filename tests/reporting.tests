@@ -64,6 +64,14 @@ test "stretches may touch in a long run of waste, but never overlap" {
     == [(0, 210, 2219, 361_000)]
 }
 
+test "a tie that pads a vein toward its neighbor can leave too little for that one" {
+  rows = [(0, 50, 5000), (50, 300, 0), (300, 350, 9000), (350, 700, 0)]
+  hole = hole_of(rows, Rules { least_length: 200, most_waste: 200 })
+  expect report(hole) == [(150, 350, 2250, 350_000)]
+  expect report(hole, from: 300) == [(300, 500, 2250, 350_000)]
+  expect report(hole, to: 300) == [(0, 200, 1250, 150_000)]
+}
+
 test "a hole whose rules are all left out is the one that Hole.new builds" {
   samples = thin_vein.map(((from, to, grade)) => Sample { from, to, grade })
   (usual, unruled) = (Hole.new(samples, 500), hole_of(thin_vein, Rules { least_length: 0 }))
