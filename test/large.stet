@@ -20,6 +20,21 @@ fn main() {
     Rules { least_length: 700, most_waste: 9 },
     edit rng,
   )
+
+  check_most_memory()
+}
+
+// Each sample is deep, above the top cut, and a stretch by itself between two gaps in the core.
+fn check_most_memory() {
+  samples =
+    List.filled_by(1_000_000, i => Sample { from: 1001 * i + 1, to: 1001 * (i + 1), grade: 9000 })
+  strictest = Rules { least_length: 200, most_waste: 300, top_cut: 5000 }
+  for (rules, expected) in [(Rules {}, 34), (strictest, 115)] {
+    hole = Hole.with_rules(samples, ground.cutoff, rules)
+    bytes_each = hole.byte_size() / samples.size
+    if bytes_each != expected { panic("the hole takes {bytes_each} bytes a sample") }
+    check_size(hole, spare_percent: 5)
+  }
 }
 
 // Stet's own estimate includes the allocator's rounding, but not a list's spare capacity.
