@@ -50,6 +50,7 @@ fn check(samples: [Sample], edit rng: random.Rng) {
   if hole.byte_size() > 8 * samples.size { panic("the hole takes over 8 bytes a sample") }
   check_size(hole, spare_percent: 5)
   check_ranges(hole, samples, edit rng)
+  check_uncut_averages(hole, samples)
 
   for _ in 0..50 {
     (from, to) = ground.any_range(samples, edit rng)
@@ -72,6 +73,7 @@ fn check_rules(samples: [Sample], rules: Rules, edit rng: random.Rng) {
   if hole.byte_size() > 24 * samples.size { panic("the hole takes over 24 bytes a sample") }
   check_size(hole, spare_percent: 5)
   check_ranges(hole, samples, edit rng)
+  check_uncut_averages(hole, samples)
 
   for _ in 0..50 {
     (from, deeper) = ground.any_range(samples, edit rng)
@@ -85,7 +87,7 @@ fn check_rules(samples: [Sample], rules: Rules, edit rng: random.Rng) {
   check_list(hole.best_few(0, max_depth, samples.size))
 }
 
-// Asks for every stretch of ranges that are apart, and then of ranges that overlap.
+// Asks for every stretch of ranges that are apart, that overlap, and that reach far past the hole.
 fn check_ranges(hole: Hole, samples: [Sample], edit rng: random.Rng) {
   for count in [5, 50_000] {
     var layers = ground.layers(0, samples[samples.size - 1].to, count)
@@ -101,6 +103,32 @@ fn check_ranges(hole: Hole, samples: [Sample], edit rng: random.Rng) {
   })
 
   check_list(hole.best_few_among(tangled, samples.size))
+
+  middle = samples[samples.size / 2].from
+  far = List.filled_by(50_000, i => {
+    end = if i % 2 == 0 { Int.min_value() + i } else { Int.max_value() - i }
+    DepthRange { from: middle, to: end }
+  })
+
+  halves = [DepthRange { from: 0, to: middle }, DepthRange { from: middle, to: max_depth }]
+  if hole.best_few_among(far, samples.size) != hole.best_few_among(halves, samples.size) {
+    panic("reaching past the hole changes the answer")
+  }
+}
+
+// Checks every stretch of the hole against the samples that it's in.
+fn check_uncut_averages(hole: Hole, samples: [Sample]) {
+  for one in hole.best_few(Int.min_value(), Int.max_value(), samples.size) {
+    start = samples.partition_point(sample => sample.to <= one.from)
+    end = samples.partition_point(sample => sample.from < one.to)
+    metal = samples[start..end].sum(sample => {
+      (min(sample.to, one.to) - max(sample.from, one.from)) * sample.grade
+    })
+
+    if hole.uncut_average(one) != (2 * metal + one.length) / (2 * one.length) {
+      panic("the uncut average from {one.from} to {one.to} is wrong")
+    }
+  }
 }
 
 fn check_list(take stretches: List<Stretch>) {
