@@ -35,7 +35,7 @@ demo/main.stet goes a little further. Build and run it with `stet build demo/mai
 | `hole.best_few(from, to, count)` | Returns up to `count` separate stretches, best first. Each is the best in what the earlier ones left. |
 | `hole.best_few_among(ranges, count)` | Returns the best `count` stretches of [several ranges](#several-ranges) in one list, or as many as there are. |
 | `hole.uncut_average(stretch)` | Returns the average of this hole's real grades between the stretch's two depths, or none if it [refuses](#uncut-averages). |
-| `hole.byte_size()` | Says how much heap the hole holds. That leaves out the `Hole` itself, of about 150 bytes, and the allocator's rounding, which can add about a fifth to a small hole. |
+| `hole.byte_size()` | Says how much heap the hole holds. That leaves out the `Hole` itself, of about 150 bytes, and the allocator's rounding, which can add up to about two fifths to a small hole. |
 
 A `Stretch` has `from`, `to`, `length`, `average_grade` and `score`.
 
