@@ -401,10 +401,6 @@ proof fn trimming_loses_nothing(
     if source.allows(part) {
       rules.is_in_any(ranges, part) == rules.is_in_any(trimmed, part)
     }
-  } by {
-    cutting.allowed_part_is_in_limits(source, part)
-    prove source.uncut().has_rock_at(part.from) and source.uncut().has_rock_at(part.to - 1)
-    prove top <= part.from < part.to <= bottom
   }
 }
 

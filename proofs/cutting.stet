@@ -69,7 +69,5 @@ pub proof fn allowed_part_is_in_limits(source: Source, part: Interval) {
 pub proof fn allowed_parts_are_in_limits(source: Source) {
   claim every part: Interval {
     if source.allows(part) { 0 <= part.from < part.to <= max_depth }
-  } by {
-    allowed_part_is_in_limits(source, part)
   }
 }
