@@ -63,7 +63,7 @@ pub proof fn metal_follows_score(source: Source, part: Interval) {
   claim source.cut().metal(part) == source.cut().score(part) + source.cutoff * part.length()
   claim source.uncut().metal(part) == source.uncut().score(part) + source.cutoff * part.length()
 
-  cutting.allowed_part_is_in_limits(source, part)
+  cutting.allowed_parts_are_in_limits(source)
   samples_fill_unbroken_core(source.cut(), part)
   metal_is_score_plus_cutoff(source.cut(), part)
   metal_is_score_plus_cutoff(source.uncut(), part)

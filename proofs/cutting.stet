@@ -61,11 +61,6 @@ pub proof fn excess_is_what_was_cut(core: Core, top_cut: Grade, part: Interval) 
   }
 }
 
-pub proof fn allowed_part_is_in_limits(source: Source, part: Interval) {
-  require source.allows(part)
-  claim 0 <= part.from < part.to <= max_depth
-}
-
 pub proof fn allowed_parts_are_in_limits(source: Source) {
   claim every part: Interval {
     if source.allows(part) { 0 <= part.from < part.to <= max_depth }

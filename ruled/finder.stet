@@ -49,7 +49,7 @@ spec fn Terms.are_bests(self, bests: [Pick], zones: [Zone]) -> Bool {
 
 // It keeps just the zones that have a stretch, and `bests` has each one's best.
 internal type Finder {
-  pub readonly lengths: Lengths,
+  lengths: Lengths,
   zones: List<Zone>,
   bests: Tournament,
   pub readonly terms: ProofOnly<Terms>,

@@ -140,7 +140,7 @@ proof fn terms_agree(part: Interval, source: Source, terms: Terms, sorted: [Samp
 
   cutting.waste_is_unchanged(terms.core, sorted, source, part, terms.most_waste)
   cutting.score_is_unchanged(terms.core, sorted, source, part)
-  if source.allows(part) { cutting.allowed_part_is_in_limits(source, part) }
+  cutting.allowed_parts_are_in_limits(source)
   if 0 <= part.from <= part.to {
     spec uncut = Core { samples: sorted, cutoff: source.cutoff }
     cutting.excess_is_what_was_cut(uncut, top_cut, part)
