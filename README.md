@@ -178,7 +178,7 @@ With all three rules on (2 m long, 3 m of waste, and about one sample in 70 cut)
 
 A hole that no missing core or long waste splits is slower to ask. With 4,000,000 samples of 1 mm and a least length of 200, `best` takes 5 µs and `best_few` 17 µs.
 
-**The most that a hole holds is about 115 bytes a sample,** plus about 300 bytes. That takes a least length, missing core after each sample, and every sample above the top cut. With no rules, the most is about 34 bytes a sample, or 62 in a hole that's small enough to be ranked.
+**The most that a hole holds is about 115 bytes a sample,** plus about 300 bytes. That takes missing core after each sample, and every sample above the top cut. With no rules, the most is about 34 bytes a sample, or 62 in a hole that's small enough to be ranked.
 
 `best_few_among`, for the best five of five ranges, takes about 1 µs with 2,000 samples, 2.6 µs with 100,000 and 6 µs with 4,000,000. With all three rules, that's 2, 3.6 and 6 µs, or 26 µs in that unsplit hole. These were measured on a day when the tables' times were about half of what they show.
 
@@ -232,7 +232,7 @@ The claims are on `Hole.new`, `Hole.with_rules`, `best`, `best_few`, `best_few_a
 - Ranges that overlap give the best of their own separate answers, whenever those answers share no rock.
 - A refusal is worded as it should be.
 - A hole with at most 4,096 points and 512 stretches is ranked, which only affects speed and size.
-- `byte_size` is close to Stet's own estimate of a hole. For the large holes in the tests, it's at most 8 bytes a sample, or 24 with rules. Other holes can take far more, up to [about 115](#speed-and-size).
+- `byte_size` is close to Stet's own estimate of a hole. For the usual large holes in the tests, it's at most 8 bytes a sample, or 24 with rules. For the worst that we know how to make, it's 34, or [115 with rules](#speed-and-size).
 
 Real memory and the times are only measured by hand. The tests also run the compiled code against a plain version that goes one unit of depth at a time (tests/plain.tests), and against a scan on holes of up to 4.7 million samples (test/large.stet). That would show a slip in rules.stet too.
 

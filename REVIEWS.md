@@ -1,4 +1,5 @@
 # Reviews
+The owner has since settled items 1 to 6. README.md and NOTES.md say what holds today.
 
 ## 2027-01-08, at e49fbe5: no bug found
 Everything was tried from a separate project, built with `stet build`. Adding the package to it gave no warning, and a caller there with `must not panic` and `must terminate` was proved.
