@@ -75,7 +75,7 @@ fn main() {
   2050 ppb uncut
 ```
 
-Each rule may be left out. With none, you get the hole that `Hole.new` builds.
+Each rule may be left out. With none, you get the hole that `Hole.new` builds, which pays nothing for rules in time or memory.
 
 | Rule | What it means |
 |-|-|
