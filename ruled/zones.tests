@@ -1,7 +1,8 @@
-// Each row is a sample's two depths and its grade. The cutoff is 5.
-fn ends_of_zones(rows: [(Int, Int, Int)], most_waste: Int) -> List<(Int, Int)> {
-  samples = rows.map(((from, to, grade)) => Sample { from, to, grade })
-  zones_of(samples, 5, most_waste).map(zone => (Int(zone.from), Int(zone.to)))
+import ../tests/rows { Row, samples_of }
+
+// The cutoff is 5.
+fn ends_of_zones(rows: [Row], most_waste: Int) -> List<(Int, Int)> {
+  zones_of(samples_of(rows), 5, most_waste).map(zone => (Int(zone.from), Int(zone.to)))
 }
 
 test "neighboring waste samples make one run, and zones reach into it from both sides" {

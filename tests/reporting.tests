@@ -1,20 +1,7 @@
 // Worked examples of the reporting rules.
 
 import ../corestretch { BadTopCut, Hole, Rules, Sample, max_depth, max_grade }
-
-// Each row is a sample's two depths and its grade.
-fn hole_of(rows: [(Int, Int, Int)], rules: Rules, cutoff: Int = 500) -> Hole {
-  Hole.with_rules(rows.map(((from, to, grade)) => Sample { from, to, grade }), cutoff, rules)
-}
-
-// Returns the two depths, the average and the score of each of the best five.
-fn report(hole: Hole, from: Int = 0, to: Int = 5000) -> List<(Int, Int, Int, Int)> {
-  hole.best_few(from, to, 5).map(one => (one.from, one.to, one.average_grade, one.score))
-}
-
-fn uncut_averages(hole: Hole, to: Int = 5000) -> List<Int?> {
-  hole.best_few(0, to, 5).map(one => hole.uncut_average(one))
-}
+import ./rows { hole_of, report, samples_of, uncut_averages }
 
 const thin_vein = [(0, 300, 100), (300, 340, 9000), (340, 700, 300)]
 
@@ -73,7 +60,7 @@ test "a tie that pads a vein toward its neighbor can leave too little for that o
 }
 
 test "a hole whose rules are all left out is the one that Hole.new builds" {
-  samples = thin_vein.map(((from, to, grade)) => Sample { from, to, grade })
+  samples = samples_of(thin_vein)
   (usual, unruled) = (Hole.new(samples, 500), hole_of(thin_vein, Rules { least_length: 0 }))
   expect report(unruled) == report(usual) and unruled.byte_size() == usual.byte_size()
 }

@@ -1,13 +1,7 @@
 // Worked examples of asking one hole for the uncut average of a stretch that another gave.
 
-import ../corestretch { Hole, Rules, Sample, Stretch }
-
-// Each row is a sample's two depths and its grade.
-fn hole_of(rows: [(Int, Int, Int)], rules: Rules = Rules {}, cutoff: Int = 500) -> Hole {
-  Hole.with_rules(rows.map(((from, to, grade)) => Sample { from, to, grade }), cutoff, rules)
-}
-
-const vein = [(300, 400, 2000), (400, 600, 9000), (600, 700, 1000)]
+import ../corestretch { Rules, Stretch }
+import ./rows { hole_of, vein }
 
 // The middle of the vein, under a top cut of 5000.
 const cut_stretch = Stretch { from: 400, to: 600, length: 200, average_grade: 5000, score: 900_000 }

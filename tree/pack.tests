@@ -1,9 +1,9 @@
+import ../tests/rows { Row, samples_of }
 import ./point { Narrow, Wide }
 
-// Each row is a sample's two depths and its grade. Returns each point's depth and total.
-fn pack<P: Point>(rows: [(Int, Int, Int)]) -> List<(Int, Int)>? {
-  samples = rows.map(((from, to, grade)) => Sample { from, to, grade })
-  (try points_of<P>(samples, 10)).map(one => (one.depth(), one.total()))
+// Returns each point's depth and total. The cutoff is 10.
+fn pack<P: Point>(rows: [Row]) -> List<(Int, Int)>? {
+  (try points_of<P>(samples_of(rows), 10)).map(one => (one.depth(), one.total()))
 }
 
 test "the poor rock between two rich samples is one step" {
@@ -25,9 +25,7 @@ test "a depth or a total that's too great is never put in a narrow point" {
   expect pack<Narrow>([(0, 1 << 19, 10 + (1 << 19))]) is none
 }
 
-fn rich_rows(count: Int) -> List<(Int, Int, Int)> {
-  List.filled_by(count, i => (2 * i, 2 * i + 2, 11))
-}
+fn rich_rows(count: Int) -> List<Row> { List.filled_by(count, i => (2 * i, 2 * i + 2, 11)) }
 
 test "a hole keeps its last point wherever in a batch it ends" {
   for count in 1..=2 * batch_size + 1 {
