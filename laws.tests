@@ -1,7 +1,8 @@
 import ./tests/plain
+import ./tests/rows { ranges_of }
 
 // Generated samples nearly always overlap, so these are laid end to end, with some core missing.
-fn samples_of(pieces: [(u8, Grade, Bool)]) -> List<Sample> {
+fn end_to_end(pieces: [(u8, Grade, Bool)]) -> List<Sample> {
   var samples = List<Sample>(), depth = 0
   for (extra, grade, follows_gap) in pieces {
     depth += Int(follows_gap)
@@ -18,7 +19,7 @@ test "samples of any grade agree with the plain version" (
   from: u8,
   to: u16,
 ) {
-  samples = samples_of(pieces)
+  samples = end_to_end(pieces)
   (top, bottom) = (min(Int(from), to), max(Int(from), to))
   expected = plain.best_few(plain.unit_grades(samples), cutoff, top, bottom, 5)
   expect build_and_query(samples, cutoff, from, to, 5) == expected
@@ -33,7 +34,7 @@ test "any grades under any top cut agree with the plain version" (
   top_cut: Grade?,
   from: u8,
 ) {
-  samples = samples_of(pieces)
+  samples = end_to_end(pieces)
   limits = Rules { least_length, most_waste: most_waste.map(most => Int(most)), top_cut }
   if top_cut is some(grade) and grade <= cutoff {
     expect Hole.with_rules(samples, cutoff, limits) fails corestretch.BadTopCut { .. }
@@ -55,7 +56,7 @@ test "several ranges of any grades agree with the plain version" (
   cutoff: Grade,
   depths: List<(u8, u8)>,
 ) {
-  samples = samples_of(pieces)
+  samples = end_to_end(pieces)
   hole = Hole.new(samples, cutoff)
   grades = plain.unit_grades(samples)
   ranges = depths.map(((from, to)) => DepthRange { from: 3 * Int(from), to: 3 * Int(to) })
@@ -75,8 +76,8 @@ test "ranges of any whole numbers agree with the plain version" (
   cutoff: Grade,
   depths: List<(Int, Int)>,
 ) {
-  samples = samples_of(pieces)
-  ranges = depths.map(((from, to)) => DepthRange { from, to })
+  samples = end_to_end(pieces)
+  ranges = ranges_of(depths)
   expected = plain.best_few_among(plain.unit_grades(samples), cutoff, ranges, 5, Rules {})
   (top, bottom) = (samples.first()?.from else 0, samples.last()?.to else 0)
   expect ask_past_the_hole(samples, cutoff, Rules {}, depths, top, bottom, 5)

@@ -1,29 +1,12 @@
 import random
-import ../corestretch { DepthRange, Hole, Rules, Sample, Stretch, max_depth, max_grade }
+import ../corestretch { DepthRange, Hole, Rules, Sample, Stretch, max_depth }
+import ./drawn {
+  Ground, Pieces, Shallow, Small, any_rules, either_way, long_hole, scaled, short_hole,
+}
 import ./plain
 
-// With so few lengths and grades, ties are common.
-type Small = Int where 0 <= it <= 4
-type Piece = sample(Small, Small) | missing(Small)
-type Pieces = List<Piece> where it.size <= 8
-
-fn samples_of(pieces: [Piece]) -> List<Sample> {
-  var samples = List<Sample>(), depth = 0
-  for piece in pieces {
-    match piece {
-      :sample(extra, grade) => {
-        samples.push(Sample { from: depth, to: depth + 1 + extra, grade })
-        depth += 1 + extra
-      }
-      :missing(extra) => depth += 1 + extra
-    }
-  }
-
-  samples
-}
-
 test "every range of a short hole agrees with the plain version" (pieces: Pieces, cutoff: Small) {
-  samples = samples_of(pieces)
+  samples = short_hole(pieces)
   hole = Hole.new(samples, cutoff)
   grades = plain.unit_grades(samples)
   for from in 0..=grades.size {
@@ -50,29 +33,6 @@ test "samples are refused exactly when one has no length or two overlap" (
   } else {
     expect Hole.new(samples, 0) fails _
   }
-}
-
-// Generated lists are too short to fill a tree, so long holes are drawn from a seed. Each kind of
-// ground stresses something else: ties far apart, long flat runs, gaps, or the widest totals.
-table Ground | cutoff: Int | grades: List<Int>              | missing_percent: Int {
-  balanced   | 1           | [0, 1, 2]                      | 0
-  poor       | 3           | [0, 0, 1, 4, 5]                | 1
-  flat       | 1           | [0, 1, 1, 1, 1, 1, 1, 1, 1, 2] | 0
-  rich       | 1           | [0, 2, 3]                      | 2
-  broken     | 0           | [0, 1, 2]                      | 40
-  extreme    | 1 << 30     | [0, 1 << 30, max_grade]        | 1
-}
-
-fn long_hole(ground: Ground, count: Int, edit rng: random.Rng) -> List<Sample> {
-  var samples = List<Sample>(), depth = rng.below(3)
-  for _ in 0..count {
-    if rng.below(100) < ground.missing_percent { depth += 1 + rng.below(3) }
-    to = depth + 1 + rng.below(3)
-    samples.push(Sample { from: depth, to, grade: ground.grades[rng.below(ground.grades.size)] })
-    depth = to
-  }
-
-  samples
 }
 
 test "long holes agree with the plain version" (seed: u32, ground: Ground) {
@@ -137,12 +97,10 @@ test "a change to smaller units of depth finds the same rock" (seed: u32, ground
   samples = long_hole(ground, 1 + rng.below(600), edit rng)
   bottom = samples[samples.size - 1].to
   scale = max_depth / bottom
-  scaled =
-    samples.map(sample => Sample { ..sample, from: sample.from * scale, to: sample.to * scale })
   to = rng.below(bottom + 1)
   from = rng.below(to + 1)
 
-  found = Hole.new(scaled, ground.cutoff).best_few(from * scale, to * scale, 5)
+  found = Hole.new(scaled(samples, scale), ground.cutoff).best_few(from * scale, to * scale, 5)
   expected = plain.best_few(plain.unit_grades(samples), ground.cutoff, from, to, 5)
   expect found == expected.map(stretch => Stretch {
     from: stretch.from * scale,
@@ -177,7 +135,7 @@ test "every range of a short hole with rules agrees with the plain version" (
 ) {
   top_cut = headroom.map(extra => cutoff + 1 + extra)
   rules = Rules { least_length: lengths.0 + lengths.1, most_waste, top_cut }
-  samples = samples_of(pieces)
+  samples = short_hole(pieces)
   hole = Hole.with_rules(samples, cutoff, rules)
   grades = plain.unit_grades(samples)
   for from in 0..=grades.size {
@@ -197,7 +155,7 @@ test "any two depths of a short hole get their real average, or are refused" (
   headroom: Small?,
   figures: Stretch,
 ) {
-  samples = samples_of(pieces)
+  samples = short_hole(pieces)
   grades = plain.unit_grades(samples)
   top_cut = headroom.map(extra => cutoff + 1 + extra)
   for rules in [Rules {}, Rules { least_length, most_waste, top_cut }] {
@@ -212,15 +170,6 @@ test "any two depths of a short hole get their real average, or are refused" (
         }
       }
     }
-  }
-}
-
-fn any_rules(ground: Ground, edit rng: random.Rng) -> Rules {
-  richest = ground.grades[ground.grades.size - 1]
-  Rules {
-    least_length: rng.below(1 << rng.below(8)),
-    most_waste: if rng.chance(0.7) { rng.below(1 << rng.below(5)) } else { none },
-    top_cut: if rng.chance(0.7) { richest - rng.below(richest - ground.cutoff) } else { none },
   }
 }
 
@@ -280,15 +229,11 @@ test "a change to smaller units of depth finds the same rock under rules" (
   bottom = samples[samples.size - 1].to
   scale = max_depth / bottom
   coarse = Hole.with_rules(samples, ground.cutoff, rules)
-  fine = Hole.with_rules(
-    samples.map(sample => Sample { ..sample, from: sample.from * scale, to: sample.to * scale }),
-    ground.cutoff,
-    Rules {
-      ..rules,
-      least_length: rules.least_length * scale,
-      most_waste: rules.most_waste.map(most => most * scale),
-    },
-  )
+  fine = Hole.with_rules(scaled(samples, scale), ground.cutoff, Rules {
+    ..rules,
+    least_length: rules.least_length * scale,
+    most_waste: rules.most_waste.map(most => most * scale),
+  })
 
   to = rng.below(bottom + 1)
   from = rng.below(to + 1)
@@ -308,8 +253,6 @@ test "a change to smaller units of depth finds the same rock under rules" (
   })
 }
 
-// With so few depths, ranges often touch, overlap, repeat or are empty.
-type Shallow = Int where 0 <= it <= 24
 type ShortRanges = List<(Shallow, Shallow)> where it.size <= 6
 
 test "any ranges of a short hole agree with the plain version" (
@@ -319,7 +262,7 @@ test "any ranges of a short hole agree with the plain version" (
   most_waste: Small?,
   depths: ShortRanges,
 ) {
-  samples = samples_of(pieces)
+  samples = short_hole(pieces)
   ranges = depths.map(((from, to)) => DepthRange { from, to })
   for rules in [Rules {}, Rules { least_length, most_waste }] {
     expect Hole.with_rules(samples, cutoff, rules).best_few_among(ranges, 9)
@@ -340,7 +283,7 @@ test "ranges that reach past a hole at either limit of depth agree with the plai
   most_waste: Small?,
   ends: FarRanges,
 ) {
-  shallow = samples_of(pieces)
+  shallow = short_hole(pieces)
   grades = plain.unit_grades(shallow)
   ranges = ends.map(((i, a, j, b)) => DepthRange { from: landmarks[i] + a, to: landmarks[j] + b })
   for shift in [0, max_depth - grades.size] {
@@ -420,9 +363,4 @@ test "where pooling the ranges' own answers repeats no rock, the answer is that 
   }
 
   expect hole.best_few_among(ranges, 50) == pool.first_items(50)
-}
-
-fn either_way(top: Int, bottom: Int, edit rng: random.Rng) -> DepthRange {
-  (from, to) = if rng.chance(0.5) { (top, bottom) } else { (bottom, top) }
-  DepthRange { from, to }
 }
