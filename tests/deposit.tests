@@ -1,3 +1,5 @@
+// The holes that bench/load.stet times.
+
 import random
 import ../bench/deposit
 import ../corestretch { Hole }

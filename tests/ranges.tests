@@ -1,7 +1,12 @@
-// Worked examples of asking for several ranges at once.
+// Asking for several ranges at once.
 
-import ../corestretch { Rules, max_depth, max_grade }
+import random
+import ../corestretch { DepthRange, Hole, Rules, max_depth, max_grade }
+import ./drawn { Ground, Pieces, Shallow, Small, any_rules, either_way, long_hole, short_hole }
+import ./plain
 import ./rows { hole_of, ranges_of, report_among, vein }
+
+// --- Worked examples ---
 
 const above_vein = [(0, 100, 3000), (100, 300, 100)]
 const below_vein = [(700, 900, 0), (900, 1000, 4500), (1050, 1150, 2500)]
@@ -82,4 +87,77 @@ test "the largest depths, grades and count don't overflow" {
   stretches = hole.best_few_among(ranges_of([(max_depth, 1), (0, max_depth - 1)]), 1 << 56)
   expect stretches.map(one => (one.from, one.to, one.score))
     == [(0, max_depth - 1, 9_223_372_028_264_841_218), (max_depth - 1, max_depth, max_grade)]
+}
+
+// --- Random holes ---
+
+type ShortRanges = List<(Shallow, Shallow)> where it.size <= 6
+
+test "any ranges of a short hole agree with the plain version" (
+  pieces: Pieces,
+  cutoff: Small,
+  least_length: Small,
+  most_waste: Small?,
+  depths: ShortRanges,
+) {
+  samples = short_hole(pieces)
+  ranges = depths.map(((from, to)) => DepthRange { from, to })
+  for rules in [Rules {}, Rules { least_length, most_waste }] {
+    expect Hole.with_rules(samples, cutoff, rules).best_few_among(ranges, 9)
+      == plain.best_few_among(plain.unit_grades(samples), cutoff, ranges, 9, rules)
+  }
+}
+
+test "any ranges of a long hole agree with the plain version, in any order" (
+  seed: u32,
+  ground: Ground,
+  has_rules: Bool,
+) {
+  var rng = random.new(seed)
+  samples = long_hole(ground, rng.below(250), edit rng)
+  rules = if has_rules { any_rules(ground, edit rng) } else { Rules {} }
+  hole = Hole.with_rules(samples, ground.cutoff, rules)
+  grades = plain.unit_grades(samples)
+  var ranges = List.filled_by(rng.below(20), _ => {
+    top = rng.below(grades.size + 3)
+    either_way(top, top + rng.below(1 << rng.below(8)), edit rng)
+  })
+
+  count = rng.below(40)
+  expected = plain.best_few_among(grades, ground.cutoff, ranges, count, rules)
+  expect hole.best_few_among(ranges, count) == expected
+  rng.shuffle(edit ranges)
+  expect hole.best_few_among(ranges, count) == expected
+}
+
+test "where pooling the ranges' own answers repeats no rock, the answer is that pool" (
+  seed: u32,
+  ground: Ground,
+  has_rules: Bool,
+  most_overlap: Small,
+) {
+  var rng = random.new(seed)
+  samples = long_hole(ground, rng.below(1200), edit rng)
+  rules = if has_rules { any_rules(ground, edit rng) } else { Rules {} }
+  hole = Hole.with_rules(samples, ground.cutoff, rules)
+  var ranges = List<DepthRange>(), bottom = 0
+  for _ in 0..rng.below(30) {
+    top = max(bottom - most_overlap + rng.below(6), 0)
+    bottom = top + rng.below(1 << rng.below(10))
+    ranges.push(either_way(top, bottom, edit rng))
+  }
+
+  rng.shuffle(edit ranges)
+  var pool = ranges.flat_map(range => hole.best_few(range.from, range.to, 50))
+  pool.sort_by(one => (-one.score, one.length, one.from))
+  for place, one in pool.first_items(50) {
+    if pool[..place].any(other => other.from < one.to and one.from < other.to) {
+      expect most_overlap > 0
+      return
+    }
+
+    expect hole.best_few_among(ranges, place + 1) == pool[..place + 1]
+  }
+
+  expect hole.best_few_among(ranges, 50) == pool.first_items(50)
 }

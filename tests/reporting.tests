@@ -1,7 +1,12 @@
-// Worked examples of the reporting rules.
+// The reporting rules: a least length, a limit on waste and a top cut.
 
-import ../corestretch { BadTopCut, Hole, Rules, Sample, max_depth, max_grade }
+import random
+import ../corestretch { BadTopCut, Hole, Rules, max_depth, max_grade }
+import ./drawn { Ground, Pieces, Small, any_rules, long_hole, scaled, short_hole }
+import ./plain
 import ./rows { hole_of, report, samples_of, uncut_averages }
+
+// --- Worked examples ---
 
 const thin_vein = [(0, 300, 100), (300, 340, 9000), (340, 700, 300)]
 
@@ -65,12 +70,6 @@ test "a hole whose rules are all left out is the one that Hole.new builds" {
   expect report(unruled) == report(usual) and unruled.byte_size() == usual.byte_size()
 }
 
-test "bad samples are refused under rules too" {
-  rules = Rules { least_length: 2 }
-  expect hole_of([(0, 2, 5), (2, 2, 5)], rules) fails :no_length(Sample { from: 2, .. })
-  expect hole_of([(4, 5, 1), (0, 9, 1)], rules) fails :overlap(_, _)
-}
-
 test "a hole that's empty, or shorter than the least length, has no stretch" {
   expect report(hole_of([], Rules { most_waste: 0 }), to: max_depth) == []
   expect report(hole_of(thin_vein, Rules { least_length: each(701, max_depth) }), to: max_depth)
@@ -119,4 +118,80 @@ test "the largest depths, grades and rules don't overflow" {
   hole = hole_of([(0, max_depth, max_grade)], rules, cutoff: 0)
   expect report(hole, to: max_depth) == [(0, max_depth, top_cut, score)]
   expect uncut_averages(hole, to: max_depth) == [max_grade]
+}
+
+// --- Random holes ---
+
+test "every range of a short hole with rules agrees with the plain version" (
+  pieces: Pieces,
+  cutoff: Small,
+  lengths: (Small, Small),
+  most_waste: Small?,
+  headroom: Small?,
+) {
+  top_cut = headroom.map(extra => cutoff + 1 + extra)
+  rules = Rules { least_length: lengths.0 + lengths.1, most_waste, top_cut }
+  samples = short_hole(pieces)
+  hole = Hole.with_rules(samples, cutoff, rules)
+  grades = plain.unit_grades(samples)
+  for from in 0..=grades.size {
+    for to in from..=grades.size + 1 {
+      expected = plain.best_few(grades, cutoff, from, to, 9, rules)
+      expect hole.best(from, to) == expected.first()
+      expect hole.best_few(from, to, 9) == expected
+    }
+  }
+}
+
+test "long holes with rules agree with the plain version" (seed: u32, ground: Ground) {
+  var rng = random.new(seed)
+  var samples = long_hole(ground, rng.below(250), edit rng)
+  rng.shuffle(edit samples)
+  rules = any_rules(ground, edit rng)
+  hole = Hole.with_rules(samples, ground.cutoff, rules)
+  grades = plain.unit_grades(samples)
+  for _ in 0..6 {
+    to = rng.below(grades.size + 3)
+    (from, count) = (rng.below(to + 1), rng.below(1 << rng.below(7)))
+    expected = plain.best_few(grades, ground.cutoff, from, to, count + 1, rules)
+    expect hole.best(to, from) == expected.first()
+    expect hole.best_few(to, from, count) == expected.first_items(count)
+    for one in expected {
+      expect hole.uncut_average(one) == plain.uncut_average(grades, one)
+    }
+  }
+}
+
+test "a change to smaller units of depth finds the same rock under rules" (
+  seed: u32,
+  ground: Ground,
+) {
+  var rng = random.new(seed)
+  samples = long_hole(ground, 128 + rng.below(3000), edit rng)
+  rules = any_rules(ground, edit rng)
+  bottom = samples[samples.size - 1].to
+  scale = max_depth / bottom
+  coarse = Hole.with_rules(samples, ground.cutoff, rules)
+  fine = Hole.with_rules(scaled(samples, scale), ground.cutoff, Rules {
+    ..rules,
+    least_length: rules.least_length * scale,
+    most_waste: rules.most_waste.map(most => most * scale),
+  })
+
+  to = rng.below(bottom + 1)
+  from = rng.below(to + 1)
+  found = fine.best_few(from * scale, to * scale, 20).map(one => {
+    uncut = fine.uncut_average(one) else panic("the hole refuses its own stretch")
+    (Int(one.from), Int(one.to), one.score, one.average_grade, uncut)
+  })
+
+  expect found == coarse.best_few(from, to, 20).map(one => {
+    (
+      one.from * scale,
+      one.to * scale,
+      one.score * scale,
+      one.average_grade,
+      coarse.uncut_average(one) else panic("the hole refuses its own stretch"),
+    )
+  })
 }

@@ -1,7 +1,12 @@
-// Worked examples of asking one hole for the uncut average of a stretch that another gave.
+// Uncut averages, of a hole's own stretches and of those that another gave.
 
-import ../corestretch { Rules, Stretch }
+import random
+import ../corestretch { Hole, Rules, Stretch }
+import ./drawn { Ground, Pieces, Small, any_rules, either_way, long_hole, short_hole }
+import ./plain
 import ./rows { hole_of, vein }
+
+// --- Worked examples ---
 
 // The middle of the vein, under a top cut of 5000.
 const cut_stretch = Stretch { from: 400, to: 600, length: 200, average_grade: 5000, score: 900_000 }
@@ -45,4 +50,59 @@ test "a padded stretch is refused by a hole that wouldn't pad it" {
   expect ruled.best(0, 300) == padded
   expect ruled.uncut_average(padded) == 1250
   expect hole_of(rows).uncut_average(padded) is none
+}
+
+// --- Random holes ---
+
+test "any two depths of a short hole get their real average, or are refused" (
+  pieces: Pieces,
+  cutoff: Small,
+  least_length: Small,
+  most_waste: Small?,
+  headroom: Small?,
+  figures: Stretch,
+) {
+  samples = short_hole(pieces)
+  grades = plain.unit_grades(samples)
+  top_cut = headroom.map(extra => cutoff + 1 + extra)
+  for rules in [Rules {}, Rules { least_length, most_waste, top_cut }] {
+    hole = Hole.with_rules(samples, cutoff, rules)
+    for from in 0..=grades.size + 1 {
+      for to in 0..=grades.size + 1 {
+        stretch = Stretch { ..figures, from, to }
+        if plain.could_report(grades, cutoff, stretch, rules) {
+          expect hole.uncut_average(stretch) == plain.uncut_average(grades, stretch)
+        } else {
+          expect hole.uncut_average(stretch) is none
+        }
+      }
+    }
+  }
+}
+
+test "a long hole answers for its own stretches, and gives no wrong average for another's" (
+  seed: u32,
+  ground: Ground,
+  has_rules: Bool,
+) {
+  var rng = random.new(seed)
+  samples = long_hole(ground, rng.below(1 << rng.below(14)), edit rng)
+  grades = plain.unit_grades(samples)
+  rules = if has_rules { any_rules(ground, edit rng) } else { Rules {} }
+  hole = Hole.with_rules(samples, ground.cutoff, rules)
+  ranges = List.filled_by(5, _ => {
+    either_way(rng.below(grades.size + 1), rng.below(grades.size + 1), edit rng)
+  })
+
+  for own in hole.best_few_among(ranges, 40) {
+    expect hole.uncut_average(own) == plain.uncut_average(grades, own)
+  }
+
+  other_samples = if rng.chance(0.5) { samples } else { long_hole(ground, samples.size, edit rng) }
+  other = Hole.with_rules(other_samples, ground.cutoff, any_rules(ground, edit rng))
+  for foreign in other.best_few_among(ranges, 40) {
+    if hole.uncut_average(foreign) is some(average) {
+      expect average == plain.uncut_average(grades, foreign)
+    }
+  }
 }
