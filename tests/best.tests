@@ -1,10 +1,10 @@
 // The best stretch and the best few, in one range of a hole with no rules.
 
 import random
-import ../corestretch { Hole, Sample, Stretch, max_depth, max_grade }
+import ../corestretch { Hole, Rules, Sample, Stretch, max_depth, max_grade }
 import ./drawn { Ground, Pieces, Small, long_hole, scaled, short_hole }
 import ./plain
-import ./rows { hole_of }
+import ./rows { hole_of, report, report_among }
 
 // --- Worked examples ---
 
@@ -101,6 +101,29 @@ test "the largest depths and grades don't overflow" {
   split = hole_of([(0, max_depth - 2, max_grade), (max_depth - 1, max_depth, max_grade)], cutoff: 0)
   expect ends(split.best(1, max_depth)) == (1, max_depth - 2)
   expect ends(split.best(max_depth - 2, max_depth)) == (max_depth - 1, max_depth)
+}
+
+// Up to 32 stretches come from a small hole's ranking, and more from its tree.
+test "equal stretches come in order of depth, however many are asked for" {
+  rows = List.filled_by(40, i => (200 * i, 200 * i + 100, 1000))
+  whole = List.filled_by(39, i => (200 * i + 200, 200 * i + 300, 1000, 50_000))
+  hole = hole_of(rows)
+  expect report(hole, 50, 8000, count: 32) == whole[..32]
+  expect report(hole, 50, 8000, count: 33) == whole[..33]
+  expect report(hole, 50, 8000, count: 40) == whole + [(50, 100, 1000, 25_000)]
+  expect report(hole_of(rows, Rules { least_length: 100 }), 50, 8000, count: 40) == whole
+}
+
+test "a stretch may cross the depth of 2^24, where points become wide" {
+  hole = hole_of([
+    (16_777_300, 16_777_400, 3000),
+    (16_777_000, 16_777_200, 1000),
+    (16_777_200, 16_777_300, 0),
+  ])
+
+  expect report(hole, 0, 20_000_000) == [(16_777_000, 16_777_400, 1250, 300_000)]
+  expect report_among(hole, [(16_777_216, 20_000_000), (-1, 16_777_216)])
+    == [(16_777_300, 16_777_400, 3000, 250_000), (16_777_000, 16_777_200, 1000, 100_000)]
 }
 
 // --- Random holes ---

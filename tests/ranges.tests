@@ -69,6 +69,11 @@ test "ranges that overlap aren't joined, and the poorer offers what's left of it
     == [(450, 1000, 3455, 1_625_000), (0, 450, 2156, 745_000)]
 }
 
+test "a range that overlaps two others can take rock from both" {
+  expect report_among(hole_of(vein), [(300, 450), (420, 580), (550, 700)])
+    == [(420, 580, 9000, 1_360_000), (300, 420, 3167, 320_000), (580, 700, 2333, 220_000)]
+}
+
 test "under a least length, an overlap of one unit can leave too little of a range" {
   hole = hole_of(vein, Rules { least_length: 200 })
   expect report_among(hole, [(300, 500), (500, 700)]).size == 2

@@ -42,6 +42,13 @@ test "rock exactly at the cutoff isn't waste" {
   expect report(hole_of(rows, Rules { most_waste: 150 })) == [(0, 500, 1896, 698_000)]
 }
 
+test "at a cutoff of 0, no rock is waste" {
+  (rows, rules) = ([(0, 100, 10), (100, 400, 0), (400, 500, 20)], Rules { most_waste: 0 })
+  expect report(hole_of(rows, rules, cutoff: 0), 0, 500) == [(0, 500, 6, 3000)]
+  expect report(hole_of(rows, rules, cutoff: 1), 0, 500)
+    == [(400, 500, 20, 1900), (0, 100, 10, 900)]
+}
+
 test "no stretch crosses missing core or leaves the range to reach the least length" {
   hole = hole_of([(0, 200, 0), (200, 300, 6000), (301, 600, 400)], Rules { least_length: 200 })
   expect report(hole) == [(100, 300, 3000, 500_000)]

@@ -4,7 +4,7 @@ import random
 import ../corestretch { Hole, Rules, Stretch }
 import ./drawn { Ground, Pieces, Small, any_rules, either_way, long_hole, short_hole }
 import ./plain
-import ./rows { hole_of, vein }
+import ./rows { hole_of, report, uncut_averages, vein }
 
 // --- Worked examples ---
 
@@ -50,6 +50,35 @@ test "a padded stretch is refused by a hole that wouldn't pad it" {
   expect ruled.best(0, 300) == padded
   expect ruled.uncut_average(padded) == 1250
   expect hole_of(rows).uncut_average(padded) is none
+}
+
+test "a hole answers only for depths that meet its least length and score at its cutoff" {
+  expect hole_of(vein, Rules { least_length: 200 }).uncut_average(cut_stretch) == 9000
+
+  longer = hole_of(vein, Rules { least_length: 201 })
+  expect longer.uncut_average(cut_stretch) is none
+  expect longer.uncut_average(Stretch { ..cut_stretch, from: 399 }) == 8965
+
+  expect hole_of(vein, cutoff: 8999).uncut_average(cut_stretch) == 9000
+  expect hole_of(vein, cutoff: 9000).uncut_average(cut_stretch) is none
+}
+
+test "a stretch is refused if it holds too much waste" {
+  rows = [(0, 100, 5000), (100, 400, 100), (400, 500, 4000)]
+  lenient = hole_of(rows, Rules { most_waste: 300, top_cut: 3000 })
+  expect report(lenient, 0, 500) == [(0, 500, 1260, 380_000)]
+  expect uncut_averages(lenient, 0, 500) == [1860]
+
+  strict = hole_of(rows, Rules { most_waste: 299, top_cut: 3000 })
+  expect strict.uncut_average(Stretch { ..cut_stretch, from: 0, to: 500 }) is none
+  expect report(strict, 0, 500) == [(0, 100, 3000, 250_000), (400, 500, 3000, 250_000)]
+  expect uncut_averages(strict, 0, 500) == [5000, 4000]
+}
+
+test "an uncut average's half goes up" {
+  hole = hole_of([(400, 600, 9001), (300, 400, 2000)], Rules { top_cut: 5000 })
+  expect report(hole, 399, 401) == [(399, 401, 3500, 6000)]
+  expect uncut_averages(hole, 399, 401) == [5501]
 }
 
 // --- Random holes ---
