@@ -60,12 +60,7 @@ fn check(samples: [Sample], edit rng: random.Rng) {
     }
   }
 
-  var stretches = hole.best_few(0, max_depth, samples.size)
-  if not stretches.map(stretch => -stretch.score).is_sorted() { panic("the best don't come first") }
-  stretches.sort_by_int(stretch => stretch.from)
-  for i in 1..stretches.size {
-    if stretches[i - 1].to >= stretches[i].from { panic("stretches meet at {stretches[i].from}") }
-  }
+  check_list(hole.best_few(0, max_depth, samples.size), may_touch: false)
 }
 
 fn check_rules(samples: [Sample], rules: Rules, edit rng: random.Rng) {
@@ -84,7 +79,7 @@ fn check_rules(samples: [Sample], rules: Rules, edit rng: random.Rng) {
     }
   }
 
-  check_list(hole.best_few(0, max_depth, samples.size))
+  check_list(hole.best_few(0, max_depth, samples.size), may_touch: true)
 }
 
 // Asks for every stretch of ranges that are apart, that overlap, and that reach far past the hole.
@@ -102,7 +97,7 @@ fn check_ranges(hole: Hole, samples: [Sample], edit rng: random.Rng) {
     DepthRange { from, to: from + (to - from) / 1000 }
   })
 
-  check_list(hole.best_few_among(tangled, samples.size))
+  check_list(hole.best_few_among(tangled, samples.size), may_touch: true)
 
   middle = samples[samples.size / 2].from
   far = List.filled_by(50_000, i => {
@@ -131,11 +126,15 @@ fn check_uncut_averages(hole: Hole, samples: [Sample]) {
   }
 }
 
-fn check_list(take stretches: List<Stretch>) {
+// Stretches never overlap. In one range with no rules they can't even touch, since the two joined
+// would score more. A limit on waste, or the end of a range, can keep them from being joined.
+fn check_list(take stretches: List<Stretch>, may_touch: Bool) {
   if not stretches.map(stretch => -stretch.score).is_sorted() { panic("the best don't come first") }
   stretches.sort_by_int(stretch => stretch.from)
   for i in 1..stretches.size {
-    if stretches[i - 1].to > stretches[i].from { panic("stretches overlap at {stretches[i].from}") }
+    (upper, lower) = (stretches[i - 1], stretches[i])
+    if upper.to > lower.from { panic("stretches overlap at {lower.from}") }
+    if upper.to == lower.from and not may_touch { panic("stretches meet at {lower.from}") }
   }
 }
 
