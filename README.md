@@ -130,7 +130,7 @@ Each range offers the stretches that `best_few` would give for it, under any rul
 A hole with no rules is stored as the running total of the scores at each end of each sample that's above the cutoff, so the best stretch is the greatest rise in that total. Across missing core the total falls to its lowest yet, so crossing it never pays.
 
 - tree/pack.stet packs the samples into these points. All the poor rock between two rich samples becomes one step down.
-- tree/point.stet puts a point in 8 bytes. It takes 16 in a hole whose depths reach 2^24 or whose totals reach 2^38.
+- common/point.stet puts a point in 8 bytes. It takes 16 in a hole whose depths reach 2^24 or whose totals reach 2^38.
 - tree/tree.stet keeps a tree over blocks of 32 points in one list, with no links.
 - tree/walk.stet has its node, which is just four positions: where the best beginning ends, where the best ending starts, and both ends of the best middle.
 - tree/ranking.stet keeps the whole hole's stretches, best first, if it has at most 4,096 points and 512 stretches. A query (tree/search.stet) takes those that are inside its range as they are, and only searches the one or two that its ends cut. The tree alone answers for a larger hole, or when you ask for more than 32 stretches.
@@ -148,7 +148,7 @@ Each stretch that's reported takes logarithmic time, whatever the rules and the 
 
 Several ranges are searched in the same way with or without rules:
 
-- picks/ranges.stet sorts them, and keeps each one's best stretch under a tree (picks/tournament.stet).
+- ranges.stet sorts them, and keeps each one's best stretch under a tree (picks/tournament.stet).
 - picks/few.stet takes the best, and searches what's left on each side of it. A hole with rules does that for one range too.
 
 That takes one `best` for each range, and at most four more for each stretch, however the ranges overlap.

@@ -10,9 +10,9 @@ must not panic
 must terminate
 must be proved
 
-import ./picks/ranges as several
 import ./proofs/cutting
 import ./proofs/packing
+import ./ranges as several
 import ./ruled/ruled { Ruled }
 import ./rules { Core, Source, are_sound }
 import ./tree/packed as packs { Packed }

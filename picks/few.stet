@@ -1,11 +1,11 @@
 // Finds the best few stretches, by searching what's left on each side of each one.
 
+import ../common/average
 import ../corestretch { Depth, DepthRange, Grade, Stretch }
 import ../proofs/answers
 import ../proofs/mirror
 import ../proofs/trail
 import ../rules { Interval, Source, are_sound, depths_of, is_in_any, outranks }
-import ../tree/report
 import ./pick { Pick }
 
 // A hole's source, and the ranges of it that a picker looks in.
@@ -64,7 +64,7 @@ pub fn to_stretch(best: Pick, cutoff: Grade, source: ProofOnly<Source>) -> Stret
     mirror.score_is_a_difference(source.cut(), best.depths())
   }
 
-  average_grade = report.average(best.score, best.length(), cutoff)
+  average_grade = average.of(best.score, best.length(), cutoff)
   Stretch { from: best.from, to: best.to, length: best.length(), average_grade, score: best.score }
 }
 

@@ -1,7 +1,7 @@
-// A tree that finds the best of any run of picks. Its nodes are laid out as in tree/tree.stet, and
-// each is the better of its two children.
+// A tree that finds the best of any run of picks. Its nodes are laid out as in common/layout.stet,
+// and each is the better of its two children.
 
-import ../tree/tree { tallest_from }
+import ../common/layout { tallest_from }
 import ./pick { Pick, better }
 
 pub type Tournament { nodes: List<Pick>, pub readonly picks: ProofOnly<List<Pick>> }

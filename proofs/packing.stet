@@ -1,9 +1,9 @@
 // Packing, one sample at a time. tree/pack.stet is proved to give these marks, and they are proved
 // here to follow the samples.
 
+import ../common/point { Mark }
 import ../corestretch { Sample, max_depth, max_grade }
 import ../rules { Core }
-import ../tree/point { Mark }
 import ./profile { Profile, is_even_climb }
 import ./trail { can_follow, end_high, is_poor_step, is_rich_step, is_trail }
 

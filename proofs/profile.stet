@@ -1,9 +1,9 @@
 // A hole's profile is its running total at every depth, drawn through its points. The proofs of the
 // searches speak only of this, and proofs/trail.stet ties it to the samples.
 
+import ../common/point { Mark, Point, fits, max_score }
 import ../corestretch { max_depth, max_grade }
 import ../rules { Interval }
-import ../tree/point { Mark, Point, fits, max_score }
 
 pub spec data Profile { marks: [Mark] }
 

@@ -1,6 +1,6 @@
 // Ranking by counting puts each gain in a place of its own, best first.
 
-import ../tree/point { Mark }
+import ../common/point { Mark }
 
 pub spec fn beaten_by(gains: [Mark], gain: Mark) -> Int {
   claim 0 <= result <= gains.size

@@ -1,8 +1,8 @@
 // Says how a hole's marks follow its samples.
 
+import ../common/point { Mark }
 import ../corestretch { max_grade }
 import ../rules { Core, Interval }
-import ../tree/point { Mark }
 import ./packing { is_in_reach }
 import ./profile { Profile }
 

@@ -1,11 +1,11 @@
 // A tree of slides, which finds the best stretch that has the least length between any two depths.
-// It knows nothing of waste or missing core. Its nodes are laid out as in tree/tree.stet.
+// It knows nothing of waste or missing core. Its nodes are laid out as in common/layout.stet.
 
+import ../common/layout { tallest_from }
 import ../corestretch { Depth, max_depth }
 import ../picks/pick { Pick }
 import ../proofs/trail { rise }
 import ../rules { Interval }
-import ../tree/tree { tallest_from }
 import ./slide as slides { Length, Slide, Window, fits }
 import ./totals { Totals }
 

@@ -1,5 +1,6 @@
 // The way into this folder, which answers the queries of a hole that has rules.
 
+import ../common/average
 import ../corestretch { Depth, DepthRange, Grade, Rules, Sample, Stretch, max_depth, max_grade }
 import ../picks/few { Picker, Scope }
 import ../picks/pick { Pick }
@@ -9,7 +10,6 @@ import ../proofs/mirror
 import ../proofs/packing
 import ../proofs/trail { rise }
 import ../rules { Core, Interval, Source, are_sound, cut_to, depths_of, is_average }
-import ../tree/report
 import ./finder { Finder, Terms }
 import ./totals { Totals, are_laid_out }
 import ./zones { is_clean }
@@ -115,7 +115,7 @@ pub fn Ruled.uncut_average(self, stretch: Stretch) -> Int {
     mirror.score_is_a_difference(@source.uncut(), part)
   }
 
-  report.average(stretch.score + excess, to - from, @cutoff)
+  average.of(stretch.score + excess, to - from, @cutoff)
 }
 
 proof fn ordered_samples_are_laid_out(samples: [Sample], top_cut: Grade) {

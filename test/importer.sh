@@ -18,7 +18,7 @@ if [ "${1:-}" = as-shipped ]; then
 else
   source=$scratch/copy
   warnings='may not terminate'
-  cp -R ./*.stet picks proofs ruled tree "$source"
+  cp -R ./*.stet common picks proofs ruled tree "$source"
   rm "$source/laws.stet" "$source"/*/*.tests
   grep -v '^must ' corestretch.stet > "$source/corestretch.stet"
 fi

@@ -3,11 +3,11 @@
 // A stretch starts at its lowest point and ends at its highest. So if only its bottom is cut off,
 // the best of the rest is its best beginning, and if only its top is, its best ending.
 
+import ../common/point { Point }
 import ../proofs/best { is_peak, is_trough, spot }
 import ../proofs/profile as profiles { Profile }
 import ../proofs/solid { is_solid }
 import ../rules { Interval }
-import ./point { Point }
 import ./tree { Tree }
 import ./walk { End, Part, Position, Range }
 

@@ -1,11 +1,11 @@
 // Finds the best few stretches of a range, by searching what's left on each side of each one.
 
+import ../common/point { Mark, Point }
 import ../corestretch { Depth, Grade, Stretch }
 import ../proofs/best { is_better }
 import ../proofs/query { Query, lists }
 import ../proofs/solid
 import ../rules { Interval, depths_of }
-import ./point { Mark, Point }
 import ./report
 import ./tree { Tree }
 import ./walk { Part, Range }

@@ -8,12 +8,12 @@
 // wins, and the search needn't know where core is missing.
 
 import masks
+import ../common/point { Mark, Point, fits }
 import ../corestretch { Grade, Sample }
 import ../proofs/packing { packing_after }
 import ../proofs/profile { profile_of }
 import ../proofs/trail
 import ../rules { Core }
-import ./point { Mark, Point, fits }
 
 // Samples are read this many at a time, so that a mask has a bit for each.
 const batch_size = 64

@@ -1,5 +1,5 @@
+import ../common/point { Narrow, Wide }
 import ../tests/rows { Row, samples_of }
-import ./point { Narrow, Wide }
 
 // Returns each point's depth and total. The cutoff is 10.
 fn pack<P: Point>(rows: [Row]) -> List<(Int, Int)>? {

@@ -1,6 +1,7 @@
 // The way into this folder. It chooses the size of point, so that all the generic code can stay
 // internal. Only then can that code's claims show that its guards never fail.
 
+import ../common/point { Narrow, Wide }
 import ../corestretch { Depth, Grade, Rules, Sample, Stretch }
 import ../proofs/answers
 import ../proofs/mirror
@@ -8,7 +9,6 @@ import ../proofs/packing
 import ../proofs/query { Query }
 import ../ruled/ruled { Ruled }
 import ../rules { Core, Interval, Source }
-import ./point { Narrow, Wide }
 import ./search { Search }
 
 // Narrow points take half the memory and less time, and have room for nearly any real hole. A hole

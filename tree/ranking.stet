@@ -4,13 +4,13 @@
 // others all lie inside the one or two that its ends cut. So only those need a search of the tree.
 
 import masks
+import ../common/point { Mark, Point }
 import ../corestretch { Depth, Grade, Stretch }
 import ../proofs/best { is_better }
 import ../proofs/profile as profiles { Profile, profile_of }
 import ../proofs/ranks { rank_of }
 import ../proofs/solid { is_solid }
 import ../rules { Interval }
-import ./point { Mark, Point }
 import ./report
 import ./split { Span }
 

@@ -1,4 +1,4 @@
-import ./point { Narrow }
+import ../common/point { Narrow }
 
 // There's a point at each unit of depth.
 fn points_with(totals: [Int]) -> List<Narrow> {

@@ -1,10 +1,11 @@
 // Turns two points into the Stretch that a caller sees.
 
-import ../corestretch { Grade, Stretch, max_depth, max_grade }
+import ../common/average
+import ../common/point { Point }
+import ../corestretch { Grade, Stretch, max_grade }
 import ../proofs/profile as profiles { Profile }
 import ../proofs/query
 import ../rules { Interval }
-import ./point { Point }
 
 internal inline fn stretch_between<P: Point>(
   first: P,
@@ -22,17 +23,6 @@ internal inline fn stretch_between<P: Point>(
 
   (from, to) = (first.depth(), last.depth())
   score = last.gain_from(first).total()
-  Stretch { from, to, length: to - from, average_grade: average(score, to - from, cutoff), score }
-}
-
-pub fn average(score: Int, length: Int, cutoff: Grade) -> Int {
-  require score > 0, length > 0
-  proved require length <= max_depth and score <= max_grade * length
-
-  // The sum of each length times its grade is `metal`, and the result is nearest to metal / length.
-  spec metal = score + cutoff * length
-  claim rules.is_average(result, metal, length)
-  claim cutoff <= result <= cutoff + max_grade
-
-  cutoff + (score + length / 2) / length
+  average_grade = average.of(score, to - from, cutoff)
+  Stretch { from, to, length: to - from, average_grade, score }
 }

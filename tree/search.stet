@@ -1,5 +1,6 @@
 // Answers a hole's queries, for either size of point.
 
+import ../common/point { Point }
 import ../corestretch { Depth, Grade, Sample, Stretch }
 import ../proofs/best
 import ../proofs/mirror
@@ -12,7 +13,6 @@ import ../rules { Core, Interval, depths_of }
 import ./cut
 import ./few
 import ./pack
-import ./point { Point }
 import ./ranking { Ranking }
 import ./report
 import ./tree { Tree }

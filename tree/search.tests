@@ -1,6 +1,6 @@
 import random
+import ../common/point { Narrow, Wide }
 import ../tests/plain
-import ./point { Narrow, Wide }
 
 // Samples of one to three units, which often tie, and a few of which follow missing core.
 fn any_samples(count: Int, top: Int, edit rng: random.Rng) -> List<Sample> {

@@ -2,10 +2,10 @@
 // ones that would be found by taking the best, and then the best of what's left, again and again.
 
 import masks
+import ../common/point { Point }
 import ../proofs/profile as profiles { Profile, are_packed, profile_of }
 import ../proofs/solid { is_solid }
 import ../rules { Interval }
-import ./point { Point }
 
 internal data Span<P: Point> {
   start: u16,

@@ -1,12 +1,10 @@
 // A tree over blocks of points, which lets a search pass over a whole run of them in one step.
-//
-// The tree has no links. With n full blocks, node n + b covers block b, and node i covers nodes 2i
-// and 2i + 1. Node 0 is spare. Unless n is a power of two, a few nodes pair the deepest blocks with
-// the shallowest. They mean nothing, and no search reads them.
+// It has a leaf for each full block, and its nodes are laid out as in common/layout.stet.
 
+import ../common/layout { tallest_from }
+import ../common/point { Point }
 import ../proofs/profile as profiles { Profile, are_packed, lies_on, profile_of }
 import ../rules { Interval }
-import ./point { Point }
 import ./walk { End, Node, Position, Range, Walk }
 
 const block_size = 32
@@ -86,19 +84,6 @@ proof fn node_covers_its_leaves(nodes: [Node], profile: Profile, i: Int, height:
     node_covers_its_leaves(nodes, profile, 2 * i, height - 1, leaf)
     node_covers_its_leaves(nodes, profile, 2 * i + 1, height - 1, leaf + (1 << (height - 1)))
   }
-}
-
-// Returns the height of the largest node that begins at this leaf and doesn't pass the end.
-pub inline fn tallest_from(leaf: Size, end_leaf: Size) -> Int {
-  require leaf < end_leaf
-  claim 0 <= result < 57
-  claim leaf + (1 << result) <= end_leaf
-  claim leaf == (leaf >> result) * (1 << result)
-
-  // A smaller node would give the same answers, but a search would then take linear time.
-  claim (leaf >> result) % 2 == 1 or leaf + 2 * (1 << result) > end_leaf
-
-  min(u64(leaf).trailing_zeros(), u64(end_leaf - leaf).bit_width() - 1)
 }
 
 // A Node takes 16 bytes.

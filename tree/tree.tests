@@ -1,5 +1,5 @@
 import random
-import ./point { Narrow, Wide }
+import ../common/point { Narrow, Wide }
 
 // Returns the ends of the best stretch between two depths, where each unit of depth has a point.
 fn best_ends<P: Point>(tree: Tree<P>, from: Int, to: Int) -> (Int, Int)? {

@@ -6,10 +6,10 @@
 //
 // Which way each comparison goes is close to random, so a walk chooses values and doesn't branch.
 
+import ../common/point { Mark, Point }
 import ../proofs/best { both, is_best, is_peak, is_trough, spot }
 import ../proofs/profile as profiles { Profile, are_packed, lies_on, profile_of }
 import ../rules { Interval }
-import ./point { Mark, Point }
 
 // A point's place in the list. Depths rise and fit in 32 bits, so positions fit as well.
 internal type Position = Int where 0 <= it < 1 << 32

@@ -3,12 +3,12 @@
 // Each range's own best is worked out first. After that, a search between two depths only has to
 // ask the hole about one range at each end, however many there are.
 
-import ../corestretch { Depth, DepthRange, Hole, Stretch, max_depth }
-import ../proofs/cutting
-import ../rules { Interval, Source, is_in_any, outranks }
-import ./few { Picker, Scope, is_real }
-import ./pick { Pick, better }
-import ./tournament { Tournament }
+import ./corestretch { Depth, DepthRange, Hole, Stretch, max_depth }
+import ./picks/few { Picker, Scope, is_real }
+import ./picks/pick { Pick, better }
+import ./picks/tournament { Tournament }
+import ./proofs/cutting
+import ./rules { Interval, Source, is_in_any, outranks }
 
 pub fn best_few(hole: Hole, listed: [DepthRange], count: Size) -> List<Stretch> {
   claim result.size <= count
