@@ -1,4 +1,9 @@
-// Finds the best few stretches, by searching what's left on each side of each one.
+// Finds the best few stretches with any picker, which is anything that can find the best one
+// between two depths. That's a hole with rules, or several ranges of any hole.
+//
+// It searches what's left on each side of each stretch, as tree/by_tree.stet does. That one is
+// faster, since it keeps positions in its tree. A picker may have no such tree, so here what's left
+// is just two depths.
 
 import ../common/average
 import ../corestretch { Depth, DepthRange, Grade, Stretch }

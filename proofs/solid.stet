@@ -1,7 +1,7 @@
 // The shape of the stretches that are reported.
 //
 // A part of a profile is solid if it starts below all the rest of it and ends above, so that
-// cutting anything off lowers its score. A range's stretches are its maximal solid parts.
+// taking anything off lowers its score. A range's stretches are its maximal solid parts.
 
 import ../rules { Interval }
 import ./best { is_best, is_better }

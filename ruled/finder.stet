@@ -1,7 +1,7 @@
 // Finds the best stretch that has the least length and lies in one zone.
 //
-// Each zone's own best is worked out beforehand. So only a zone that an end of the range cuts can
-// need a search, and only if its own best is both cut and better than all the rest.
+// Each zone's own best is worked out beforehand. So only a zone that an end of the range clips can
+// need a search, and only if its own best is both clipped and better than all the rest.
 
 import ../corestretch { Depth, Grade, Sample }
 import ../picks/pick { Pick }

@@ -61,7 +61,7 @@ test "no stretch crosses missing core, however rich both sides are" {
   expect hole.best(5, 6) is none
 }
 
-test "a range may cut samples, be given deepest first, or reach past the hole" {
+test "a range may clip samples, be given deepest first, or reach past the hole" {
   hole = hole_of([(100, 200, 30), (200, 300, 50)], cutoff: 10)
   expect hole.best(170, 210)
     == Stretch { from: 170, to: 210, length: 40, average_grade: 35, score: 1000 }

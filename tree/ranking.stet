@@ -1,7 +1,8 @@
 // All the stretches of a whole hole, best first.
 //
 // Each of these that lies inside a range is also one of that range's stretches, and the range's
-// others all lie inside the one or two that its ends cut. So only those need a search of the tree.
+// others all lie inside the one or two that its ends clip. So only those need a search of the
+// tree.
 
 import masks
 import ../common/point { Mark, Point }

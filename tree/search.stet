@@ -10,8 +10,8 @@ import ../proofs/query as queries { Query }
 import ../proofs/shortlist
 import ../proofs/solid { is_solid }
 import ../rules { Core, Interval, depths_of }
-import ./cut
-import ./few
+import ./by_tree
+import ./clip
 import ./pack
 import ./ranking { Ranking }
 import ./report
@@ -74,7 +74,7 @@ internal simd fn Search.best(self, top: Depth, bottom: Depth) -> Stretch? {
       break
     }
 
-    part = cut.best_part(@tree, entry.start, entry.end, top, bottom) else continue
+    part = clip.best_part(@tree, entry.start, entry.end, top, bottom) else continue
     proof solid.best_is_solid(query.profile, part.whole.depths(), part.best.depths())
     stretch = @to_stretch(part.best)
     if not (winner is some(leader) and is_better(leader, stretch)) { winner = stretch }
@@ -106,21 +106,21 @@ internal simd fn Search.best_few(self, top: Depth, bottom: Depth, count: Size) -
   if @ranking is some(ranked) and 0 < count <= max_shortlist {
     @add_ranked(ranked, top, bottom, count, edit stretches)
   } else {
-    few.add_best(@tree, @cutoff, top, bottom, count, edit stretches)
+    by_tree.add_best(@tree, @cutoff, top, bottom, count, edit stretches)
   }
 
   stretches
 }
 
-// The positions of the stretches that a range cuts, one for each end at most.
-type Cuts { ends: [(u16, u16); 2] = [(u16(0), u16(0)); 2], count: Size = 0 }
+// The positions of the stretches that a range clips, one for each end at most.
+type Clips { ends: [(u16, u16); 2] = [(u16(0), u16(0)); 2], count: Size = 0 }
 
-spec fn Cuts.depths(self, i: Int, profile: Profile) -> Interval {
+spec fn Clips.depths(self, i: Int, profile: Profile) -> Interval {
   (start, end) = @ends[if i == 0 { 0 } else { 1 }]
   profile.between(start, end)
 }
 
-spec fn Cuts.is_cut(self, i: Int, query: Query) -> Bool {
+spec fn Clips.is_clipped(self, i: Int, query: Query) -> Bool {
   (start, end) = @ends[if i == 0 { 0 } else { 1 }]
   whole = @depths(i, query.profile)
   shared = whole.within(query.range)
@@ -131,21 +131,22 @@ spec fn Cuts.is_cut(self, i: Int, query: Query) -> Bool {
     and solid.is_closed(query.profile, query.range, shared)
 }
 
-// Whether the cuts from this one on are separate, and the list has nothing of them yet.
-spec fn Cuts.are_waiting(self, from: Int, query: Query, stretches: [Stretch]) -> Bool {
+// Whether the clips from this one on are separate, and the list has nothing of them yet.
+spec fn Clips.are_waiting(self, from: Int, query: Query, stretches: [Stretch]) -> Bool {
   @count <= 2
     and (@count < 2 or @depths(0, query.profile).is_apart(@depths(1, query.profile)))
     and every i in from..@count {
-      @is_cut(i, query) and shortlist.avoid(stretches, @depths(i, query.profile))
+      @is_clipped(i, query) and shortlist.avoid(stretches, @depths(i, query.profile))
     }
 }
 
-spec fn Cuts.have(self, from: Int, profile: Profile, part: Interval) -> Bool {
+spec fn Clips.have(self, from: Int, profile: Profile, part: Interval) -> Bool {
   (from <= 0 < @count and @depths(0, profile).contains(part))
     or (from <= 1 < @count and @depths(1, profile).contains(part))
 }
 
-// Adds the best ranked stretches that are inside the range, and then any better parts of cut ones.
+// Adds the best ranked stretches that are inside the range, and then any better parts of clipped
+// ones.
 inline fn Search.add_ranked(
   self,
   ranked: Ranking,
@@ -159,25 +160,25 @@ inline fn Search.add_ranked(
   proved require ranking.are_ranked(ranked.entries, query.profile, @cutoff)
   claim query.is_answered(stretches)
 
-  cuts = add_inside(ranked, top, bottom, count, edit stretches, proof_only(query))
-  for index in 0..cuts.count {
-    invariant query.is_shortlist(stretches) and cuts.are_waiting(index, query, stretches)
+  clips = add_inside(ranked, top, bottom, count, edit stretches, proof_only(query))
+  for index in 0..clips.count {
+    invariant query.is_shortlist(stretches) and clips.are_waiting(index, query, stretches)
     invariant every part: Interval {
       if query.has_stretch(part) {
-        query.accounts_for(stretches, part) or cuts.have(index, query.profile, part)
+        query.accounts_for(stretches, part) or clips.have(index, query.profile, part)
       }
     }
 
-    prove cuts.is_cut(index, query)
-    (start, end) = cuts.ends[index]
-    if cut.best_part(@tree, start, end, top, bottom) is some(part) {
+    prove clips.is_clipped(index, query)
+    (start, end) = clips.ends[index]
+    if clip.best_part(@tree, start, end, top, bottom) is some(part) {
       @add_part(part, count, edit stretches, proof_only(query), 0)
     }
   }
 }
 
 // Adds the best ranked stretches that are inside the range, and returns the better ones that it
-// cuts.
+// clips.
 inline fn add_inside(
   ranked: Ranking,
   top: Depth,
@@ -185,7 +186,7 @@ inline fn add_inside(
   count: Size,
   edit stretches: List<Stretch>,
   query: ProofOnly<Query>,
-) -> Cuts {
+) -> Clips {
   proved require query.range == Interval { from: top, to: bottom } and query.count == count
   proved require stretches.size == 0 < count
   proved require ranking.are_ranked(ranked.entries, query.profile, query.cutoff)
@@ -196,20 +197,20 @@ inline fn add_inside(
     }
   }
 
-  var cuts = Cuts {}, cursor = ranked.near(top, bottom)
+  var clips = Clips {}, cursor = ranked.near(top, bottom)
   for given in 0..ranked.entries.size {
     invariant given <= cursor.passed
       and cursor.is_for(ranked, query.range)
       and stretches.size < count
-    invariant query.is_shortlist(stretches) and cuts.are_waiting(0, query, stretches)
+    invariant query.is_shortlist(stretches) and clips.are_waiting(0, query, stretches)
     invariant every rank in cursor.passed..ranked.entries.size {
-      is_new(ranked.entries[rank].depths(), stretches, cuts, query)
+      is_new(ranked.entries[rank].depths(), stretches, clips, query)
     }
 
     invariant every part: Interval {
       if query.has_stretch(part) {
         queries.lists(stretches, part)
-          or cuts.have(0, query.profile, part)
+          or clips.have(0, query.profile, part)
           or ranking.has_from(ranked.entries, cursor.passed, part)
       }
     }
@@ -224,7 +225,7 @@ inline fn add_inside(
         cursor.passed - 1,
         query.range,
       )
-      prove is_new(entry.depths(), stretches, cuts, query)
+      prove is_new(entry.depths(), stretches, clips, query)
     }
 
     whole = entry.stretch()
@@ -237,23 +238,23 @@ inline fn add_inside(
       stretches.push(whole)
       if stretches.size == count { break }
     } else if max(top, whole.from) < min(whole.to, bottom) {
-      // Each cut stretch has an end of the range inside it, and they're separate.
-      prove cuts.count < 2
+      // Each clipped stretch has an end of the range inside it, and they're separate.
+      prove clips.count < 2
 
-      cuts.ends[cuts.count] = (entry.start, entry.end)
-      cuts.count += 1
+      clips.ends[clips.count] = (entry.start, entry.end)
+      clips.count += 1
     }
   }
 
-  cuts
+  clips
 }
 
 // Whether a ranked stretch is separate from all that came before it, and worse than those listed.
-spec fn is_new(whole: Interval, stretches: [Stretch], cuts: Cuts, query: Query) -> Bool {
+spec fn is_new(whole: Interval, stretches: [Stretch], clips: Clips, query: Query) -> Bool {
   query.all_beat(stretches, whole)
     and shortlist.avoid(stretches, whole)
-    and (cuts.count < 1 or cuts.depths(0, query.profile).is_apart(whole))
-    and (cuts.count < 2 or cuts.depths(1, query.profile).is_apart(whole))
+    and (clips.count < 1 or clips.depths(0, query.profile).is_apart(whole))
+    and (clips.count < 2 or clips.depths(1, query.profile).is_apart(whole))
 }
 
 // Whether a part of the range is ready to be added to the list, below its first `safe` stretches.

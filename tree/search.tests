@@ -37,7 +37,7 @@ test "a hole gives the same answers with its ranking as by the tree alone" (seed
   expect_ranking_changes_nothing<Wide>(seed, corestretch.max_depth - 4000)
 }
 
-test "a stretch is cut in the right place, whether it's short enough to scan or not" {
+test "a stretch is clipped in the right place, whether it's short enough to scan or not" {
   // Every third sample is poor, and the two after it more than pay for it.
   count = each(11, 302)
   samples = List.filled_by(count, i => Sample {

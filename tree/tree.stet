@@ -153,7 +153,7 @@ internal fn Tree.range_between(self, from: Int, to: Int) -> Range<P>? {
   if top >= bottom { return none }
 
   count = min(block_size, @points.size - 1)
-  @cut_at(top, @window_for(top, count), bottom, @window_for(bottom - 1, count), count)
+  @clip_at(top, @window_for(top, count), bottom, @window_for(bottom - 1, count), count)
 }
 
 // Returns the part of a range that's between two depths, or none if it has no such part.
@@ -166,7 +166,7 @@ internal inline fn Tree.part_between(self, whole: Range<P>, from: Int, to: Int) 
   if top >= bottom { return none }
 
   start = whole.first.position
-  @cut_at(top, start, bottom, start, whole.last.position - start)
+  @clip_at(top, start, bottom, start, whole.last.position - start)
 }
 
 // Whether the point at this position is no deeper than the depth, while the one `count` on is.
@@ -184,7 +184,7 @@ inline fn Tree.window_for(self, depth: Int, count: Size) -> Position {
 }
 
 // Returns the range between two depths, each of which is within `count` steps below its position.
-inline fn Tree.cut_at(
+inline fn Tree.clip_at(
   self,
   top: Int,
   near_top: Position,

@@ -37,7 +37,7 @@ test "ranges that end at the edges of blocks agree with a scan, for each shape o
   }
 }
 
-test "a range is cut between the points on each side of its ends" {
+test "a range is clipped between the points on each side of its ends" {
   size = each(2, 31, 32, 33, 64, 65, 100)
   tree = Tree.new(List.filled_by(size, i => Narrow.new(3 * i, 6 * i)))
   for depth in 0..3 * (size - 1) {

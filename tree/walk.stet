@@ -15,7 +15,7 @@ import ../rules { Interval }
 internal type Position = Int where 0 <= it < 1 << 32
 
 // One end of a range. A range may end between two stored points. Its End then has the position of
-// the one outside the range, but the point at which it was cut.
+// the one outside the range, but the point at which it was clipped.
 internal data End<P: Point> { position: Position, point: P }
 
 internal spec fn End.depth(self) -> Int { @point.mark().depth }
@@ -69,7 +69,7 @@ internal spec fn Range.is_valid_or_empty(self, points: [P]) -> Bool {
   }
 }
 
-// Whether this is the best stretch of the whole, and so is cut only where the whole is.
+// Whether this is the best stretch of the whole, and so is clipped only where the whole is.
 internal spec fn Range.is_best_of(self, whole: Range<P>, points: [P]) -> Bool {
   @is_valid(points)
     and is_best(profile_of(points), whole.depths(), @depths())

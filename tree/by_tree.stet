@@ -1,4 +1,8 @@
-// Finds the best few stretches of a range, by searching what's left on each side of each one.
+// Answers a query by the tree alone, for any hole and any count.
+//
+// It finds the best few by searching what's left on each side of each one. picks/few.stet does that
+// too, but knows only depths. Here what's left is a pair of positions in the tree, so no later
+// search has to look its depths up again.
 
 import ../common/point { Mark, Point }
 import ../corestretch { Depth, Grade, Stretch }

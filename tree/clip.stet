@@ -1,6 +1,6 @@
-// Finds the best part of a stretch that a range cuts.
+// Finds the best part of a stretch that a range clips, by ending inside it.
 //
-// A stretch starts at its lowest point and ends at its highest. So if only its bottom is cut off,
+// A stretch starts at its lowest point and ends at its highest. So if only its bottom is clipped,
 // the best of the rest is its best beginning, and if only its top is, its best ending.
 
 import ../common/point { Point }
