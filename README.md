@@ -133,7 +133,7 @@ A hole with no rules is stored as the running total of the scores at each end of
 - common/point.stet puts a point in 8 bytes. It takes 16 in a hole whose depths reach 2^24 or whose totals reach 2^38.
 - tree/tree.stet keeps a tree over blocks of 32 points in one list, with no links.
 - tree/walk.stet has its node, which is just four positions: where the best beginning ends, where the best ending starts, and both ends of the best middle.
-- tree/ranking.stet keeps the whole hole's stretches, best first, if it has at most 4,096 points and 512 stretches. A query (tree/search.stet) takes those that are inside its range as they are, and only searches the one or two that its ends cut. The tree alone answers for a larger hole, or when you ask for more than 32 stretches.
+- tree/ranking.stet keeps the whole hole's stretches, best first, if it has at most 4,096 points and 512 stretches. A query (tree/by_ranking.stet) takes those that are inside its range as they are, and only searches the one or two that its ends cut. The tree alone answers for a larger hole, or when you ask for more than 32 stretches.
 
 Building takes linear time, after a sort if the samples are out of order. By the tree alone, each stretch that's reported takes logarithmic time. A ranked hole is usually faster than that, but if a range cuts one long stretch into many, `best_few` may search every piece. The worst hole that we've made takes about 0.1 ms for 32 stretches.
 

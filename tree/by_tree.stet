@@ -14,6 +14,21 @@ import ./report
 import ./tree { Tree }
 import ./walk { Part, Range }
 
+internal fn find_best<P: Point>(
+  tree: Tree<P>,
+  cutoff: Grade,
+  top: Depth,
+  bottom: Depth,
+) -> Stretch? {
+  claim tree.query(cutoff, top, bottom, 1).is_won_by(result)
+
+  proof solid.solids_are_in_the_hole(tree.profile())
+  range = try tree.range_between(top, bottom)
+  found = try tree.best(range)
+  proof solid.best_is_solid(tree.profile(), range.depths(), found.depths())
+  report.stretch_of(found, tree, cutoff)
+}
+
 // A part of the range in which nothing has been reported yet, and the gain of its best stretch.
 type Remainder<P: Point> { part: Part<P>, gain: P }
 
@@ -55,13 +70,7 @@ internal fn add_best<P: Point>(
   count: Size,
   edit stretches: List<Stretch>,
 ) {
-  spec query = Query {
-    profile: tree.profile(),
-    cutoff,
-    range: Interval { from: top, to: bottom },
-    count,
-  }
-
+  spec query = tree.query(cutoff, top, bottom, count)
   proved require stretches.size == 0
   claim query.is_answered(stretches)
 
@@ -86,9 +95,7 @@ internal fn add_best<P: Point>(
     Part { whole, best } =
       take_best(tree, edit remainders, proof_only(stretches), proof_only(query)) else break
     proof solid.best_splits(query.profile, query.range, whole.depths(), best.depths())
-    stretches.push(
-      report.stretch_between(best.first.point, best.last.point, cutoff, proof_only(tree.profile()))
-    )
+    stretches.push(report.stretch_of(best, tree, cutoff))
     prove depths_of(stretches[stretches.size - 1]) == best.depths()
     if stretches.size < count {
       proof walk.sides_are_ranges(Part { whole, best }, tree.points)

@@ -6,6 +6,16 @@ import ../corestretch { Grade, Stretch, max_grade }
 import ../proofs/profile as profiles { Profile }
 import ../proofs/query
 import ../rules { Interval }
+import ./tree { Tree }
+import ./walk { Range }
+
+internal inline fn stretch_of<P: Point>(range: Range<P>, tree: Tree<P>, cutoff: Grade) -> Stretch {
+  proved require range.is_valid(tree.points) and tree.profile().rise(range.depths()) > 0
+  claim rules.depths_of(result) == range.depths()
+    and query.is_measured(result, tree.profile(), cutoff)
+
+  stretch_between(range.first.point, range.last.point, cutoff, proof_only(tree.profile()))
+}
 
 internal inline fn stretch_between<P: Point>(
   first: P,

@@ -4,6 +4,7 @@
 import ../common/layout { tallest_from }
 import ../common/point { Point }
 import ../proofs/profile as profiles { Profile, are_packed, lies_on, profile_of }
+import ../proofs/query { Query }
 import ../rules { Interval }
 import ./walk { End, Node, Position, Range, Walk }
 
@@ -24,6 +25,10 @@ internal type Tree<P: Point> {
   claim every i in 1..@nodes.size { is_built(@nodes, i, profile_of(@points)) }
 
 internal spec fn Tree.profile(self) -> Profile { profile_of(@points) }
+
+internal spec fn Tree.query(self, cutoff: Int, top: Int, bottom: Int, count: Int) -> Query {
+  Query { profile: @profile(), cutoff, range: Interval { from: top, to: bottom }, count }
+}
 
 // Whether a node is right for its block, or joins its two children.
 spec fn is_built(nodes: [Node], i: Int, profile: Profile) -> Bool {
