@@ -89,11 +89,21 @@ fn depths_of(sample: Sample) -> Text { "from {sample.from} to {sample.to}" }
 // One hole's samples, scored against one cutoff. It doesn't change once it's built.
 pub type Hole {
   pub readonly cutoff: Grade,
-  packed: Packed,
-  // What it was built from, for claims to speak of. This takes no memory.
+  stored: Stored,
+  // What it was built from, for claims to speak of. A build keeps none of it.
   internal readonly source: ProofOnly<Source>,
 }
-  claim @source.cutoff == @cutoff and @packed.is_of(@source)
+  claim @source.cutoff == @cutoff and @stored.is_of(@source)
+
+// A hole with rules is boxed, so that it doesn't make every other Hole larger.
+type Stored = packed(Packed) | ruled(Box<Ruled>)
+
+spec fn Stored.is_of(self, source: Source) -> Bool {
+  match self {
+    :packed(packed) => packed.answers_for(source)
+    :ruled(ruled) => ruled.source == source
+  }
+}
 
 // The samples may be in any order, but are only copied if they aren't in order of depth.
 pub fn Hole.new(samples: [Sample], cutoff: Grade) -> Hole fails BadSample {
@@ -103,13 +113,13 @@ pub fn Hole.new(samples: [Sample], cutoff: Grade) -> Hole fails BadSample {
   claim if succeeds { result.source == source and result.cutoff == cutoff }
 
   if Packed.of(samples, cutoff) is some(packed) {
-    return Hole { cutoff, packed, source: proof_only(source) }
+    return Hole { cutoff, stored: :packed(packed), source: proof_only(source) }
   }
 
   sorted = in_order(samples)
   packed = Packed.of(sorted, cutoff) else never
   proof packs.order_is_ignored(packed, Core { samples: sorted, cutoff }, source.uncut())
-  Hole { cutoff, packed, source: proof_only(source) }
+  Hole { cutoff, stored: :packed(packed), source: proof_only(source) }
 }
 
 // Builds a hole whose queries only report stretches that meet the rules.
@@ -129,11 +139,16 @@ pub fn Hole.with_rules(samples: [Sample], cutoff: Grade, rules: Rules) -> Hole
   if rules == Rules {} { return Hole.new(samples, cutoff) }
 
   ruled = Ruled.new(in_order(samples), cutoff, rules, proof_only(source))
-  Hole { cutoff, packed: :ruled(Box.of(ruled)), source: proof_only(source) }
+  Hole { cutoff, stored: :ruled(Box.of(ruled)), source: proof_only(source) }
 }
 
 // Returns how many bytes of heap the hole holds.
-pub fn Hole.byte_size(self) -> Int { @packed.byte_size() }
+pub fn Hole.byte_size(self) -> Int {
+  match @stored {
+    :packed(packed) => packed.byte_size()
+    :ruled(ruled) => ruled.byte_size()
+  }
+}
 
 // Returns the stretch with the highest score between two depths, which may be any whole numbers, in
 // either order. A tie goes to the shorter stretch, and then to the shallower. A sample that's
@@ -149,7 +164,10 @@ pub fn Hole.best(self, from: Int, to: Int) -> Stretch? {
 
   proof cutting.allowed_parts_are_in_limits(@source)
   (top, bottom) = within_limits(from, to)
-  @packed.best(top, bottom, @source)
+  match @stored {
+    :packed(packed) => packed.best(@cutoff, top, bottom, @source)
+    :ruled(ruled) => ruled.best(top, bottom)
+  }
 }
 
 // Returns up to `count` separate stretches between two depths, best first. The first is the one
@@ -168,7 +186,10 @@ pub fn Hole.best_few(self, from: Int, to: Int, count: Size) -> List<Stretch> {
 
   proof cutting.allowed_parts_are_in_limits(@source)
   (top, bottom) = within_limits(from, to)
-  @packed.best_few(top, bottom, count, @source)
+  match @stored {
+    :packed(packed) => packed.best_few(@cutoff, top, bottom, count, @source)
+    :ruled(ruled) => ruled.best_few(top, bottom, count)
+  }
 }
 
 // Returns up to `count` separate stretches, best first, each of which is inside one of the ranges.
@@ -194,7 +215,10 @@ pub fn Hole.uncut_average(self, stretch: Stretch) -> Int? {
   // A hole doesn't keep enough to measure just any depths, but a search measures what it finds.
   own = try @best(stretch.from, stretch.to)
   if own.from != stretch.from or own.to != stretch.to { return none }
-  if @packed is :ruled(ruled) { ruled.uncut_average(own) } else { own.average_grade }
+  match @stored {
+    :packed(_) => own.average_grade  // With no rules, nothing was cut.
+    :ruled(ruled) => ruled.uncut_average(own)
+  }
 }
 
 // Returns the top and bottom of the part of a range where a sample could be. The rest has no core.

@@ -14,15 +14,20 @@ import ./ranking { Ranking }
 import ./shortlist { max_shortlist }
 import ./tree { Tree }
 
-internal type Search<P: Point> { cutoff: Grade, tree: Tree<P>, ranking: Ranking? }
-  claim if @ranking is some(ranked) { ranking.are_ranked(ranked.entries, @tree.profile(), @cutoff) }
+// The Hole keeps the cutoff and passes it to each query. A copy here would make every Hole larger.
+internal type Search<P: Point> { tree: Tree<P>, ranking: Ranking? }
 
-internal spec fn Search.query(self, top: Int, bottom: Int, count: Int) -> Query {
-  @tree.query(@cutoff, top, bottom, count)
+internal spec fn Search.is_for(self, cutoff: Int) -> Bool {
+  ranked = @ranking else return true
+  ranking.are_ranked(ranked.entries, @tree.profile(), cutoff)
+}
+
+internal spec fn Search.query(self, cutoff: Int, top: Int, bottom: Int, count: Int) -> Query {
+  @tree.query(cutoff, top, bottom, count)
 }
 
 internal spec fn Search.is_of(self, core: Core) -> Bool {
-  rules.are_sound(core.samples) and @cutoff == core.cutoff and mirror.mirrors(@tree.profile(), core)
+  rules.are_sound(core.samples) and @is_for(core.cutoff) and mirror.mirrors(@tree.profile(), core)
 }
 
 // Returns none if the samples aren't sound and in order, or P has no room for their points.
@@ -35,27 +40,35 @@ internal fn Search.of(samples: [Sample], cutoff: Grade) -> Search<P>? {
 
   points = try pack.points_of<P>(samples, cutoff)
   proof mirror.trace_mirrors(profiles.profile_of(points), Core { samples, cutoff })
-  Search { cutoff, ranking: Ranking.of(points, cutoff), tree: Tree.new(points) }
+  Search { ranking: Ranking.of(points, cutoff), tree: Tree.new(points) }
 }
 
 internal fn Search.byte_size(self) -> Int { @tree.byte_size() + (@ranking?.byte_size() else 0) }
 
-internal simd fn Search.best(self, top: Depth, bottom: Depth) -> Stretch? {
-  claim @query(top, bottom, 1).is_won_by(result)
+internal simd fn Search.best(self, cutoff: Grade, top: Depth, bottom: Depth) -> Stretch? {
+  proved require @is_for(cutoff)
+  claim @query(cutoff, top, bottom, 1).is_won_by(result)
 
-  ranked = @ranking else return by_tree.find_best(@tree, @cutoff, top, bottom)
-  by_ranking.find_best(ranked, @tree, @cutoff, top, bottom)
+  ranked = @ranking else return by_tree.find_best(@tree, cutoff, top, bottom)
+  by_ranking.find_best(ranked, @tree, cutoff, top, bottom)
 }
 
-internal simd fn Search.best_few(self, top: Depth, bottom: Depth, count: Size) -> List<Stretch> {
-  claim @query(top, bottom, count).is_answered(result)
+internal simd fn Search.best_few(
+  self,
+  cutoff: Grade,
+  top: Depth,
+  bottom: Depth,
+  count: Size,
+) -> List<Stretch> {
+  proved require @is_for(cutoff)
+  claim @query(cutoff, top, bottom, count).is_answered(result)
 
   var stretches = List<Stretch>()
   stretches.reserve_exact(min(count, max_shortlist))
   if @ranking is some(ranked) and 0 < count <= max_shortlist {
-    by_ranking.add_best(ranked, @tree, @cutoff, top, bottom, count, edit stretches)
+    by_ranking.add_best(ranked, @tree, cutoff, top, bottom, count, edit stretches)
   } else {
-    by_tree.add_best(@tree, @cutoff, top, bottom, count, edit stretches)
+    by_tree.add_best(@tree, cutoff, top, bottom, count, edit stretches)
   }
 
   stretches

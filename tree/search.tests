@@ -17,15 +17,16 @@ fn any_samples(count: Int, top: Int, edit rng: random.Rng) -> List<Sample> {
 fn expect_ranking_changes_nothing<P: Point>(seed: u32, top: Int) {
   var rng = random.new(seed)
   samples = any_samples(1 + rng.below(600), top, edit rng)
-  ranked = Search<P>.of(samples, 2 + rng.below(4)) else panic("these totals are small")
+  cutoff = 2 + rng.below(4)
+  ranked = Search<P>.of(samples, cutoff) else panic("these totals are small")
   unranked = Search { ..ranked, ranking: none }
   expect ranked.ranking is not none
   for _ in 0..20 {
     from = top + rng.below(2 * samples.size)
     to = from + rng.below(1 << rng.below(12))
     count = rng.below(max_shortlist + 3)
-    expect ranked.best(from, to) == unranked.best(from, to)
-    expect ranked.best_few(from, to, count) == unranked.best_few(from, to, count)
+    expect ranked.best(cutoff, from, to) == unranked.best(cutoff, from, to)
+    expect ranked.best_few(cutoff, from, to, count) == unranked.best_few(cutoff, from, to, count)
   }
 }
 
@@ -48,11 +49,11 @@ test "a stretch is clipped in the right place, whether it's short enough to scan
 
   built = Search<Narrow>.of(samples, 3) else panic("these totals are small")
   for (bottom, to) in [(3, 3), (5, 4), (9, 4), (10, 10), (2 * count - 1, 2 * count - 6)] {
-    expect built.best(0, bottom).map(found => (found.from, found.to)) == (0, to)
+    expect built.best(3, 0, bottom).map(found => (found.from, found.to)) == (0, to)
   }
 
   for (top, from) in [(1, 6), (5, 6), (6, 6), (2 * count - 3, 2 * count - 3)] {
-    expect built.best(top, 999).map(found => (found.from, found.to)) == (from, 2 * count)
+    expect built.best(3, top, 999).map(found => (found.from, found.to)) == (from, 2 * count)
   }
 }
 
@@ -92,13 +93,13 @@ test "holes on each side of the ranking's limits agree with the plain version" {
   grades = plain.unit_grades(samples)
   for from in [0, 1, 7, grades.size / 2, grades.size - 12] {
     for to in grades.size - 11..=grades.size + 1 {
-      expect built.best(from, to) == plain.best_in_one_pass(grades, 10, from, to)
-      expect built.best_few(from, to, 3) == plain.best_few(grades, 10, from, to, 3)
+      expect built.best(10, from, to) == plain.best_in_one_pass(grades, 10, from, to)
+      expect built.best_few(10, from, to, 3) == plain.best_few(grades, 10, from, to, 3)
     }
   }
 
   for count in [max_shortlist, max_shortlist + 1] {
-    expect built.best_few(1, grades.size, count)
+    expect built.best_few(10, 1, grades.size, count)
       == plain.best_few(grades, 10, 1, grades.size, count)
   }
 }
@@ -109,8 +110,8 @@ test "no stretch is hidden by its rough depth, however deep the hole ends" {
   samples = List.filled_by(4, i => Sample { from: end - 7 + 2 * i, to: end - 6 + 2 * i, grade: 9 })
   built = Search<Wide>.of(samples, 0) else panic("the samples are in order")
   for index, Sample { from, to, .. } in samples {
-    expect built.best(from, to).map(found => (found.from, found.to)) == (from, to)
-    expect built.best_few(from, corestretch.max_depth, 9).size == 4 - index
-    expect built.best_few(0, to, 9).size == index + 1
+    expect built.best(0, from, to).map(found => (found.from, found.to)) == (from, to)
+    expect built.best_few(0, from, corestretch.max_depth, 9).size == 4 - index
+    expect built.best_few(0, 0, to, 9).size == index + 1
   }
 }
