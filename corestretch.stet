@@ -157,9 +157,9 @@ pub fn Hole.byte_size(self) -> Int {
 pub fn Hole.best(self, from: Int, to: Int) -> Stretch? {
   spec range = rules.between(from, to)
   claim if result is some(stretch) {
-    @source.is_best(stretch, range, [])
+    @source.is_best(stretch, [range], [])
   } else {
-    @source.offers_nothing(range, [])
+    @source.offers_nothing([range], [])
   }
 
   proof cutting.allowed_parts_are_in_limits(@source)
@@ -176,8 +176,8 @@ pub fn Hole.best(self, from: Int, to: Int) -> Stretch? {
 pub fn Hole.best_few(self, from: Int, to: Int, count: Size) -> List<Stretch> {
   spec range = rules.between(from, to)
   claim result.size <= count
-  claim every i, stretch in result { @source.is_best(stretch, range, result[..i]) }
-  claim result.size == count or @source.offers_nothing(range, result)
+  claim every i, stretch in result { @source.is_best(stretch, [range], result[..i]) }
+  claim result.size == count or @source.offers_nothing([range], result)
 
   // No two stretches even touch, unless joining them would hold too much waste.
   claim every i, one in result {
@@ -197,9 +197,10 @@ pub fn Hole.best_few(self, from: Int, to: Int, count: Size) -> List<Stretch> {
 // from one range into the next. Ranges that overlap still report no rock twice: each stretch is the
 // best that any of them has in what the earlier ones left.
 pub fn Hole.best_few_among(self, ranges: [DepthRange], count: Size) -> List<Stretch> {
+  spec intervals = rules.intervals_of(ranges)
   claim result.size <= count
-  claim every i, stretch in result { @source.is_best_among(stretch, ranges, result[..i]) }
-  claim result.size == count or @source.offers_nothing_among(ranges, result)
+  claim every i, stretch in result { @source.is_best(stretch, intervals, result[..i]) }
+  claim result.size == count or @source.offers_nothing(intervals, result)
 
   several.best_few(self, ranges, count)
 }

@@ -8,7 +8,7 @@ import ./proofs/cutting
 import ./proofs/mirror
 import ./proofs/pooling
 import ./proofs/trail
-import ./rules { Core, Interval, Source, depths_of }
+import ./rules { Core, Interval, Source, depths_of, intervals_of }
 
 pub fn build_and_query(
   samples: [Sample],
@@ -79,7 +79,7 @@ pub fn build_and_query(
     }
 
     prove every i, one in stretches {
-      every j in 0..i { source.offers(depths_of(one), range, stretches[..j]) }
+      every j in 0..i { source.offers(depths_of(one), [range], stretches[..j]) }
     }
 
     prove if stretches.size < count {
@@ -212,7 +212,7 @@ pub fn ask_for_one_range(
 
   (listed, alone) =
     (hole.best_few_among([range], count), hole.best_few(range.from, range.to, count))
-  proof pooling.answer_is_unique(hole.source, [range], listed, alone, count)
+  proof pooling.answer_is_unique(hole.source, intervals_of([range]), listed, alone, count)
   (listed, alone)
 }
 
@@ -241,7 +241,7 @@ pub fn ask_past_the_hole(
   (one, other) = (hole.best_few_among(ranges, count), hole.best_few_among(trimmed, count))
   proof {
     trimming_loses_nothing(hole.source, ranges, trimmed, top, bottom)
-    pooling.answer_is_unique(hole.source, ranges, one, other, count)
+    pooling.answer_is_unique(hole.source, intervals_of(ranges), one, other, count)
   }
 
   (one, other)
@@ -259,7 +259,7 @@ pub fn ask_in_two_orders(
   claim result.0 == result.1
 
   (one, other) = (hole.best_few_among(ranges, count), hole.best_few_among(reordered, count))
-  proof pooling.answer_is_unique(hole.source, ranges, one, other, count)
+  proof pooling.answer_is_unique(hole.source, intervals_of(ranges), one, other, count)
   (one, other)
 }
 
@@ -308,7 +308,7 @@ pub fn ask_together_and_alone(
   proof if every i, other in ranges { i == index or not overlap(other, ranges[index]) } {
     pooling.range_keeps_its_own(
       hole.source,
-      ranges,
+      intervals_of(ranges),
       rules.between(from, to),
       together,
       alone,
@@ -367,7 +367,7 @@ spec fn is_accurate(core: Core, one: Stretch) -> Bool {
 proof fn best_is_accurate(source: Source, range: Interval, taken: [Stretch], one: Stretch) {
   spec core = source.cut()
 
-  require rules.are_sound(source.samples), source.is_best(one, range, taken)
+  require rules.are_sound(source.samples), source.is_best(one, [range], taken)
 
   claim is_accurate(core, one)
 
@@ -379,7 +379,7 @@ proof fn best_is_accurate(source: Source, range: Interval, taken: [Stretch], one
 
 // Each part of the stretch was on offer too, and lost to it.
 proof fn best_could_be_reported(source: Source, range: Interval, taken: [Stretch], one: Stretch) {
-  require source.is_best(one, range, taken)
+  require source.is_best(one, [range], taken)
   claim source.could_report(depths_of(one))
 }
 
@@ -399,7 +399,7 @@ proof fn trimming_loses_nothing(
 
   claim every part: Interval {
     if source.allows(part) {
-      rules.is_in_any(ranges, part) == rules.is_in_any(trimmed, part)
+      rules.is_in_any(intervals_of(ranges), part) == rules.is_in_any(intervals_of(trimmed), part)
     }
   }
 }
@@ -424,7 +424,7 @@ proof fn nothing_rich_is_left(source: Source, range: Interval, taken: [Stretch])
 
   require rules.are_sound(core.samples),
     source.rules == Rules {},
-    source.offers_nothing(range, taken)
+    source.offers_nothing([range], taken)
 
   claim every i, sample in core.samples {
     every depth in max(sample.from, range.from)..min(sample.to, range.to) {

@@ -8,12 +8,15 @@ import ./picks/few { Picker, Scope, is_real }
 import ./picks/pick { Pick, better }
 import ./picks/tournament { Tournament }
 import ./proofs/cutting
-import ./rules { Interval, Source, is_in_any, outranks }
+import ./rules { Interval, Source, intervals_of, is_in_any, outranks }
 
 pub fn best_few(hole: Hole, listed: [DepthRange], count: Size) -> List<Stretch> {
   claim result.size <= count
-  claim every i, stretch in result { hole.source.is_best_among(stretch, listed, result[..i]) }
-  claim result.size == count or hole.source.offers_nothing_among(listed, result)
+  claim every i, stretch in result {
+    hole.source.is_best(stretch, intervals_of(listed), result[..i])
+  }
+
+  claim result.size == count or hole.source.offers_nothing(intervals_of(listed), result)
 
   proof cutting.allowed_parts_are_in_limits(hole.source)
   ranges = in_order(listed)
@@ -36,16 +39,14 @@ spec fn are_in_order(ranges: [DepthRange]) -> Bool {
 
 // Whether the pick is the best in the range, or is nothing because the range has no stretch.
 spec fn is_found(best: Pick, range: Interval, source: Source) -> Bool {
-  (best == pick.nothing or (range.contains(best.depths()) and is_real(best, source)))
-    and every part: Interval {
-      if range.contains(part) and source.allows(part) {
-        not outranks(part, source.cut().score(part), best.depths(), best.score)
-      }
-    }
+  if best == pick.nothing { return source.offers_nothing([range], []) }
+  is_real(best, source) and source.prefers(best.depths(), [range], [])
 }
 
 Ranges is Picker {
-  spec fn scope(self) -> Scope { Scope { source: @hole.source, ranges: @ranges } }
+  spec fn scope(self) -> Scope {
+    Scope { source: @hole.source, ranges: intervals_of(@ranges) }
+  }
 
   fn find(self, top: Depth, bottom: Depth) -> Pick {
     // The ranges in start..end are wholly between the two depths.
@@ -56,6 +57,17 @@ Ranges is Picker {
     // Of the others, the nearest on each side reaches furthest in.
     if start > 0 { winner = better(winner, @best_of(start - 1, top, bottom)) }
     if end < @ranges.size { winner = better(winner, @best_of(end, top, bottom)) }
+    proof {
+      spec asked = Interval { from: top, to: bottom }
+      prove every part: Interval {
+        every i, range in @ranges {
+          if @hole.source.offers(part, [span_of(range).within(asked)], []) {
+            not outranks(part, @hole.source.cut().score(part), winner.depths(), winner.score)
+          }
+        }
+      }
+    }
+
     winner
   }
 }
@@ -84,7 +96,9 @@ fn best_between(hole: Hole, top: Int, bottom: Int) -> Pick {
 // out some that are inside others, and so have nothing to add.
 fn in_order(listed: [DepthRange]) -> List<DepthRange> {
   claim are_in_order(result)
-  claim every part: Interval { is_in_any(result, part) == is_in_any(listed, part) }
+  claim every part: Interval {
+    is_in_any(intervals_of(result), part) == is_in_any(intervals_of(listed), part)
+  }
 
   var sorted =
     listed.map(one => DepthRange { from: min(one.from, one.to), to: max(one.from, one.to) })
@@ -93,7 +107,9 @@ fn in_order(listed: [DepthRange]) -> List<DepthRange> {
   var kept = List<DepthRange>()
   for index, range in sorted {
     invariant are_in_order(kept) and every one in kept { sorted[..index].has(one) }
-    invariant every part: Interval { is_in_any(kept, part) == is_in_any(sorted[..index], part) }
+    invariant every part: Interval {
+      is_in_any(intervals_of(kept), part) == is_in_any(intervals_of(sorted[..index]), part)
+    }
 
     if kept.last() is some(last) and range.to <= last.to { continue }
     kept.push(range)

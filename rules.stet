@@ -10,6 +10,14 @@ pub spec fn between(one: Int, other: Int) -> Interval {
   Interval { from: min(one, other), to: max(one, other) }
 }
 
+pub spec fn intervals_of(ranges: [DepthRange]) -> [Interval] {
+  claim every part: Interval {
+    is_in_any(result, part) == any range in ranges { between(range.from, range.to).contains(part) }
+  }
+
+  ranges.map(range => between(range.from, range.to))
+}
+
 pub spec fn Interval.length(self) -> Int { @to - @from }
 
 pub spec fn Interval.contains(self, other: Interval) -> Bool {
@@ -136,70 +144,39 @@ pub spec fn Source.allows(self, part: Interval) -> Bool {
     and not @has_too_much_waste(part)
 }
 
-// Whether a part could be reported next. It also has to be in the range, and share no rock with the
-// stretches that were already taken.
-pub spec fn Source.offers(self, part: Interval, range: Interval, taken: [Stretch]) -> Bool {
-  range.contains(part)
-    and @allows(part)
-    and every stretch in taken { depths_of(stretch).is_apart(part) }
-}
-
-pub spec fn Source.is_best(self, stretch: Stretch, range: Interval, taken: [Stretch]) -> Bool {
-  (core, chosen) = (@cut(), depths_of(stretch))
-  core.agrees_with(stretch) and @offers(chosen, range, taken) and every part: Interval {
-    if @offers(part, range, taken) {
-      not outranks(part, core.score(part), chosen, core.score(chosen))
-    }
-  }
-}
-
-pub spec fn Source.offers_nothing(self, range: Interval, taken: [Stretch]) -> Bool {
-  every part: Interval { not @offers(part, range, taken) }
-}
-
-// Whether some query reports just this part. That's so if it's the best between its own two depths.
-pub spec fn Source.could_report(self, whole: Interval) -> Bool {
-  @allows(whole) and every part: Interval {
-    if @offers(part, whole, []) {
-      not outranks(part, @cut().score(part), whole, @cut().score(whole))
-    }
-  }
-}
-
 // Whether one of the ranges has all of the part.
-pub spec fn is_in_any(ranges: [DepthRange], part: Interval) -> Bool {
-  any range in ranges { between(range.from, range.to).contains(part) }
+pub spec fn is_in_any(ranges: [Interval], part: Interval) -> Bool {
+  any range in ranges { range.contains(part) }
 }
 
-// These three are like the three above, for a part that may be in any one of several ranges.
-pub spec fn Source.offers_among(
-  self,
-  part: Interval,
-  ranges: [DepthRange],
-  taken: [Stretch],
-) -> Bool {
+// Whether a part could be reported next. It also has to be in one of the ranges, and share no rock
+// with the stretches that were already taken. A query of one range has a list of one.
+pub spec fn Source.offers(self, part: Interval, ranges: [Interval], taken: [Stretch]) -> Bool {
   is_in_any(ranges, part)
     and @allows(part)
     and every stretch in taken { depths_of(stretch).is_apart(part) }
 }
 
-pub spec fn Source.is_best_among(
-  self,
-  stretch: Stretch,
-  ranges: [DepthRange],
-  taken: [Stretch],
-) -> Bool {
-  (core, chosen) = (@cut(), depths_of(stretch))
-  core.agrees_with(stretch) and @offers_among(chosen, ranges, taken) and every part: Interval {
-    if @offers_among(part, ranges, taken) {
-      not outranks(part, core.score(part), chosen, core.score(chosen))
+pub spec fn Source.offers_nothing(self, ranges: [Interval], taken: [Stretch]) -> Bool {
+  every part: Interval { not @offers(part, ranges, taken) }
+}
+
+// Whether the chosen part is on offer, and no other that's on offer outranks it.
+pub spec fn Source.prefers(self, chosen: Interval, ranges: [Interval], taken: [Stretch]) -> Bool {
+  @offers(chosen, ranges, taken) and every part: Interval {
+    if @offers(part, ranges, taken) {
+      not outranks(part, @cut().score(part), chosen, @cut().score(chosen))
     }
   }
 }
 
-pub spec fn Source.offers_nothing_among(self, ranges: [DepthRange], taken: [Stretch]) -> Bool {
-  every part: Interval { not @offers_among(part, ranges, taken) }
+// Whether this is the best stretch that's left, and its figures are right.
+pub spec fn Source.is_best(self, stretch: Stretch, ranges: [Interval], taken: [Stretch]) -> Bool {
+  @cut().agrees_with(stretch) and @prefers(depths_of(stretch), ranges, taken)
 }
+
+// Whether some query reports just this part. That's so if it's the best between its own two depths.
+pub spec fn Source.could_report(self, part: Interval) -> Bool { @prefers(part, [part], []) }
 
 // Whether two stretches don't even touch, unless joining them would hold too much waste.
 pub spec fn Source.separates(self, one: Stretch, other: Stretch) -> Bool {

@@ -6,29 +6,23 @@
 // is just two depths.
 
 import ../common/average
-import ../corestretch { Depth, DepthRange, Grade, Stretch }
+import ../corestretch { Depth, Grade, Stretch }
 import ../proofs/answers
 import ../proofs/mirror
 import ../proofs/trail
 import ../rules { Interval, Source, are_sound, depths_of, is_in_any, outranks }
 import ./pick { Pick }
 
-// A hole's source, and the ranges of it that a picker looks in.
-pub spec data Scope { source: Source, ranges: [DepthRange] }
+// A hole's source, and the ranges of it that a picker keeps to, if it has any of its own.
+pub spec data Scope { source: Source, ranges: [Interval]? }
 
-pub spec fn Scope.offers(self, part: Interval, range: Interval, taken: [Stretch]) -> Bool {
-  range.contains(part) and @source.offers_among(part, @ranges, taken)
-}
-
-pub spec fn Scope.offers_nothing(self, range: Interval, taken: [Stretch]) -> Bool {
-  every part: Interval { not @offers(part, range, taken) }
-}
-
-pub spec fn Scope.is_best(self, stretch: Stretch, range: Interval, taken: [Stretch]) -> Bool {
-  (core, chosen) = (@source.cut(), depths_of(stretch))
-  core.agrees_with(stretch) and @offers(chosen, range, taken) and every part: Interval {
-    if @offers(part, range, taken) { not outranks(part, core.score(part), chosen, stretch.score) }
+// The ranges that a picker looks in when it's asked about this one.
+pub spec fn Scope.within(self, asked: Interval) -> [Interval] {
+  claim every part: Interval {
+    is_in_any(result, part) == (asked.contains(part) and is_in_any(@ranges else [asked], part))
   }
+
+  if @ranges is some(own) { own.map(range => range.within(asked)) } else { [asked] }
 }
 
 pub trait Picker {
@@ -39,18 +33,14 @@ pub trait Picker {
     claim if result.score > 0 {
       wins(result, Interval { from: top, to: bottom }, @scope())
     } else {
-      @scope().offers_nothing(Interval { from: top, to: bottom }, [])
+      @scope().source.offers_nothing(@scope().within(Interval { from: top, to: bottom }), [])
     }
 }
 
 // Whether the pick is the best part of the range that's allowed.
 pub spec fn wins(best: Pick, range: Interval, scope: Scope) -> Bool {
   opaque
-  scope.offers(best.depths(), range, []) and is_real(best, scope.source) and every part: Interval {
-    if scope.offers(part, range, []) {
-      not outranks(part, scope.source.cut().score(part), best.depths(), best.score)
-    }
-  }
+  is_real(best, scope.source) and scope.source.prefers(best.depths(), scope.within(range), [])
 }
 
 pub spec fn is_real(best: Pick, source: Source) -> Bool {
@@ -106,13 +96,15 @@ spec fn have_the_rest(
   scope: Scope,
 ) -> Bool {
   every part: Interval {
-    if scope.offers(part, range, found) { is_in_one_of(remainders, part) }
+    if scope.source.offers(part, scope.within(range), found) { is_in_one_of(remainders, part) }
   }
 }
 
 pub spec fn are_best(found: [Stretch], range: Interval, scope: Scope) -> Bool {
   opaque
-  every i, stretch in found { scope.is_best(stretch, range, found[..i]) }
+  every i, stretch in found {
+    scope.source.is_best(stretch, scope.within(range), found[..i])
+  }
 }
 
 pub fn best_few<P: Picker>(
@@ -126,7 +118,7 @@ pub fn best_few<P: Picker>(
   spec scope = picker.scope()
   proved require top <= bottom and are_sound(scope.source.samples) and cutoff == scope.source.cutoff
   claim result.size <= count and are_best(result, range, scope)
-  claim result.size == count or scope.offers_nothing(range, result)
+  claim result.size == count or scope.source.offers_nothing(scope.within(range), result)
 
   var stretches = List<Stretch>(), remainders = Heap<Remainder>()
   add_remainder(picker, top, bottom, edit remainders, proof_only(stretches), proof_only(range))
@@ -184,7 +176,7 @@ fn add_remainder<P: Picker>(
     and are_waiting(remainders.items(), found, range, scope)
   claim every one in remainders.items() { before.has(one) or one.whole() == whole }
   claim every part: Interval {
-    if is_in_one_of(before, part) or scope.offers(part, whole, []) {
+    if is_in_one_of(before, part) or scope.source.offers(part, scope.within(whole), []) {
       is_in_one_of(remainders.items(), part)
     }
   }
@@ -197,7 +189,7 @@ fn add_remainder<P: Picker>(
   remainders.push(remainder, has_better)
 }
 
-// As in tree/few.stet, a `proved require` can't name has_better, or importers would repeat the
+// As in tree/by_tree.stet, a `proved require` can't name has_better, or importers would repeat the
 // proofs.
 spec fn comes_first(one: Remainder, other: Remainder) -> Bool { one.best.is_better(other.best) }
 
@@ -232,7 +224,7 @@ proof fn first_is_next(
   claim range.contains(first.whole()) and first.whole().contains(depths_of(stretch))
   claim every other in found { depths_of(other).is_apart(first.whole()) }
   claim every part: Interval {
-    if scope.offers(part, range, found + [stretch]) {
+    if scope.source.offers(part, scope.within(range), found + [stretch]) {
       is_in_one_of(after, part)
         or (first.whole().contains(part) and depths_of(stretch).is_apart(part))
     }
@@ -244,7 +236,7 @@ proof fn first_is_next(
 
   prove every part: Interval {
     every one in before {
-      if scope.offers(part, one.whole(), []) {
+      if scope.source.offers(part, scope.within(one.whole()), []) {
         not outranks(part, scope.source.cut().score(part), first.best.depths(), first.best.score)
       }
     }

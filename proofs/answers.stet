@@ -24,8 +24,8 @@ pub spec fn are_best_few(
   count: Int,
 ) -> Bool {
   stretches.size <= count
-    and (every i, stretch in stretches { source.is_best(stretch, range, stretches[..i]) })
-    and (stretches.size == count or source.offers_nothing(range, stretches))
+    and (every i, stretch in stretches { source.is_best(stretch, [range], stretches[..i]) })
+    and (stretches.size == count or source.offers_nothing([range], stretches))
     and every i, one in stretches {
       every other in stretches[..i] { source.separates(one, other) }
     }
@@ -82,9 +82,9 @@ proof fn stretch_is_real(query: Query, source: Source, stretch: Stretch) {
 pub proof fn winner_is_best(query: Query, source: Source, winner: Stretch?) {
   require is_about(query, source), query.is_won_by(winner)
   claim if winner is some(stretch) {
-    source.is_best(stretch, query.range, [])
+    source.is_best(stretch, [query.range], [])
   } else {
-    source.offers_nothing(query.range, [])
+    source.offers_nothing([query.range], [])
   }
 
   if winner is some(stretch) { stretch_is_real(query, source, stretch) }
@@ -96,7 +96,7 @@ proof fn rival_loses(query: Query, source: Source, stretches: [Stretch], at: Int
   require is_about(query, source), query.is_answered(stretches)
   require 0 <= at <= stretches.size,
     at < query.count,
-    source.offers(rival, query.range, stretches[..at])
+    source.offers(rival, [query.range], stretches[..at])
   claim at < stretches.size
     and not outranks(
       rival,
@@ -121,8 +121,8 @@ proof fn rival_loses(query: Query, source: Source, stretches: [Stretch], at: Int
 
 pub proof fn each_is_best_of_the_rest(query: Query, source: Source, stretches: [Stretch]) {
   require is_about(query, source), query.is_answered(stretches)
-  claim every i, stretch in stretches { source.is_best(stretch, query.range, stretches[..i]) }
-  claim stretches.size == query.count or source.offers_nothing(query.range, stretches)
+  claim every i, stretch in stretches { source.is_best(stretch, [query.range], stretches[..i]) }
+  claim stretches.size == query.count or source.offers_nothing([query.range], stretches)
   claim every i, one in stretches {
     every other in stretches[..i] { one.to < other.from or other.to < one.from }
   }
@@ -138,13 +138,15 @@ pub proof fn each_is_best_of_the_rest(query: Query, source: Source, stretches: [
     )
   }
 
-  prove every i, stretch in stretches { source.is_best(stretch, query.range, stretches[..i]) } by {
+  prove every i, stretch in stretches {
+    source.is_best(stretch, [query.range], stretches[..i])
+  } by {
     stretch_is_real(query, source, stretch)
   }
 
   if stretches.size < query.count {
     prove every rival: Interval {
-      if source.offers(rival, query.range, stretches) { false }
+      if source.offers(rival, [query.range], stretches) { false }
     } by {
       rival_loses(query, source, stretches, stretches.size, rival)
     }

@@ -1,14 +1,14 @@
 // Several ranges have only one right answer, and it's the pool of their own if they don't overlap.
 
-import ../corestretch { DepthRange, Stretch }
+import ../corestretch { Stretch }
 import ../rules { Interval, Source, depths_of, is_in_any, outranks }
 import ./answers
 
 // All that `Hole.best_few_among` claims.
-spec fn is_answer(stretches: [Stretch], source: Source, ranges: [DepthRange], count: Int) -> Bool {
+spec fn is_answer(stretches: [Stretch], source: Source, ranges: [Interval], count: Int) -> Bool {
   stretches.size <= count
-    and (every i, stretch in stretches { source.is_best_among(stretch, ranges, stretches[..i]) })
-    and (stretches.size == count or source.offers_nothing_among(ranges, stretches))
+    and (every i, stretch in stretches { source.is_best(stretch, ranges, stretches[..i]) })
+    and (stretches.size == count or source.offers_nothing(ranges, stretches))
 }
 
 pub proof fn average_is_unique(one: Int, other: Int, metal: Int, length: Int) {
@@ -24,7 +24,7 @@ proof fn depths_settle_a_stretch(source: Source, one: Stretch, other: Stretch) {
 
 pub proof fn answer_is_unique(
   source: Source,
-  ranges: [DepthRange],
+  ranges: [Interval],
   one: [Stretch],
   other: [Stretch],
   count: Int,
@@ -42,7 +42,7 @@ pub proof fn answer_is_unique(
 }
 
 // Whether the range is one of these, and overlaps no other.
-spec fn stands_alone(range: Interval, ranges: [DepthRange]) -> Bool {
+spec fn stands_alone(range: Interval, ranges: [Interval]) -> Bool {
   every part: Interval {
     if range.contains(part) {
       is_in_any(ranges, part)
@@ -59,7 +59,7 @@ spec fn inside(stretches: [Stretch], range: Interval) -> [Stretch] {
 // Stretches elsewhere take none of a range's rock, so each one inside it is the next of its own.
 proof fn own_come_in_order(
   source: Source,
-  ranges: [DepthRange],
+  ranges: [Interval],
   range: Interval,
   together: [Stretch],
   alone: [Stretch],
@@ -87,21 +87,21 @@ proof fn own_come_in_order(
 
 proof fn only_its_own_matter(
   source: Source,
-  ranges: [DepthRange],
+  ranges: [Interval],
   range: Interval,
   taken: [Stretch],
 ) {
   require stands_alone(range, ranges)
   require every one in taken { one.from < one.to and is_in_any(ranges, depths_of(one)) }
   claim every part: Interval {
-    source.offers(part, range, inside(taken, range))
-      == (range.contains(part) and source.offers_among(part, ranges, taken))
+    source.offers(part, [range], inside(taken, range))
+      == (range.contains(part) and source.offers(part, ranges, taken))
   }
 }
 
 pub proof fn range_keeps_its_own(
   source: Source,
-  ranges: [DepthRange],
+  ranges: [Interval],
   range: Interval,
   together: [Stretch],
   alone: [Stretch],
@@ -126,8 +126,6 @@ pub proof fn range_keeps_its_own(
   // Those that weren't used are still on offer, and so lost to each one that was.
   spec used = inside(together, range).size
   prove every i in used..alone.size {
-    every j in 0..=together.size {
-      source.offers_among(depths_of(alone[i]), ranges, together[..j])
-    }
+    every j in 0..=together.size { source.offers(depths_of(alone[i]), ranges, together[..j]) }
   }
 }

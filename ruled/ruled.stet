@@ -1,7 +1,7 @@
 // The way into this folder, which answers the queries of a hole that has rules.
 
 import ../common/average
-import ../corestretch { Depth, DepthRange, Grade, Rules, Sample, Stretch, max_depth, max_grade }
+import ../corestretch { Depth, Grade, Rules, Sample, Stretch, max_depth, max_grade }
 import ../picks/few { Picker, Scope }
 import ../picks/pick { Pick }
 import ../proofs/answers
@@ -70,9 +70,9 @@ pub fn Ruled.byte_size(self) -> Int { 160 + @finder.byte_size() + @excess.byte_s
 pub fn Ruled.best(self, top: Depth, bottom: Depth) -> Stretch? {
   spec range = Interval { from: top, to: bottom }
   claim if result is some(stretch) {
-    @source.is_best(stretch, range, [])
+    @source.is_best(stretch, [range], [])
   } else {
-    @source.offers_nothing(range, [])
+    @source.offers_nothing([range], [])
   }
 
   best = @find(top, bottom)
@@ -89,12 +89,8 @@ pub fn Ruled.best_few(self, top: Depth, bottom: Depth, count: Size) -> List<Stre
   stretches
 }
 
-spec fn whole_of(source: Source) -> Scope {
-  Scope { source, ranges: [DepthRange { from: 0, to: max_depth }] }
-}
-
 Ruled is Picker {
-  spec fn scope(self) -> Scope { whole_of(@source) }
+  spec fn scope(self) -> Scope { Scope { source: @source, ranges: none } }
 
   inline fn find(self, top: Depth, bottom: Depth) -> Pick { @finder.best(top, bottom) }
 }
@@ -156,7 +152,7 @@ proof fn touching_means_waste(
   range: Interval,
   source: Source,
 ) {
-  require source.is_best(earlier, range, taken), source.offers(depths_of(later), range, taken)
+  require source.is_best(earlier, [range], taken), source.offers(depths_of(later), [range], taken)
   require depths_of(earlier).is_apart(depths_of(later))
   require every stretch in taken { stretch.from < stretch.to }
   claim source.separates(later, earlier)
@@ -165,12 +161,11 @@ proof fn touching_means_waste(
 }
 
 proof fn list_is_complete(stretches: [Stretch], range: Interval, source: Source, count: Int) {
-  require 0 <= range.from, range.to <= max_depth
-  require few.are_best(stretches, range, whole_of(source)), stretches.size <= count
-  require stretches.size == count or whole_of(source).offers_nothing(range, stretches)
+  require few.are_best(stretches, range, Scope { source, ranges: none }), stretches.size <= count
+  require stretches.size == count or source.offers_nothing([range], stretches)
   claim answers.are_best_few(stretches, source, range, count)
 
-  prove every i, one in stretches { source.is_best(one, range, stretches[..i]) }
+  prove every i, one in stretches { source.is_best(one, [range], stretches[..i]) }
   prove every i, one in stretches {
     every j in 0..i { source.separates(one, stretches[j]) }
   } by {

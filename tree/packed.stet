@@ -69,9 +69,9 @@ pub inline fn Packed.best(
   spec range = Interval { from: top, to: bottom }
   proved require @answers_for(source) and source.cutoff == cutoff
   claim if result is some(stretch) {
-    source.is_best(stretch, range, [])
+    source.is_best(stretch, [range], [])
   } else {
-    source.offers_nothing(range, [])
+    source.offers_nothing([range], [])
   }
 
   winner = match self {
