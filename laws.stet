@@ -1,16 +1,18 @@
-// What must never go wrong, from building a hole to reading its stretches. These don't use the
-// words of rules.stet, so a slip there can't hide one. This file has no "pub module" line, so the
-// package's users can't import it.
+// What must never go wrong, from building a hole to reading its stretches. Each law is a function
+// that makes some calls, and claims something of what they return. To judge one, read its `require`
+// and `claim` lines and its calls, and skip any line that begins with `proof`.
+//
+// The claims are worded from the samples, with the few terms at the end of this file. They don't
+// use the words of rules.stet, so a slip there can't hide one. Their proofs do use those words, and
+// are in proofs/laws.stet.
+//
+// This file has no "pub module" line, so the package's users can't import it.
+
+part proofs/laws
 
 import ./corestretch { Depth, DepthRange, Grade, Hole, Rules, Sample, Stretch, max_grade }
-import ./proofs/answers
-import ./proofs/cutting
-import ./proofs/mirror
-import ./proofs/pooling
-import ./proofs/trail
-import ./rules { Core, Interval, Source, depths_of, intervals_of }
 
-pub fn build_and_query(
+pub fn stretches_are_true_to_the_samples(
   samples: [Sample],
   cutoff: Grade,
   from: Int,
@@ -72,33 +74,13 @@ pub fn build_and_query(
   }
 
   stretches = Hole.new(samples, cutoff).best_few(from, to, count)
-  proof {
-    spec (source, range) = (Source { samples, cutoff, rules: Rules {} }, rules.between(from, to))
-    prove every i, one in stretches { is_accurate(source.cut(), one) } by {
-      best_is_accurate(source, range, stretches[..i], one)
-    }
-
-    prove every i, one in stretches {
-      every j in 0..i { source.offers(depths_of(one), [range], stretches[..j]) }
-    }
-
-    prove if stretches.size < count {
-      every i, sample in samples {
-        every depth in max(sample.from, range.from)..min(sample.to, range.to) {
-          sample.grade <= cutoff or any one in stretches { one.from <= depth < one.to }
-        }
-      }
-    } by {
-      nothing_rich_is_left(source, range, stretches)
-    }
-  }
-
+  proof few_are_true(samples, cutoff, from, to, count, stretches)
   stretches
 }
 
 // What would embarrass a company that published a stretch under its rules. Returns the stretch at
 // one place in the list, and its uncut average.
-pub fn publish(
+pub fn published_stretch_meets_the_rules(
   samples: [Sample],
   cutoff: Grade,
   rules: Rules,
@@ -133,19 +115,17 @@ pub fn publish(
   hole = Hole.with_rules(samples, cutoff, rules)
   stretches = hole.best_few(from, to, count)
   stretch = try stretches.get(place)
-  proof {
-    spec range = Interval { from: min(from, to), to: max(from, to) }
-    best_is_accurate(hole.source, range, stretches[..place], stretch)
-    best_could_be_reported(hole.source, range, stretches[..place], stretch)
-    metals_are_sums(hole.source, stretch)
-    if rules.most_waste is some(limit) { ore_is_never_far(hole.source.uncut(), stretch, limit) }
-  }
-
+  proof stretch_is_publishable(hole, from, to, stretches[..place], stretch)
   (stretch, hole.uncut_average(stretch))
 }
 
 // Wherever a stretch came from, and whatever its figures say, its uncut average is never made up.
-pub fn ask_about_any_stretch(samples: [Sample], cutoff: Grade, rules: Rules, one: Stretch) -> Int? {
+pub fn uncut_average_is_never_made_up(
+  samples: [Sample],
+  cutoff: Grade,
+  rules: Rules,
+  one: Stretch,
+) -> Int? {
   spec length = one.to - one.from
 
   // This hole's samples cover all of it, and the answer is within a half of their real average.
@@ -156,16 +136,18 @@ pub fn ask_about_any_stretch(samples: [Sample], cutoff: Grade, rules: Rules, one
 
   hole = Hole.with_rules(samples, cutoff, rules)
   uncut = try hole.uncut_average(one)
-  proof {
-    answers.samples_fill_unbroken_core(hole.source.uncut(), depths_of(one))
-    metals_are_sums(hole.source, one)
-  }
-
+  proof uncut_is_real(hole, one, uncut)
   uncut
 }
 
-// A hole never refuses a stretch that it gave. `publish` says so of `best_few`, and so of `best`.
-pub fn ask_about_own_stretch(hole: Hole, ranges: [DepthRange], count: Size, place: Size) -> Bool {
+// A hole never refuses a stretch that it gave. `published_stretch_meets_the_rules` says so of
+// `best_few`, and so of `best`.
+pub fn own_stretch_is_never_refused(
+  hole: Hole,
+  ranges: [DepthRange],
+  count: Size,
+  place: Size,
+) -> Bool {
   claim result
 
   stretch = hole.best_few_among(ranges, count).get(place) else return true
@@ -173,7 +155,7 @@ pub fn ask_about_own_stretch(hole: Hole, ranges: [DepthRange], count: Size, plac
 }
 
 // Under any rules, no rock is reported twice, and a higher score never comes after a lower one.
-pub fn list_in_order(hole: Hole, from: Int, to: Int, count: Size) -> List<Stretch> {
+pub fn no_rock_is_reported_twice(hole: Hole, from: Int, to: Int, count: Size) -> List<Stretch> {
   claim every i, one in result {
     every other in result[..i] {
       (one.to <= other.from or other.to <= one.from) and other.score >= one.score
@@ -184,26 +166,23 @@ pub fn list_in_order(hole: Hole, from: Int, to: Int, count: Size) -> List<Stretc
 }
 
 // The two queries never disagree, though they take different paths, and no range makes them panic.
-pub fn ask_both_ways(hole: Hole, from: Int, to: Int, count: Size) -> (Stretch?, List<Stretch>) {
+pub fn best_is_first_of_best_few(
+  hole: Hole,
+  from: Int,
+  to: Int,
+  count: Size,
+) -> (Stretch?, List<Stretch>) {
   require count > 0
   claim never panics except ["deep recursion"]  // `best_few` recurses at most 64 calls deep.
   claim result.0 == result.1.first()
 
   (one, few) = (hole.best(from, to), hole.best_few(to, from, count))
-  proof if one is some(a) and few.size > 0 {
-    pooling.average_is_unique(
-      a.average_grade,
-      few[0].average_grade,
-      hole.source.cut().metal(depths_of(a)),
-      a.length,
-    )
-  }
-
+  proof if one is some(best) and few.size > 0 { best_is_unique(hole, from, to, best, few[0]) }
   (one, few)
 }
 
 // A list of one range gives just the best few of that range.
-pub fn ask_for_one_range(
+pub fn list_of_one_gives_best_few(
   hole: Hole,
   range: DepthRange,
   count: Size,
@@ -212,13 +191,13 @@ pub fn ask_for_one_range(
 
   (listed, alone) =
     (hole.best_few_among([range], count), hole.best_few(range.from, range.to, count))
-  proof pooling.answer_is_unique(hole.source, intervals_of([range]), listed, alone, count)
+  proof same_rock_has_one_answer(hole, [range], [range], listed, alone, count)
   (listed, alone)
 }
 
 // No ranges make the query panic, and reaching past the hole never changes the answer. Returns the
 // stretches of the ranges as they are, and as trimmed to two depths that have all of the samples.
-pub fn ask_past_the_hole(
+pub fn reaching_past_changes_nothing(
   samples: [Sample],
   cutoff: Grade,
   rules: Rules,
@@ -239,16 +218,13 @@ pub fn ask_past_the_hole(
   })
 
   (one, other) = (hole.best_few_among(ranges, count), hole.best_few_among(trimmed, count))
-  proof {
-    trimming_loses_nothing(hole.source, ranges, trimmed, top, bottom)
-    pooling.answer_is_unique(hole.source, intervals_of(ranges), one, other, count)
-  }
-
+  proof trimming_loses_nothing(hole, ranges, trimmed, top, bottom)
+  proof same_rock_has_one_answer(hole, ranges, trimmed, one, other, count)
   (one, other)
 }
 
 // The order in which the ranges are listed never changes the answer, and nor does repeating one.
-pub fn ask_in_two_orders(
+pub fn order_of_ranges_changes_nothing(
   hole: Hole,
   ranges: [DepthRange],
   reordered: [DepthRange],
@@ -259,13 +235,14 @@ pub fn ask_in_two_orders(
   claim result.0 == result.1
 
   (one, other) = (hole.best_few_among(ranges, count), hole.best_few_among(reordered, count))
-  proof pooling.answer_is_unique(hole.source, intervals_of(ranges), one, other, count)
+  proof order_loses_nothing(hole, ranges, reordered)
+  proof same_rock_has_one_answer(hole, ranges, reordered, one, other, count)
   (one, other)
 }
 
 // Even if the ranges overlap, each stretch is inside one of them, no rock is reported twice, and a
 // better stretch never comes after a worse one.
-pub fn list_among(hole: Hole, ranges: [DepthRange], count: Size) -> List<Stretch> {
+pub fn ranges_report_no_rock_twice(hole: Hole, ranges: [DepthRange], count: Size) -> List<Stretch> {
   claim every one in result {
     any range in ranges { is_inside(one, range) }
   }
@@ -280,7 +257,7 @@ pub fn list_among(hole: Hole, ranges: [DepthRange], count: Size) -> List<Stretch
 }
 
 // Returns the stretches of all the ranges, and those that one of them gives by itself.
-pub fn ask_together_and_alone(
+pub fn each_range_keeps_its_own(
   hole: Hole,
   ranges: [DepthRange],
   index: Size,
@@ -305,17 +282,7 @@ pub fn ask_together_and_alone(
 
   DepthRange { from, to } = ranges[index]
   (together, alone) = (hole.best_few_among(ranges, count), hole.best_few(from, to, count))
-  proof if every i, other in ranges { i == index or not overlap(other, ranges[index]) } {
-    pooling.range_keeps_its_own(
-      hole.source,
-      intervals_of(ranges),
-      rules.between(from, to),
-      together,
-      alone,
-      count,
-    )
-  }
-
+  proof lone_range_keeps_its_own(hole, ranges, index, together, alone, count)
   (together, alone)
 }
 
@@ -354,85 +321,5 @@ spec fn is_paid_by(one: Stretch, metal: Int, cutoff: Int) -> Bool {
 spec fn has_ore(samples: [Sample], cutoff: Int, first: Int, last: Int) -> Bool {
   any sample in samples {
     sample.grade >= cutoff and sample.from <= last and first < sample.to
-  }
-}
-
-spec fn is_accurate(core: Core, one: Stretch) -> Bool {
-  one.from < one.to
-    and core.samples.sum(sample => shared_length(sample, one)) == one.to - one.from
-    and 2 * (metal_in(core.samples, one) - one.average_grade * one.length).abs() <= one.length
-    and one.score == metal_in(core.samples, one) - core.cutoff * one.length
-}
-
-proof fn best_is_accurate(source: Source, range: Interval, taken: [Stretch], one: Stretch) {
-  spec core = source.cut()
-
-  require rules.are_sound(source.samples), source.is_best(one, [range], taken)
-
-  claim is_accurate(core, one)
-
-  cutting.rock_is_unchanged(source)
-  answers.samples_fill_unbroken_core(core, depths_of(one))
-  answers.metal_is_score_plus_cutoff(core, depths_of(one))
-  prove core.metal(depths_of(one)) == metal_in(core.samples, one)
-}
-
-// Each part of the stretch was on offer too, and lost to it.
-proof fn best_could_be_reported(source: Source, range: Interval, taken: [Stretch], one: Stretch) {
-  require source.is_best(one, [range], taken)
-  claim source.could_report(depths_of(one))
-}
-
-proof fn trimming_loses_nothing(
-  source: Source,
-  ranges: [DepthRange],
-  trimmed: [DepthRange],
-  top: Int,
-  bottom: Int,
-) {
-  require top <= bottom, trimmed.size == ranges.size
-  require every sample in source.samples { top <= sample.from and sample.to <= bottom }
-  require every i, range in ranges {
-    trimmed[i].from == min(max(range.from, top), bottom)
-      and trimmed[i].to == min(max(range.to, top), bottom)
-  }
-
-  claim every part: Interval {
-    if source.allows(part) {
-      rules.is_in_any(intervals_of(ranges), part) == rules.is_in_any(intervals_of(trimmed), part)
-    }
-  }
-}
-
-proof fn metals_are_sums(source: Source, one: Stretch) {
-  claim source.uncut().metal(depths_of(one)) == metal_in(source.samples, one)
-  claim metal_in(source.cut().samples, one)
-    == cut_metal_in(source.samples, one, source.rules.top_cut else max_grade)
-}
-
-proof fn ore_is_never_far(core: Core, one: Stretch, limit: Int) {
-  require 0 <= limit, core.covers(depths_of(one)), core.limits_waste(depths_of(one), limit)
-  claim every depth in one.from..one.to - limit {
-    has_ore(core.samples, core.cutoff, depth, depth + limit)
-  } by {
-    prove not core.is_all_waste(Interval { from: depth, to: depth + limit + 1 })
-  }
-}
-
-proof fn nothing_rich_is_left(source: Source, range: Interval, taken: [Stretch]) {
-  spec core = source.uncut()
-
-  require rules.are_sound(core.samples),
-    source.rules == Rules {},
-    source.offers_nothing([range], taken)
-
-  claim every i, sample in core.samples {
-    every depth in max(sample.from, range.from)..min(sample.to, range.to) {
-      sample.grade <= core.cutoff or any one in taken { one.from <= depth < one.to }
-    }
-  } by {
-    spec unit = Interval { from: depth, to: depth + 1 }
-    trail.unit_in_sample(core, i, depth)
-    mirror.score_is_a_difference(core, unit)
   }
 }

@@ -22,8 +22,9 @@ test "samples of any grade agree with the plain version" (
   samples = end_to_end(pieces)
   (top, bottom) = (min(Int(from), to), max(Int(from), to))
   expected = plain.best_few(plain.unit_grades(samples), cutoff, top, bottom, 5)
-  expect build_and_query(samples, cutoff, from, to, 5) == expected
-  expect ask_both_ways(Hole.new(samples, cutoff), from, to, 5) == (expected.first(), expected)
+  expect stretches_are_true_to_the_samples(samples, cutoff, from, to, 5) == expected
+  expect best_is_first_of_best_few(Hole.new(samples, cutoff), from, to, 5)
+    == (expected.first(), expected)
 }
 
 test "any grades under any top cut agree with the plain version" (
@@ -43,11 +44,13 @@ test "any grades under any top cut agree with the plain version" (
 
   grades = plain.unit_grades(samples)
   expected = plain.best_few(grades, cutoff, from, 900, 3, limits)
-  expect list_in_order(Hole.with_rules(samples, cutoff, limits), from, 900, 3) == expected
+  expect no_rock_is_reported_twice(Hole.with_rules(samples, cutoff, limits), from, 900, 3)
+    == expected
   for place, one in expected {
-    expect publish(samples, cutoff, limits, from, 900, 3, place)
+    expect published_stretch_meets_the_rules(samples, cutoff, limits, from, 900, 3, place)
       == (one, plain.uncut_average(grades, one))
-    expect ask_about_any_stretch(samples, cutoff, limits, one) == plain.uncut_average(grades, one)
+    expect uncut_average_is_never_made_up(samples, cutoff, limits, one)
+      == plain.uncut_average(grades, one)
   }
 }
 
@@ -61,13 +64,13 @@ test "several ranges of any grades agree with the plain version" (
   grades = plain.unit_grades(samples)
   ranges = depths.map(((from, to)) => DepthRange { from: 3 * Int(from), to: 3 * Int(to) })
   expected = plain.best_few_among(grades, cutoff, ranges, 5, Rules {})
-  expect list_among(hole, ranges, 5) == expected
-  expect ask_in_two_orders(hole, ranges, ranges.reversed(), 5) == (expected, expected)
-  for place in 0..5 { expect ask_about_own_stretch(hole, ranges, 5, place) }
+  expect ranges_report_no_rock_twice(hole, ranges, 5) == expected
+  expect order_of_ranges_changes_nothing(hole, ranges, ranges.reversed(), 5) == (expected, expected)
+  for place in 0..5 { expect own_stretch_is_never_refused(hole, ranges, 5, place) }
   for index, range in ranges {
     alone = plain.best_few_among(grades, cutoff, [range], 5, Rules {})
-    expect ask_for_one_range(hole, range, 5) == (alone, alone)
-    expect ask_together_and_alone(hole, ranges, index, 5) == (expected, alone)
+    expect list_of_one_gives_best_few(hole, range, 5) == (alone, alone)
+    expect each_range_keeps_its_own(hole, ranges, index, 5) == (expected, alone)
   }
 }
 
@@ -80,6 +83,6 @@ test "ranges of any whole numbers agree with the plain version" (
   ranges = ranges_of(depths)
   expected = plain.best_few_among(plain.unit_grades(samples), cutoff, ranges, 5, Rules {})
   (top, bottom) = (samples.first()?.from else 0, samples.last()?.to else 0)
-  expect ask_past_the_hole(samples, cutoff, Rules {}, depths, top, bottom, 5)
+  expect reaching_past_changes_nothing(samples, cutoff, Rules {}, depths, top, bottom, 5)
     == (expected, expected)
 }

@@ -5,7 +5,12 @@ import ../rules { Interval, Source, depths_of, is_in_any, outranks }
 import ./answers
 
 // All that `Hole.best_few_among` claims.
-spec fn is_answer(stretches: [Stretch], source: Source, ranges: [Interval], count: Int) -> Bool {
+pub spec fn is_answer(
+  stretches: [Stretch],
+  source: Source,
+  ranges: [Interval],
+  count: Int,
+) -> Bool {
   stretches.size <= count
     and (every i, stretch in stretches { source.is_best(stretch, ranges, stretches[..i]) })
     and (stretches.size == count or source.offers_nothing(ranges, stretches))
@@ -99,6 +104,24 @@ proof fn only_its_own_matter(
   }
 }
 
+// Whether the list has only the range's own stretches in it, and all that it has room for.
+pub spec fn keeps_its_own(
+  range: Interval,
+  together: [Stretch],
+  alone: [Stretch],
+  count: Int,
+) -> Bool {
+  (every one in together {
+    if range.contains(depths_of(one)) { alone.has(one) }
+  })
+    and every one in alone {
+      together.has(one)
+        or (together.size == count and every other in together {
+          outranks(depths_of(other), other.score, depths_of(one), one.score)
+        })
+    }
+}
+
 pub proof fn range_keeps_its_own(
   source: Source,
   ranges: [Interval],
@@ -109,16 +132,7 @@ pub proof fn range_keeps_its_own(
 ) {
   require stands_alone(range, ranges), is_answer(together, source, ranges, count)
   require answers.are_best_few(alone, source, range, count)
-  claim every one in together {
-    if range.contains(depths_of(one)) { alone.has(one) }
-  }
-
-  claim every one in alone {
-    together.has(one)
-      or (together.size == count and every other in together {
-        outranks(depths_of(other), other.score, depths_of(one), one.score)
-      })
-  }
+  claim keeps_its_own(range, together, alone, count)
 
   own_come_in_order(source, ranges, range, together, alone, count, together.size)
   only_its_own_matter(source, ranges, range, together)

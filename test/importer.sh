@@ -19,7 +19,7 @@ else
   source=$scratch/copy
   warnings='may not terminate'
   cp -R ./*.stet common picks proofs ruled tree "$source"
-  rm "$source/laws.stet" "$source"/*/*.tests
+  rm "$source/laws.stet" "$source/proofs/laws.stet" "$source"/*/*.tests
   grep -v '^must ' corestretch.stet > "$source/corestretch.stet"
 fi
 
