@@ -12,6 +12,9 @@ part proofs/laws
 
 import ./corestretch { Depth, DepthRange, Grade, Hole, Rules, Sample, Stretch, max_grade }
 
+// --- One range ---
+
+// With no rules, the best few are real rock, rightly measured, and leave out none that pays.
 pub fn stretches_are_true_to_the_samples(
   samples: [Sample],
   cutoff: Grade,
@@ -78,8 +81,7 @@ pub fn stretches_are_true_to_the_samples(
   stretches
 }
 
-// What would embarrass a company that published a stretch under its rules. Returns the stretch at
-// one place in the list, and its uncut average.
+// Each stretch meets the rules that a company publishes by. Returns the one at a place in the list.
 pub fn published_stretch_meets_the_rules(
   samples: [Sample],
   cutoff: Grade,
@@ -88,9 +90,9 @@ pub fn published_stretch_meets_the_rules(
   to: Int,
   count: Size,
   place: Size,
-) -> (Stretch, Int?)? {
+) -> Stretch? {
   // It's in the range, is long enough, and crosses no missing core.
-  claim if succeeds and result is some((one, _)) {
+  claim if succeeds and result is some(one) {
     min(from, to) <= one.from < one.to <= max(from, to)
       and samples.sum(sample => shared_length(sample, one))
         == one.to - one.from
@@ -98,60 +100,20 @@ pub fn published_stretch_meets_the_rules(
   }
 
   // Wherever you start in it, you reach rock that isn't waste before you pass the limit.
-  claim if succeeds and result is some((one, _)) and rules.most_waste is some(limit) {
+  claim if succeeds and result is some(one) and rules.most_waste is some(limit) {
     every depth in one.from..one.to - limit { has_ore(samples, cutoff, depth, depth + limit) }
   }
 
   // It pays even when its nuggets are cut, and its average is that of the cut grades.
-  claim if succeeds and result is some((one, _)) {
+  claim if succeeds and result is some(one) {
     is_paid_by(one, cut_metal_in(samples, one, rules.top_cut else max_grade), cutoff)
-  }
-
-  // It has an uncut average, which is within a half of the real one.
-  claim if succeeds and result is some((one, answer)) {
-    answer is some(uncut) and 2 * (metal_in(samples, one) - uncut * one.length).abs() <= one.length
   }
 
   hole = Hole.with_rules(samples, cutoff, rules)
   stretches = hole.best_few(from, to, count)
   stretch = try stretches.get(place)
   proof stretch_is_publishable(hole, from, to, stretches[..place], stretch)
-  (stretch, hole.uncut_average(stretch))
-}
-
-// Wherever a stretch came from, and whatever its figures say, its uncut average is never made up.
-pub fn uncut_average_is_never_made_up(
-  samples: [Sample],
-  cutoff: Grade,
-  rules: Rules,
-  one: Stretch,
-) -> Int? {
-  spec length = one.to - one.from
-
-  // This hole's samples cover all of it, and the answer is within a half of their real average.
-  claim if succeeds and result is some(uncut) {
-    samples.sum(sample => shared_length(sample, one)) == length > 0
-      and 2 * (metal_in(samples, one) - uncut * length).abs() <= length
-  }
-
-  hole = Hole.with_rules(samples, cutoff, rules)
-  uncut = try hole.uncut_average(one)
-  proof uncut_is_real(hole, one, uncut)
-  uncut
-}
-
-// A hole never refuses a stretch that it gave. `published_stretch_meets_the_rules` says so of
-// `best_few`, and so of `best`.
-pub fn own_stretch_is_never_refused(
-  hole: Hole,
-  ranges: [DepthRange],
-  count: Size,
-  place: Size,
-) -> Bool {
-  claim result
-
-  stretch = hole.best_few_among(ranges, count).get(place) else return true
-  hole.uncut_average(stretch) is not none
+  stretch
 }
 
 // Under any rules, no rock is reported twice, and a higher score never comes after a lower one.
@@ -181,6 +143,55 @@ pub fn best_is_first_of_best_few(
   (one, few)
 }
 
+// --- Several ranges ---
+
+// Even if the ranges overlap, each stretch is inside one of them, no rock is reported twice, and a
+// better stretch never comes after a worse one.
+pub fn ranges_report_no_rock_twice(hole: Hole, ranges: [DepthRange], count: Size) -> List<Stretch> {
+  claim every one in result {
+    any range in ranges { is_inside(one, range) }
+  }
+
+  claim every i, one in result {
+    every other in result[..i] {
+      (one.to <= other.from or other.to <= one.from) and comes_before(other, one)
+    }
+  }
+
+  hole.best_few_among(ranges, count)
+}
+
+// Asking for ranges together loses none of a range's own stretches, unless another overlaps it or
+// the list is full. Returns the stretches of all the ranges, and those that one gives by itself.
+pub fn each_range_keeps_its_own(
+  hole: Hole,
+  ranges: [DepthRange],
+  index: Size,
+  count: Size,
+) -> (List<Stretch>, List<Stretch>) {
+  require index < ranges.size
+
+  // None that a range offers scores more than the first.
+  claim every one in result.1 { result.0.first() is some(first) and one.score <= first.score }
+
+  // A range that overlaps no other adds only stretches of its own to the list, and one of those is
+  // only left out if the list is full of better ones.
+  claim if every i, other in ranges { i == index or not overlap(other, ranges[index]) } {
+    (every one in result.0 {
+      if is_inside(one, ranges[index]) { result.1.has(one) }
+    })
+      and every one in result.1 {
+        result.0.has(one)
+          or (result.0.size == count and every other in result.0 { comes_before(other, one) })
+      }
+  }
+
+  DepthRange { from, to } = ranges[index]
+  (together, alone) = (hole.best_few_among(ranges, count), hole.best_few(from, to, count))
+  proof lone_range_keeps_its_own(hole, ranges, index, together, alone, count)
+  (together, alone)
+}
+
 // A list of one range gives just the best few of that range.
 pub fn list_of_one_gives_best_few(
   hole: Hole,
@@ -193,6 +204,23 @@ pub fn list_of_one_gives_best_few(
     (hole.best_few_among([range], count), hole.best_few(range.from, range.to, count))
   proof same_rock_has_one_answer(hole, [range], [range], listed, alone, count)
   (listed, alone)
+}
+
+// The order in which the ranges are listed never changes the answer, and nor does repeating one.
+pub fn order_of_ranges_changes_nothing(
+  hole: Hole,
+  ranges: [DepthRange],
+  reordered: [DepthRange],
+  count: Size,
+) -> (List<Stretch>, List<Stretch>) {
+  require every range in ranges { reordered.has(range) }
+  require every range in reordered { ranges.has(range) }
+  claim result.0 == result.1
+
+  (one, other) = (hole.best_few_among(ranges, count), hole.best_few_among(reordered, count))
+  proof order_loses_nothing(hole, ranges, reordered)
+  proof same_rock_has_one_answer(hole, ranges, reordered, one, other, count)
+  (one, other)
 }
 
 // No ranges make the query panic, and reaching past the hole never changes the answer. Returns the
@@ -223,68 +251,65 @@ pub fn reaching_past_changes_nothing(
   (one, other)
 }
 
-// The order in which the ranges are listed never changes the answer, and nor does repeating one.
-pub fn order_of_ranges_changes_nothing(
+// --- Uncut averages ---
+
+// Each stretch from `best_few`, and so from `best`, has an uncut average that's within a half of
+// the real one. Returns the stretch at a place in the list, and that average.
+pub fn published_uncut_average_is_real(
+  samples: [Sample],
+  cutoff: Grade,
+  rules: Rules,
+  from: Int,
+  to: Int,
+  count: Size,
+  place: Size,
+) -> (Stretch, Int?)? {
+  claim if succeeds and result is some((one, answer)) {
+    answer is some(uncut) and 2 * (metal_in(samples, one) - uncut * one.length).abs() <= one.length
+  }
+
+  hole = Hole.with_rules(samples, cutoff, rules)
+  stretches = hole.best_few(from, to, count)
+  stretch = try stretches.get(place)
+  proof stretch_is_publishable(hole, from, to, stretches[..place], stretch)
+  (stretch, hole.uncut_average(stretch))
+}
+
+// Nor does a hole refuse a stretch that it gave for several ranges.
+pub fn own_stretch_is_never_refused(
   hole: Hole,
   ranges: [DepthRange],
-  reordered: [DepthRange],
   count: Size,
-) -> (List<Stretch>, List<Stretch>) {
-  require every range in ranges { reordered.has(range) }
-  require every range in reordered { ranges.has(range) }
-  claim result.0 == result.1
+  place: Size,
+) -> Bool {
+  claim result
 
-  (one, other) = (hole.best_few_among(ranges, count), hole.best_few_among(reordered, count))
-  proof order_loses_nothing(hole, ranges, reordered)
-  proof same_rock_has_one_answer(hole, ranges, reordered, one, other, count)
-  (one, other)
+  stretch = hole.best_few_among(ranges, count).get(place) else return true
+  hole.uncut_average(stretch) is not none
 }
 
-// Even if the ranges overlap, each stretch is inside one of them, no rock is reported twice, and a
-// better stretch never comes after a worse one.
-pub fn ranges_report_no_rock_twice(hole: Hole, ranges: [DepthRange], count: Size) -> List<Stretch> {
-  claim every one in result {
-    any range in ranges { is_inside(one, range) }
+// Wherever a stretch came from, and whatever its figures say, its uncut average is never made up.
+pub fn uncut_average_is_never_made_up(
+  samples: [Sample],
+  cutoff: Grade,
+  rules: Rules,
+  one: Stretch,
+) -> Int? {
+  spec length = one.to - one.from
+
+  // This hole's samples cover all of it, and the answer is within a half of their real average.
+  claim if succeeds and result is some(uncut) {
+    samples.sum(sample => shared_length(sample, one)) == length > 0
+      and 2 * (metal_in(samples, one) - uncut * length).abs() <= length
   }
 
-  claim every i, one in result {
-    every other in result[..i] {
-      (one.to <= other.from or other.to <= one.from) and comes_before(other, one)
-    }
-  }
-
-  hole.best_few_among(ranges, count)
+  hole = Hole.with_rules(samples, cutoff, rules)
+  uncut = try hole.uncut_average(one)
+  proof uncut_is_real(hole, one, uncut)
+  uncut
 }
 
-// Returns the stretches of all the ranges, and those that one of them gives by itself.
-pub fn each_range_keeps_its_own(
-  hole: Hole,
-  ranges: [DepthRange],
-  index: Size,
-  count: Size,
-) -> (List<Stretch>, List<Stretch>) {
-  require index < ranges.size
-
-  // None that a range offers scores more than the first.
-  claim every one in result.1 { result.0.first() is some(first) and one.score <= first.score }
-
-  // A range that overlaps no other adds only stretches of its own to the list, and one of those is
-  // only left out if the list is full of better ones.
-  claim if every i, other in ranges { i == index or not overlap(other, ranges[index]) } {
-    (every one in result.0 {
-      if is_inside(one, ranges[index]) { result.1.has(one) }
-    })
-      and every one in result.1 {
-        result.0.has(one)
-          or (result.0.size == count and every other in result.0 { comes_before(other, one) })
-      }
-  }
-
-  DepthRange { from, to } = ranges[index]
-  (together, alone) = (hole.best_few_among(ranges, count), hole.best_few(from, to, count))
-  proof lone_range_keeps_its_own(hole, ranges, index, together, alone, count)
-  (together, alone)
-}
+// --- The laws' own terms ---
 
 spec fn is_inside(one: Stretch, range: DepthRange) -> Bool {
   min(range.from, range.to) <= one.from < one.to <= max(range.from, range.to)

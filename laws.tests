@@ -1,3 +1,5 @@
+// Runs each law on generated holes, beside the plain version.
+
 import ./tests/plain
 import ./tests/rows { ranges_of }
 
@@ -47,7 +49,8 @@ test "any grades under any top cut agree with the plain version" (
   expect no_rock_is_reported_twice(Hole.with_rules(samples, cutoff, limits), from, 900, 3)
     == expected
   for place, one in expected {
-    expect published_stretch_meets_the_rules(samples, cutoff, limits, from, 900, 3, place)
+    expect published_stretch_meets_the_rules(samples, cutoff, limits, from, 900, 3, place) == one
+    expect published_uncut_average_is_real(samples, cutoff, limits, from, 900, 3, place)
       == (one, plain.uncut_average(grades, one))
     expect uncut_average_is_never_made_up(samples, cutoff, limits, one)
       == plain.uncut_average(grades, one)
