@@ -128,11 +128,11 @@ pub proof fn ends_deepen(samples: [Sample], i: Int, j: Int) {
 
 pub proof fn ordered_samples_are_sound(core: Core) {
   require are_in_order(core.samples, core.samples.size)
-  claim rules.are_sound(core.samples)
-
-  prove every j, lower in core.samples {
+  claim every j, lower in core.samples {
     every i in 0..j { core.samples[i].to <= lower.from }
   }
+
+  claim rules.are_sound(core.samples)
 }
 
 // The marks so far are a trail, which the last sample will add to if it's rich. Otherwise a step

@@ -6,11 +6,12 @@
 import ../corestretch { Depth, Grade, Sample }
 import ../picks/pick { Pick }
 import ../picks/tournament { Tournament }
+import ../proofs/packing
 import ../proofs/trail { rise }
 import ../rules { Core, Interval }
 import ./lengths { Lengths, is_best_in }
 import ./slide { Length, Window, fits }
-import ./totals { Totals, are_laid_out }
+import ./totals { Totals }
 import ./zones {
   Zone, are_zones, is_clean, is_in_one_of, part_is_clean, waste_never_scores, zones_of,
 }
@@ -67,7 +68,7 @@ internal fn Finder.new(
   most_waste: Depth,
 ) -> Finder {
   spec terms = Terms { core: Core { samples, cutoff }, least, most_waste }
-  proved require are_laid_out(samples)
+  proved require packing.are_in_order(samples, samples.size)
   claim result.terms == terms
 
   lengths = Lengths.new(Totals.of(samples, cutoff), least)

@@ -11,7 +11,7 @@ import ../proofs/packing
 import ../proofs/trail { rise }
 import ../rules { Core, Interval, Source, are_sound, cut_to, depths_of, is_average }
 import ./finder { Finder, Terms }
-import ./totals { Totals, are_laid_out }
+import ./totals { Totals }
 import ./zones { is_clean }
 
 pub type Ruled {
@@ -53,7 +53,7 @@ pub fn Ruled.new(
   top_cut = rules.top_cut else max_grade
 
   spec sorted = samples
-  proof ordered_samples_are_laid_out(sorted, top_cut)
+  proof cutting_keeps_the_order(sorted, top_cut)
   excess = Totals.of(samples.filter(sample => sample.grade > top_cut), top_cut)
   for edit sample in samples { sample.grade = min(sample.grade, top_cut) }
   finder = Finder.new(samples, cutoff, least, most_waste)
@@ -114,10 +114,12 @@ pub fn Ruled.uncut_average(self, stretch: Stretch) -> Int {
   average.of(stretch.score + excess, to - from, @cutoff)
 }
 
-proof fn ordered_samples_are_laid_out(samples: [Sample], top_cut: Grade) {
+proof fn cutting_keeps_the_order(samples: [Sample], top_cut: Grade) {
   require packing.are_in_order(samples, samples.size)
-  claim are_laid_out(cut_to(samples, top_cut))
-  claim are_laid_out(cutting.excess_of(samples, top_cut).samples)
+
+  spec excess = cutting.excess_of(samples, top_cut).samples
+  claim packing.are_in_order(cut_to(samples, top_cut), samples.size)
+  claim packing.are_in_order(excess, excess.size)
 
   prove every j, deeper in samples {
     every i in 0..j { samples[i].to <= deeper.from }

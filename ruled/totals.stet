@@ -39,18 +39,12 @@ internal spec fn Totals.depth(self, position: Int) -> Int {
   depth_or(@bends, position, max_depth + 1)
 }
 
-// Whether each sample has some length, and is above all the later ones.
-pub spec fn are_laid_out(samples: [Sample]) -> Bool {
-  every j, deeper in samples {
-    deeper.from < deeper.to and every i in 0..j { samples[i].to <= deeper.from }
-  }
-}
-
 internal fn Totals.of(samples: [Sample], cutoff: Grade) -> Totals {
   spec core = Core { samples, cutoff }
-  proved require are_laid_out(samples)
+  proved require packing.are_in_order(samples, samples.size)
   claim result.core == core
 
+  proof packing.ordered_samples_are_sound(core)
   var bends = List<Bend>(), bottom = 0, total = 0
   bends.reserve_exact(samples.size + 1)
   for index, sample in samples {

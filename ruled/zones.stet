@@ -8,7 +8,6 @@ import ../corestretch { Depth, Grade, Sample }
 import ../proofs/packing
 import ../proofs/trail { rise }
 import ../rules { Core, Interval }
-import ./totals { are_laid_out }
 
 internal data Zone { from: u32, to: u32 }
 
@@ -40,11 +39,13 @@ internal spec fn needs_zone(core: Core, part: Interval, most_waste: Int) -> Bool
 // Returns the zones in order of depth, leaving out any that is all waste.
 internal fn zones_of(samples: [Sample], cutoff: Grade, most_waste: Depth) -> List<Zone> {
   spec core = Core { samples, cutoff }
-  proved require are_laid_out(samples)
+  proved require packing.are_in_order(samples, samples.size)
   claim are_zones(result, core, most_waste)
   claim every part: Interval {
     if 0 <= part.from and needs_zone(core, part, most_waste) { is_in_one_of(result, part) }
   }
+
+  proof packing.ordered_samples_are_sound(core)
 
   // The open zone is from top to bottom, and it's all waste from waste_top on.
   var zones = List<Zone>(), top = 0, waste_top = 0, bottom = 0
