@@ -1,7 +1,7 @@
 // What sorting the samples and cutting their grades leave alone, and what a top cut takes away.
 
 import ../corestretch { Grade, Sample, max_depth, max_grade }
-import ../rules { Core, Interval, Source, are_sound, cut_to, shared_length }
+import ../rules { Core, Interval, Source, are_sound, cut_to }
 
 pub proof fn rock_is_unchanged(source: Source) {
   require are_sound(source.samples)

@@ -12,9 +12,7 @@ import ../rules { Core, Interval }
 import ./lengths { Lengths, is_best_in }
 import ./slide { Length, Window, fits }
 import ./totals { Totals }
-import ./zones {
-  Zone, are_zones, is_clean, is_in_one_of, part_is_clean, waste_never_scores, zones_of,
-}
+import ./zones { Zone, are_zones, is_clean, is_in_one_of, waste_never_scores, zones_of }
 
 // The rules, in the form that this folder works with. The core's grades are already cut.
 pub spec data Terms { core: Core, least: Int, most_waste: Int }

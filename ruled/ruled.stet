@@ -12,7 +12,6 @@ import ../proofs/trail { rise }
 import ../rules { Core, Interval, Source, are_sound, cut_to, depths_of, is_average }
 import ./finder { Finder, Terms }
 import ./totals { Totals }
-import ./zones { is_clean }
 
 pub type Ruled {
   cutoff: Grade,

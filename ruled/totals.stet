@@ -2,7 +2,6 @@
 // this keeps every sample, where tree/pack.stet keeps only the rich ones.
 
 import ../corestretch { Depth, Grade, Sample, max_depth, max_grade }
-import ../proofs/mirror
 import ../proofs/packing { is_in_reach }
 import ../proofs/trail { rise, total_at }
 import ../rules { Core, Interval }
