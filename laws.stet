@@ -218,7 +218,6 @@ pub fn order_of_ranges_changes_nothing(
   claim result.0 == result.1
 
   (one, other) = (hole.best_few_among(ranges, count), hole.best_few_among(reordered, count))
-  proof order_loses_nothing(hole, ranges, reordered)
   proof same_rock_has_one_answer(hole, ranges, reordered, one, other, count)
   (one, other)
 }

@@ -3,7 +3,6 @@
 import ../corestretch { Rules, Sample, Stretch }
 import ../rules { Core, Interval, Source, depths_of, outranks, shared_length }
 import ./best { is_better }
-import ./cutting
 import ./mirror { mirrors }
 import ./query as queries { Query }
 import ./solid { is_solid }
@@ -63,10 +62,8 @@ pub proof fn metal_follows_score(source: Source, part: Interval) {
   claim source.cut().metal(part) == source.cut().score(part) + source.cutoff * part.length()
   claim source.uncut().metal(part) == source.uncut().score(part) + source.cutoff * part.length()
 
-  cutting.allowed_parts_are_in_limits(source)
   samples_fill_unbroken_core(source.cut(), part)
   metal_is_score_plus_cutoff(source.cut(), part)
-  metal_is_score_plus_cutoff(source.uncut(), part)
 }
 
 proof fn stretch_is_real(query: Query, source: Source, stretch: Stretch) {

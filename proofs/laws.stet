@@ -55,7 +55,6 @@ proof fn stretch_is_publishable(hole: Hole, from: Int, to: Int, taken: [Stretch]
   }
 
   best_is_accurate(source, range, taken, one)
-  best_could_be_reported(source, range, taken, one)
   metals_are_sums(source, one)
   if source.rules.most_waste is some(limit) { ore_is_never_far(source.uncut(), one, limit) }
 }
@@ -66,9 +65,6 @@ proof fn best_is_unique(hole: Hole, from: Int, to: Int, one: Stretch, other: Str
   require source.is_best(one, [range], []), source.is_best(other, [range], [])
 
   claim one == other
-
-  spec metal = source.cut().metal(depths_of(one))
-  pooling.average_is_unique(one.average_grade, other.average_grade, metal, one.length)
 }
 
 spec fn is_accurate(core: Core, one: Stretch) -> Bool {
@@ -89,12 +85,6 @@ proof fn best_is_accurate(source: Source, range: Interval, taken: [Stretch], one
   answers.samples_fill_unbroken_core(core, depths_of(one))
   answers.metal_is_score_plus_cutoff(core, depths_of(one))
   prove core.metal(depths_of(one)) == metal_in(core.samples, one)
-}
-
-// Each part of the stretch was on offer too, and lost to it.
-proof fn best_could_be_reported(source: Source, range: Interval, taken: [Stretch], one: Stretch) {
-  require source.is_best(one, [range], taken)
-  claim source.could_report(depths_of(one))
 }
 
 proof fn metals_are_sums(source: Source, one: Stretch) {
@@ -157,12 +147,6 @@ proof fn same_rock_has_one_answer(
   pooling.answer_is_unique(hole.source, intervals_of(ranges), one, other, count)
 }
 
-proof fn order_loses_nothing(hole: Hole, ranges: [DepthRange], reordered: [DepthRange]) {
-  require every range in ranges { reordered.has(range) }
-  require every range in reordered { ranges.has(range) }
-  claim hold_the_same(hole, ranges, reordered)
-}
-
 proof fn trimming_loses_nothing(
   hole: Hole,
   ranges: [DepthRange],
@@ -217,5 +201,4 @@ proof fn uncut_is_real(hole: Hole, one: Stretch, uncut: Int) {
   claim core.metal(depths_of(one)) == metal_in(core.samples, one)
 
   answers.samples_fill_unbroken_core(core, depths_of(one))
-  metals_are_sums(hole.source, one)
 }

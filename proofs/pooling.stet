@@ -16,11 +16,6 @@ pub spec fn is_answer(
     and (stretches.size == count or source.offers_nothing(ranges, stretches))
 }
 
-pub proof fn average_is_unique(one: Int, other: Int, metal: Int, length: Int) {
-  require rules.is_average(one, metal, length), rules.is_average(other, metal, length)
-  claim one == other
-}
-
 proof fn depths_settle_a_stretch(source: Source, one: Stretch, other: Stretch) {
   require source.cut().agrees_with(one), source.cut().agrees_with(other)
   require depths_of(one) == depths_of(other)
@@ -41,9 +36,6 @@ pub proof fn answer_is_unique(
   if count == 0 { return }
   spec last = count - 1
   answer_is_unique(source, ranges, one[..min(last, one.size)], other[..min(last, other.size)], last)
-  if one.size == count and other.size == count {
-    depths_settle_a_stretch(source, one[last], other[last])
-  }
 }
 
 // Whether the range is one of these, and overlaps no other.

@@ -30,15 +30,6 @@ spec fn copies_of(gains: [Mark], gain: Mark) -> Int {
   copies_of(gains[..gains.size - 1], gain) + Int(last == gain)
 }
 
-proof fn ties_have_room(gains: [Mark], one: Mark, other: Mark) {
-  claim beaten_by(gains, one) + copies_of(gains, one) <= gains.size
-  claim if one.beats(other) {
-    beaten_by(gains, one) + copies_of(gains, one) <= beaten_by(gains, other)
-  }
-
-  if gains.size > 0 { ties_have_room(gains[..gains.size - 1], one, other) }
-}
-
 proof fn copies_grow(gains: [Mark], i: Int, count: Int) {
   require 0 <= i < count <= gains.size
   claim copies_of(gains[..i], gains[i]) < copies_of(gains[..count], gains[i])
@@ -50,10 +41,7 @@ proof fn ties_are_copies(gains: [Mark], i: Int, count: Int) {
   require 0 <= i < gains.size, 0 <= count <= gains.size
   claim ties_among(gains, count, beaten_by(gains, gains[i])) == copies_of(gains[..count], gains[i])
 
-  if count > 0 {
-    ties_are_copies(gains, i, count - 1)
-    copies_grow(gains, count - 1, gains.size)
-  }
+  if count > 0 { ties_are_copies(gains, i, count - 1) }
 }
 
 proof fn rank_fits(gains: [Mark], i: Int) {
@@ -74,7 +62,6 @@ proof fn first_ranks_higher(gains: [Mark], i: Int, j: Int) {
   claim rank_of(gains, i) < rank_of(gains, j)
 
   ties_are_copies(gains, i, i)
-  ties_have_room(gains, gains[i], gains[j])
   copies_grow(gains, i, if gains[i] == gains[j] { j } else { gains.size })
 }
 

@@ -127,6 +127,7 @@ internal fn Finder.best(self, top: Depth, bottom: Depth) -> Pick {
   }
 
   for index in inner_end..end {
+    // No zone above this one has anything better than the winner.
     invariant every i in start..index { @is_beaten(i, winner, range) }
 
     winner = @challenge(winner, index, top, bottom)

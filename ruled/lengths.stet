@@ -70,7 +70,6 @@ fn edges_of(totals: Totals, least: Length) -> List<u32> {
 
   var edges: List<u32> = [0], top = 0
   while top < max_depth - least {
-    invariant are_edges(edges, least) and edges[edges.size - 1] == top
     decreases max_depth - top
 
     upper = totals.depth_of(totals.position_of(top) + block_size)

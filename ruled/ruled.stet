@@ -136,6 +136,8 @@ proof fn terms_agree(part: Interval, source: Source, terms: Terms, sorted: [Samp
   claim agree_on(part, source, terms, excess)
 
   cutting.waste_is_unchanged(terms.core, sorted, source, part, terms.most_waste)
+
+  // The stored samples are in another order than the source's, which doesn't change a sum.
   cutting.score_is_unchanged(terms.core, sorted, source, part)
   cutting.allowed_parts_are_in_limits(source)
   if 0 <= part.from <= part.to {
@@ -166,7 +168,6 @@ proof fn list_is_complete(stretches: [Stretch], range: Interval, source: Source,
   require stretches.size == count or source.offers_nothing([range], stretches)
   claim answers.are_best_few(stretches, source, range, count)
 
-  prove every i, one in stretches { source.is_best(one, [range], stretches[..i]) }
   prove every i, one in stretches {
     every j in 0..i { source.separates(one, stretches[j]) }
   } by {

@@ -147,11 +147,6 @@ proof fn long_run_closes(open: Open, depth: Int, before: [Zone], after: [Zone]) 
   }
 }
 
-internal proof fn part_is_clean(core: Core, whole: Interval, part: Interval, most_waste: Int) {
-  require is_clean(core, whole, most_waste), whole.contains(part)
-  claim is_clean(core, part, most_waste)
-}
-
 internal proof fn waste_never_scores(core: Core, run: Interval) {
   require rules.are_sound(core.samples), run.from <= run.to, core.is_all_waste(run)
   decreases run.length()

@@ -9,7 +9,7 @@ import ../corestretch { Depth, Grade, Stretch }
 import ../proofs/best { is_better }
 import ../proofs/query { Query, lists }
 import ../proofs/solid
-import ../rules { Interval, depths_of }
+import ../rules { Interval }
 import ./report
 import ./tree { Tree }
 import ./walk { Part, Range }
@@ -96,7 +96,6 @@ internal fn add_best<P: Point>(
       take_best(tree, edit remainders, proof_only(stretches), proof_only(query)) else break
     proof solid.best_splits(query.profile, query.range, whole.depths(), best.depths())
     stretches.push(report.stretch_of(best, tree, cutoff))
-    prove depths_of(stretches[stretches.size - 1]) == best.depths()
     if stretches.size < count {
       proof walk.sides_are_ranges(Part { whole, best }, tree.points)
       add_remainder(
@@ -159,7 +158,6 @@ inline fn take_best<P: Point>(
   }
 
   prove every one in remainders.items() { is_better(query.profile, first.winner(), one.winner()) }
-  prove every one in before { one == first or remainders.items().has(one) }
   first.part
 }
 

@@ -97,6 +97,7 @@ internal proof fn rest_are_worse(entries: [Entry], profile: Profile, cutoff: Int
       if entries[i].depths().contains(part) { not is_better(profile, part, entries[rank].depths()) }
     }
   } by {
+    // That stretch is solid, so taking anything off it lowers its score.
     solid.part_is_worse_than_whole(profile, entries[i].depths(), part)
   }
 }
@@ -178,7 +179,6 @@ internal simd fn Ranking.of<P: Point>(points: [P], cutoff: Grade) -> Ranking? {
         is_placed(spans[i], rank_of(marks, i), entries, groups, shift, profile, cutoff)
       }
 
-      prove beaten_by[index - base] == ranks.beaten_by(marks, marks[index])
       prove rank_of(marks, index) >= beaten_by[index - base]
       beaten = Int(beaten_by[index - base])
       rank = beaten + ties[beaten]

@@ -63,6 +63,8 @@ internal inline fn add_part<P: Point>(
   below = Range { first: best.last, last: whole.last }
   proof {
     walk.sides_start_down(part, tree.points)
+
+    // A side that's passed over has no stretches.
     shortlists.nothing_to_take(query, above.depths(), stretches)
   }
 
